@@ -1,0 +1,16 @@
+# Notes
+
+## Open questions
+- **Who may speak for a vessel?** The spec has no sign-in, so the station believes the call sign in a datagram. Anyone who can reach the vessels' address can forge a signal, use up a vessel's numbers or fill the station with made-up pairs. Keep it on the beacons' own network.
+- **When is an overtake over?** The code has no signal for it. An agreement stays listed until a doubt cancels it or a new request replaces it, however long that takes.
+- **Should agreements outlast a restart?** The spec has one task keep the state, so it's in memory. A restart clears every pair and forgets the numbers, and a datagram from before it then counts as new.
+- **Should a late doubt cancel something newer?** We took "cancels any request or agreement" at its word. A doubt that arrives after its sender's later request or agreement still cancels, once, and the vessels have to agree again.
+
+## Rules that must always hold
+1. An overtake is agreed only on the side that was requested, and only if the vessel to be overtaken agreed to that very request.
+2. An agreement with no pending request is ignored.
+3. A doubt from either vessel cancels the pair's request or agreement.
+4. A datagram that's duplicated or reordered never changes a pair's state twice.
+5. A signal between two vessels never changes any other pair.
+6. A blast pattern means exactly one signal, or it's an error.
+7. Operators are shown every agreed overtake, and nothing that isn't agreed.

@@ -1,0 +1,83 @@
+// The rules for one pair of vessels.
+import ./whistle { Side }
+
+pub const max_call_sign_size = 16
+
+// Only capitals are allowed, so that a vessel has just one spelling.
+pub type CallSign = Text
+  where 1 <= it.size <= max_call_sign_size and it.bytes.all(c => c is 'A'..='Z' | '0'..='9')
+
+// The number that a vessel gave to one of its datagrams.
+pub type Number = Int where it >= 1
+
+// An agreement's blasts don't say which side, so it names the request that it answers. Otherwise
+// one that was held up could bind a later request for the other side.
+pub type Intent = request(Side) | agreement(request: Number) | doubt
+
+pub data Message { from: CallSign, to: CallSign, number: Number, intent: Intent } where from != to
+
+pub data Overtake { overtaker: CallSign, overtaken: CallSign, side: Side, request: Number }
+pub type Status = clear | requested(Overtake) | agreed(Overtake)
+
+pub type Reason = old_number | no_pending_request | other_request | nothing_to_cancel
+pub type Outcome = accepted | cancelled | ignored(Reason)
+
+// The highest numbers that one vessel has sent to the other, or 0 before the first.
+type Numbers { latest: Int = 0, latest_doubt: Int = 0 }
+
+// A doubt is compared only with other doubts. If its sender's next datagram gets here first, the
+// doubt still has to cancel.
+fn Numbers.is_new(self, message: Message) -> Bool {
+  message.number > if message.intent is :doubt { @latest_doubt } else { @latest }
+}
+
+fn Numbers.record(edit self, message: Message) {
+  @latest = max(@latest, message.number)
+  if message.intent is :doubt { @latest_doubt = message.number }
+}
+
+// `first` is for the vessel whose call sign sorts first.
+pub type Pair {
+  pub readonly status: Status = :clear,
+  first: Numbers = Numbers {},
+  second: Numbers = Numbers {},
+}
+
+pub fn Pair.new() -> Pair { Pair {} }
+
+// Applies a message between this pair's two vessels.
+pub fn Pair.hear(edit self, message: Message) -> Outcome {
+  edit numbers = if message.from < message.to { @first } else { @second }
+  if not numbers.is_new(message) { return :ignored(:old_number) }
+
+  // Even a message that's ignored uses up its number, so that a copy of it can't count later.
+  numbers.record(message)
+  @status.apply(message)
+}
+
+fn Status.apply(edit self, message: Message) -> Outcome {
+  match message.intent {
+    :request(side) => {
+      self = :requested(Overtake {
+        overtaker: message.from,
+        overtaken: message.to,
+        side,
+        request: message.number,
+      })
+
+      :accepted
+    }
+    :agreement(request) => {
+      :requested(overtake) = self else return :ignored(:no_pending_request)
+      if overtake.overtaken != message.from { return :ignored(:no_pending_request) }
+      if overtake.request != request { return :ignored(:other_request) }
+      self = :agreed(overtake)
+      :accepted
+    }
+    :doubt => {
+      if self is :clear { return :ignored(:nothing_to_cancel) }
+      self = :clear
+      :cancelled
+    }
+  }
+}

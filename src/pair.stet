@@ -19,7 +19,7 @@ pub data Message { from: CallSign, to: CallSign, number: Number, intent: Intent 
 pub data Overtake { overtaker: CallSign, overtaken: CallSign, side: Side, request: Number }
 pub type Status = clear | requested(Overtake) | agreed(Overtake)
 
-pub type Reason = old_number | no_pending_request | other_request | nothing_to_cancel
+pub type Reason = old_number | no_pending_request | other_request | nothing_to_cancel | station_full
 pub type Outcome = accepted | cancelled | ignored(Reason)
 
 // The highest numbers that one vessel has sent to the other, or 0 before the first.

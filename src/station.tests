@@ -1,0 +1,103 @@
+import ./pair { Intent, Overtake }
+
+fn message(from: CallSign, to: CallSign, number: pair.Number, intent: Intent) -> Message {
+  Message { from, to, number, intent }
+}
+
+test "datagrams to different vessels may arrive in any order" {
+  var station = Station(10)
+  expect station.hear(message("ADA", "CYD", 2, :request(:port))) == :accepted
+  expect station.hear(message("ADA", "BEA", 1, :request(:port))) == :accepted
+  expect station.hear(message("BEA", "ADA", 1, :doubt)) == :cancelled
+  expect station.status("ADA", "BEA") == :clear
+  expect station.status("CYD", "ADA") is :requested(_)
+}
+
+test "a full station takes no new pair, but still hears those that it has" {
+  var station = Station(1)
+  expect station.hear(message("ADA", "BEA", 1, :request(:port))) == :accepted
+  expect station.hear(message("ADA", "CYD", 2, :request(:port))) == :ignored(:station_full)
+  expect station.status("ADA", "CYD") == :clear
+  expect station.hear(message("BEA", "ADA", 1, :agreement(1))) == :accepted
+  expect station.hear(message("BEA", "ADA", 2, :doubt)) == :cancelled
+}
+
+// A slow model, which keeps every datagram and works a status out by looking back through them.
+
+fn counts(earlier: [Message], next: Message) -> Bool {
+  not earlier.any(other => {
+    other.from == next.from
+      and other.to == next.to
+      and other.number >= next.number
+      and (other.intent is :doubt or next.intent is not :doubt)
+  })
+}
+
+fn model_status(history: [Message], a: CallSign, b: CallSign) -> Status {
+  var later = List<Message>()
+  for at, each in reverse history {
+    if not [(a, b), (b, a)].has((each.from, each.to)) { continue }
+    if not counts(history[..at], each) { continue }
+    match each.intent {
+      :doubt => return :clear
+      :agreement(_) => later.push(each)
+      :request(side) => {
+        overtake = Overtake { overtaker: each.from, overtaken: each.to, side, request: each.number }
+        is_agreed =
+          later.any(reply => reply.from == each.to and reply.intent == :agreement(each.number))
+        return if is_agreed { :agreed(overtake) } else { :requested(overtake) }
+      }
+    }
+  }
+
+  :clear
+}
+
+// With so few routes and numbers, generated steps often repeat and answer each other.
+table Route  | from: Str | to: Str {
+  ada_to_bea | "ADA"     | "BEA"
+  bea_to_ada | "BEA"     | "ADA"
+  cyd_to_ada | "CYD"     | "ADA"
+}
+
+type Small = Int where 1 <= it <= 4
+type Blasts = starboard | port | agree(Small) | doubt
+data Step { route: Route, number: Small, blasts: Blasts }
+
+fn Step.message(self) -> Message {
+  message(@route.from, @route.to, @number, match @blasts {
+    :starboard => :request(:starboard)
+    :port => :request(:port)
+    :agree(request) => :agreement(request)
+    :doubt => :doubt
+  })
+}
+
+fn check_against_model(history: [Message]) {
+  var station = Station(10)
+  for at, each in history {
+    _ = station.hear(each)
+    for route in Route.all {
+      expected = model_status(history[..at + 1], route.from, route.to)
+      expect station.status(route.from, route.to) == expected
+    }
+  }
+}
+
+test "the station agrees with the model" (steps: List<Step>) {
+  check_against_model(steps.map(step => step.message()))
+}
+
+test "the station agrees with the model on any five deliveries from one conversation" {
+  sent = [
+    message("ADA", "BEA", 1, :request(:starboard)),
+    message("BEA", "ADA", 1, :agreement(1)),
+    message("BEA", "ADA", 2, :doubt),
+    message("ADA", "BEA", 2, :request(:port)),
+    message("BEA", "ADA", 3, :agreement(2)),
+    message("ADA", "BEA", 3, :doubt),
+  ]
+  for choice in 0..sent.size.pow(5) {
+    check_against_model(List.filled_by(5, at => sent[choice / sent.size.pow(at) % sent.size]))
+  }
+}

@@ -1,6 +1,7 @@
-// whistles --listen HOST:PORT
+// whistles --listen HOST:PORT [--max-pairs N]
 //
-// A traffic station that hears vessels' whistle signals over UDP.
+// A traffic station that hears vessels' whistle signals over UDP, and tracks which overtakes are
+// agreed.
 
 import cli
 import io
@@ -9,8 +10,11 @@ import serving
 import tasks
 import ./server
 
+type PairCount = Size where it >= 1
+
 data Options is cli.Cli {
-  listen: net.Address,  // where vessels send their signals
+  listen: net.Address,               // where vessels send their signals
+  max_pairs: PairCount = 1_000_000,  // how many pairs of vessels to keep
 }
 
 fn main() -> u8 {
@@ -19,7 +23,12 @@ fn main() -> u8 {
   socket = net.listen_udp(options.listen.host, options.listen.port)
   Console.line("ready")
 
-  was_told_to_stop =
-    tasks.cancel_when(() => server.run(socket), () => { _ = Signal.wait_for_term() })
+  was_told_to_stop = tasks.cancel_when(
+    () => {
+      server.run(socket, options.max_pairs)
+      tasks.is_canceled()
+    },
+    () => { _ = Signal.wait_for_term() },
+  )
   if was_told_to_stop { 0 } else { io.report(1, "a socket failed") }
 }

@@ -3,11 +3,17 @@ import server/scenarios { checkpoint, send_sigterm, udp_connect_to, write_bytes 
 
 with scenarios
 
-fn with_station(scenario: fn()) {
-  scenarios.run(main, settings: ["--listen", "127.0.0.1:8090"], () => {
-    udp_connect_to("beacon", 8090)
-    scenario()
-  })
+const vessels: List<Text> = ["ada", "bea"]
+
+fn with_station(max_pairs: Int = 1000, scenario: fn()) {
+  scenarios.run(
+    main,
+    settings: ["--listen", "127.0.0.1:8090", "--max-pairs", "{max_pairs}"],
+    () => {
+      for vessel in vessels { udp_connect_to(vessel, 8090) }
+      scenario()
+    },
+  )
 }
 
 // Sends one datagram, and returns the reply, or "" if there's none within a second.
@@ -15,17 +21,66 @@ fn send(client: Str, datagram: [u8]) -> Text {
   write_bytes(client, datagram, 1s).bytes().utf8_lossy()
 }
 
-test "a pattern is answered with its signal or an error" {
+test "two vessels agree on an overtake, and a doubt cancels it" {
   with_station(() => {
-    expect send("beacon", "SIGNAL LLSS\n") == "request port\n"
-    expect send("beacon", "SIGNAL LLL\n") == "error unknown_pattern\n"
+    expect send("ada", "PAIR ADA BEA\n") == "clear ADA BEA\n"
+    expect send("ada", "SIGNAL ADA BEA 7 LLSS\n") == "accepted 7\nrequested ADA BEA port 7\n"
+    expect send("bea", "PAIR BEA ADA\n") == "requested ADA BEA port 7\n"
+    expect send("bea", "SIGNAL BEA ADA 1 LSLS 7\n") == "accepted 1\nagreed ADA BEA port 7\n"
+    expect send("ada", "SIGNAL ADA BEA 7 LLSS\n") == "ignored 7 old_number\nagreed ADA BEA port 7\n"
+    expect send("bea", "SIGNAL BEA ADA 2 SSSSS\n") == "cancelled 2\nclear BEA ADA\n"
+  })
+}
+
+test "a mistake is named, and doesn't use up its number" {
+  with_station(() => {
+    expect send("ada", "SIGNAL ADA BEA 1 LLL") == "error unknown_pattern\n"
+    expect send("ada", concat(["SIGNAL ADA BEA 1 LL", [0xff]])) == "error not_blasts\n"
+    expect send("ada", "SIGNAL ADA BEA 1 LLS") == "accepted 1\nrequested ADA BEA starboard 1\n"
+  })
+}
+
+test "of two copies that arrive at once, just one counts" {
+  with_station(() => {
+    replies = simulate(only: [], () => tasks.map(vessels, name => send(name, "SIGNAL A B 1 LLSS")))
+    expect replies.sorted()
+      == ["accepted 1\nrequested A B port 1\n", "ignored 1 old_number\nrequested A B port 1\n"]
+  })
+}
+
+test "a doubt that races an agreement always leaves the pair clear" {
+  with_station(() => {
+    _ = send("ada", "SIGNAL ADA BEA 1 LLS")
+    _ = simulate(
+      only: [],
+      () => tasks.all(
+        () => send("ada", "SIGNAL ADA BEA 2 SSSSS"),
+        () => send("bea", "SIGNAL BEA ADA 1 LSLS 1"),
+      ),
+    )
+    expect send("ada", "PAIR ADA BEA") == "clear ADA BEA\n"
+  })
+}
+
+test "a pair beyond --max-pairs is turned away" {
+  with_station(max_pairs: 1, () => {
+    _ = send("ada", "SIGNAL ADA BEA 1 LLS")
+    expect send("ada", "SIGNAL ADA CYD 2 LLS") == "ignored 2 station_full\nclear ADA CYD\n"
+  })
+}
+
+test "a datagram of over 512 bytes is dropped" {
+  with_station(() => {
+    expect send("ada", "SIGNAL ADA BEA 1 ".pad_end(513, 'S')) == ""
+    expect send("ada", "SIGNAL ADA BEA 1 ".pad_end(512, 'S'))
+      == "ignored 1 nothing_to_cancel\nclear ADA BEA\n"
   })
 }
 
 test "a datagram of some other protocol gets no reply" {
   with_station(() => {
-    expect send("beacon", "error unknown_pattern\n") == ""
-    expect send("beacon", [0, 1, 0xff]) == ""
+    expect send("ada", "error unknown_pattern\n") == ""
+    expect send("ada", [0, 1, 0xff]) == ""
   })
 }
 

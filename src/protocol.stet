@@ -1,0 +1,87 @@
+// What the datagrams say. README.md describes them.
+import ./pair { CallSign, Intent, Message, Number, Outcome, Overtake, Status }
+import ./whistle
+
+pub const max_request_size = 512
+
+pub type Request = signal(Message) | pair(CallSign, CallSign)
+
+pub type Mistake =
+  | bad_arguments
+  | bad_call_sign
+  | same_vessel
+  | bad_number
+  | not_blasts
+  | unknown_pattern
+
+// Returns none if the datagram doesn't begin with a command. Those get no reply, since two servers
+// that answered each other's errors would never stop.
+pub fn parse(datagram: [u8]) -> Request? fails Mistake {
+  match datagram.utf8_lossy().words().list() {
+    ["SIGNAL", from, to, number, pattern] => :signal(parse_message(from, to, number, pattern, none))
+    ["SIGNAL", from, to, number, pattern, request] => {
+      :signal(parse_message(from, to, number, pattern, parse_number(request)))
+    }
+    ["PAIR", a, b] => {
+      if a == b { fail :same_vessel }
+      :pair(parse_call_sign(a), parse_call_sign(b))
+    }
+    ["SIGNAL" | "PAIR", ..] => fail :bad_arguments
+    else => none
+  }
+}
+
+fn parse_message(sender: Str, receiver: Str, number: Str, pattern: Str, request: Number?) -> Message
+    fails Mistake {
+  from = parse_call_sign(sender)
+  to = parse_call_sign(receiver)
+  if from == to { fail :same_vessel }
+  Message { from, to, number: parse_number(number), intent: parse_intent(pattern, request) }
+}
+
+fn parse_intent(pattern: Str, request: Number?) -> Intent fails Mistake {
+  signal = whistle.decode(pattern) catch e {
+    match e {
+      :not_blasts => fail :not_blasts
+      :unknown_pattern => fail :unknown_pattern
+    }
+  }
+
+  match (signal, request) {
+    (:request(side), none) => :request(side)
+    (:agreement, some(number)) => :agreement(number)
+    (:doubt, _) => :doubt  // A doubt isn't turned away for naming the request that it answers.
+    (:request(_), some(_)) | (:agreement, none) => fail :bad_arguments
+  }
+}
+
+fn parse_call_sign(word: Str) -> CallSign fails Mistake {
+  CallSign.of(word) else fail :bad_call_sign
+}
+
+fn parse_number(word: Str) -> Number fails Mistake {
+  digits = word.parse_digits(10) else fail :bad_number
+  Number.of(digits) else fail :bad_number
+}
+
+pub fn error_line(mistake: Mistake) -> Text { "error {mistake.name}\n" }
+
+pub fn outcome_line(number: Number, outcome: Outcome) -> Text {
+  match outcome {
+    :accepted => "accepted {number}\n"
+    :cancelled => "cancelled {number}\n"
+    :ignored(reason) => "ignored {number} {reason.name}\n"
+  }
+}
+
+pub fn status_line(a: CallSign, b: CallSign, status: Status) -> Text {
+  match status {
+    :clear => "clear {a} {b}\n"
+    :requested(overtake) => "requested {describe(overtake)}\n"
+    :agreed(overtake) => "agreed {describe(overtake)}\n"
+  }
+}
+
+fn describe(overtake: Overtake) -> Text {
+  "{overtake.overtaker} {overtake.overtaken} {overtake.side.name} {overtake.request}"
+}

@@ -1,0 +1,55 @@
+fn signal(number: Number, intent: Intent) -> Request {
+  :signal(Message { from: "ADA", to: "BEA", number, intent })
+}
+
+expect parse("SIGNAL ADA BEA 1 LLS") == signal(1, :request(:starboard))
+expect parse("SIGNAL ADA BEA 2 LLSS\r\n") == signal(2, :request(:port))
+expect parse("SIGNAL ADA BEA 3 LSLS 9\n") == signal(3, :agreement(9))
+expect parse("SIGNAL ADA BEA 4 SSSSS 9") == signal(4, :doubt)
+expect parse("SIGNAL ADA BEA 9223372036854775807 SSSSS") == signal(Int.max_value(), :doubt)
+expect parse("PAIR ADA 0123456789ABCDEF") == :pair("ADA", "0123456789ABCDEF")
+
+expect parse("SIGNAL ADA BEA 1 LLX") fails :not_blasts
+expect parse("SIGNAL ADA BEA 1 LLL") fails :unknown_pattern
+expect parse(each("SIGNAL ADA ADA 1 LLS", "PAIR ADA ADA")) fails :same_vessel
+
+test "a command needs just the right number of words" {
+  line = each(
+    "SIGNAL",
+    "SIGNAL ADA BEA LLS",
+    "SIGNAL ADA BEA 1 LSLS",
+    "SIGNAL ADA BEA 1 LLS 1",
+    "SIGNAL ADA BEA 1 LLS\nSIGNAL ADA BEA 2 LLS",
+    "PAIR ADA",
+  )
+  expect parse(line) fails :bad_arguments
+}
+
+test "a call sign is up to 16 capitals and digits" {
+  name = each("ada", "A-1", "ÅSA", "0123456789ABCDEFG")
+  line = each("SIGNAL {name} BEA 1 LLS", "SIGNAL BEA {name} 1 LLS", "PAIR BEA {name}")
+  expect parse(line) fails :bad_call_sign
+}
+
+test "a number is positive, and fits in 63 bits" {
+  number = each("0", "-1", "+1", "1.0", "x", "9223372036854775808", "9".repeat(40))
+  line = each("SIGNAL ADA BEA {number} LLS", "SIGNAL ADA BEA 1 LSLS {number}")
+  expect parse(line) fails :bad_number
+}
+
+test "no reply is taken for a command" (message: Message, outcome: Outcome, mistake: Mistake) {
+  expect parse(outcome_line(message.number, outcome)) is none
+  expect parse(status_line(message.from, message.to, :clear)) is none
+  expect parse(error_line(mistake)) is none
+}
+
+test "a message reads back as it was written" (message: Message) {
+  blasts = match message.intent {
+    :request(:starboard) => "LLS"
+    :request(:port) => "LLSS"
+    :agreement(request) => "LSLS {request}"
+    :doubt => "SSSSS"
+  }
+
+  expect parse("SIGNAL {message.from} {message.to} {message.number} {blasts}") == :signal(message)
+}

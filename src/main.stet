@@ -4,7 +4,7 @@
 // agreed.
 
 import cli
-import io
+import logging
 import net
 import serving
 import tasks
@@ -19,6 +19,10 @@ data Options is cli.Cli {
 
 fn main() -> u8 {
   options = cli.read<Options>("whistles") catch e { return cli.report(e) }
+  with Log = logging.JsonLogger.new() { serve(options) }
+}
+
+fn serve(options: Options) -> u8 {
   _serving = serving.begin()
   socket = net.listen_udp(options.listen.host, options.listen.port)
   Console.line("ready")
@@ -30,5 +34,8 @@ fn main() -> u8 {
     },
     () => { _ = Signal.wait_for_term() },
   )
-  if was_told_to_stop { 0 } else { io.report(1, "a socket failed") }
+  if was_told_to_stop { return 0 }
+
+  logging.error("a socket failed")
+  1
 }

@@ -84,6 +84,35 @@ test "a datagram of some other protocol gets no reply" {
   })
 }
 
+// Sends a datagram, and returns the one line that it logged, from after its time.
+fn logged_for(datagram: Str) -> Text {
+  since = checkpoint()
+  _ = send("ada", datagram)
+  [line] = since.log_lines() else panic("a signal logs one line")
+  (_, rest) = line.cut(',')
+  rest else panic("a line has more than its time")
+}
+
+test "each accepted, ignored, cancelled and rejected signal is logged as a line of JSON" {
+  with_station(max_pairs: 1, () => {
+    expect logged_for("SIGNAL A B 7 LLSS")
+      == `"level":"info","msg":"accepted","from":"A","to":"B","signal":"request","side":"port",`
+        + `"before":"clear","after":"requested A B port 7","number":7}`
+    expect logged_for("SIGNAL B A 1 LSLS 6")
+      == `"level":"info","msg":"ignored","from":"B","to":"A","signal":"agreement",`
+        + `"reason":"other_request","before":"requested A B port 7",`
+        + `"after":"requested A B port 7","number":1,"request":6}`
+    expect logged_for("SIGNAL B A 2 SSSSS")
+      == `"level":"info","msg":"cancelled","from":"B","to":"A","signal":"doubt",`
+        + `"before":"requested A B port 7","after":"clear","number":2}`
+    expect logged_for("SIGNAL A C 8 SSSSS")
+      == `"level":"warn","msg":"ignored","from":"A","to":"C","signal":"doubt",`
+        + `"reason":"station_full","before":"clear","after":"clear","number":8}`
+    expect logged_for("SIGNAL A B 9 \"L\n")
+      == `"level":"warn","msg":"rejected","reason":"not_blasts","datagram":"SIGNAL A B 9 \"L\n"}`
+  })
+}
+
 test "a shutdown is prompt and clean" {
   with_station(() => {
     since = checkpoint()

@@ -1,5 +1,7 @@
 // The one task that keeps the station's state. Other tasks reach it through its mailbox.
+import logging
 import server/mailbox
+import ./pair { Message, Outcome, Status }
 import ./protocol { Request }
 import ./station { Station }
 
@@ -14,13 +16,42 @@ pub fn run(max_pairs: Size) {
 fn answer(edit station: Station, request: Request) -> Text {
   match request {
     :signal(message) => {
+      before = station.status(message.from, message.to)
       outcome = station.hear(message)
+      status = station.status(message.from, message.to)
+      log_signal(message, outcome, before, status)
 
       // With the status, a vessel that missed the first reply can tell where it stands.
-      status = station.status(message.from, message.to)
       protocol.outcome_line(message.number, outcome)
         + protocol.status_line(message.from, message.to, status)
     }
     :pair(a, b) => protocol.status_line(a, b, station.status(a, b))
   }
+}
+
+// `before` shows what a doubt cancelled, or what a request replaced.
+fn log_signal(message: Message, outcome: Outcome, before: Status, after: Status) {
+  var fields: List<(LogLine, LogLine)> = [("from", "{message.from}"), ("to", "{message.to}")]
+  var numbers: List<(LogLine, Int)> = [("number", message.number)]
+  match message.intent {
+    :request(side) => fields.append([("signal", "request"), ("side", "{side.name}")])
+    :agreement(request) => {
+      fields.push(("signal", "agreement"))
+      numbers.push(("request", request))
+    }
+    :doubt => fields.push(("signal", "doubt"))
+  }
+
+  if outcome is :ignored(reason) { fields.push(("reason", "{reason.name}")) }
+  fields.push(("before", "{protocol.status_text(before)}"))
+  fields.push(("after", "{protocol.status_text(after)}"))
+
+  (level, event): (logging.Level, LogLine) = match outcome {
+    :accepted => (:info, "accepted")
+    :cancelled => (:info, "cancelled")
+    :ignored(:station_full) => (:warn, "ignored")
+    :ignored(_) => (:info, "ignored")
+  }
+
+  logging.log(level, event, fields, numbers)
 }

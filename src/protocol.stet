@@ -75,10 +75,14 @@ pub fn outcome_line(number: Number, outcome: Outcome) -> Text {
 }
 
 pub fn status_line(a: CallSign, b: CallSign, status: Status) -> Text {
+  if status is :clear { "clear {a} {b}\n" } else { "{status_text(status)}\n" }
+}
+
+pub fn status_text(status: Status) -> Text {
   match status {
-    :clear => "clear {a} {b}\n"
-    :requested(overtake) => "requested {describe(overtake)}\n"
-    :agreed(overtake) => "agreed {describe(overtake)}\n"
+    :clear => "clear"
+    :requested(overtake) => "requested {describe(overtake)}"
+    :agreed(overtake) => "agreed {describe(overtake)}"
   }
 }
 

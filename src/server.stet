@@ -1,4 +1,5 @@
 // Receives datagrams, passes their requests to the owner, and sends back its replies.
+import logging
 import net
 import tasks
 import server/mailbox
@@ -28,7 +29,13 @@ fn serve_socket(socket: net.Socket) {
 }
 
 fn answer(datagram: [u8]) -> Text? {
-  request = protocol.parse(datagram) catch mistake { return protocol.error_line(mistake) }
+  request = protocol.parse(datagram) catch mistake {
+    logging.warn("rejected", [
+      ("reason", "{mistake.name}"),
+      ("datagram", "{datagram.utf8_lossy()}"),
+    ])
+    return protocol.error_line(mistake)
+  }
 
   // The call has no time limit, so it fails only when the server is stopping.
   mailbox.call(Owner, try request) catch _ { return none }

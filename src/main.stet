@@ -1,4 +1,4 @@
-// whistles --listen HOST:PORT [--max-pairs N]
+// whistles --listen HOST:PORT --operators HOST:PORT [--max-pairs N]
 //
 // A traffic station that hears vessels' whistle signals over UDP, and tracks which overtakes are
 // agreed.
@@ -14,6 +14,7 @@ type PairCount = Size where it >= 1
 
 data Options is cli.Cli {
   listen: net.Address,               // where vessels send their signals
+  operators: net.Address,            // where operators ask which overtakes are agreed
   max_pairs: PairCount = 1_000_000,  // how many pairs of vessels to keep
 }
 
@@ -24,12 +25,13 @@ fn main() -> u8 {
 
 fn serve(options: Options) -> u8 {
   _serving = serving.begin()
-  socket = net.listen_udp(options.listen.host, options.listen.port)
+  vessels = net.listen_udp(options.listen.host, options.listen.port)
+  operators = net.listen_udp(options.operators.host, options.operators.port)
   Console.line("ready")
 
   was_told_to_stop = tasks.cancel_when(
     () => {
-      server.run(socket, options.max_pairs)
+      server.run(vessels, operators, options.max_pairs)
       tasks.is_canceled()
     },
     () => { _ = Signal.wait_for_term() },

@@ -8,9 +8,17 @@ const vessels: List<Text> = ["ada", "bea"]
 fn with_station(max_pairs: Int = 1000, scenario: fn()) {
   scenarios.run(
     main,
-    settings: ["--listen", "127.0.0.1:8090", "--max-pairs", "{max_pairs}"],
+    settings: [
+      "--listen",
+      "127.0.0.1:8090",
+      "--operators",
+      "127.0.0.1:8091",
+      "--max-pairs",
+      "{max_pairs}",
+    ],
     () => {
       for vessel in vessels { udp_connect_to(vessel, 8090) }
+      udp_connect_to("operator", 8091)
       scenario()
     },
   )
@@ -29,6 +37,39 @@ test "two vessels agree on an overtake, and a doubt cancels it" {
     expect send("bea", "SIGNAL BEA ADA 1 LSLS 7\n") == "accepted 1\nagreed ADA BEA port 7\n"
     expect send("ada", "SIGNAL ADA BEA 7 LLSS\n") == "ignored 7 old_number\nagreed ADA BEA port 7\n"
     expect send("bea", "SIGNAL BEA ADA 2 SSSSS\n") == "cancelled 2\nclear BEA ADA\n"
+  })
+}
+
+test "operators see an overtake only while it's agreed" {
+  with_station(() => {
+    _ = send("ada", "SIGNAL ADA BEA 7 LLSS")
+    expect send("operator", "AGREED") == "page 0\nend\n"
+    expect send("operator", "PAIR ADA BEA") == "requested ADA BEA port 7\n"
+    _ = send("bea", "SIGNAL BEA ADA 1 LSLS 7")
+    expect send("operator", "AGREED") == "page 0\nagreed ADA BEA port 7\nend\n"
+    _ = send("ada", "SIGNAL ADA BEA 8 SSSSS")
+    expect send("operator", "AGREED") == "page 0\nend\n"
+  })
+}
+
+test "a long list comes in pages" {
+  with_station(() => {
+    for n in 0..17 {
+      _ = send("ada", "SIGNAL A{n} BEA 1 LLS")
+      _ = send("bea", "SIGNAL BEA A{n} {n + 1} LSLS 1")
+    }
+
+    lines = List.filled_by(16, n => "agreed A{n} BEA starboard 1\n").join("")
+    expect send("operator", "AGREED") == "page 0\n{lines}more 16\n"
+    expect send("operator", "AGREED 16") == "page 16\nagreed A16 BEA starboard 1\nend\n"
+  })
+}
+
+test "vessels can't ask for the list, and operators can't signal" {
+  with_station(() => {
+    expect send("ada", "AGREED") == "error wrong_address\n"
+    expect send("operator", "SIGNAL ADA BEA 1 LLS") == "error wrong_address\n"
+    expect send("operator", "PAIR ADA BEA") == "clear ADA BEA\n"
   })
 }
 

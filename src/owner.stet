@@ -26,6 +26,7 @@ fn answer(edit station: Station, request: Request) -> Text {
         + protocol.status_line(message.from, message.to, status)
     }
     :pair(a, b) => protocol.status_line(a, b, station.status(a, b))
+    :agreed(start) => protocol.page_lines(start, station.agreed(start, protocol.page_size))
   }
 }
 

@@ -1,10 +1,26 @@
 // What the datagrams say. README.md describes them.
 import ./pair { CallSign, Intent, Message, Number, Outcome, Overtake, Status }
+import ./station { Page }
 import ./whistle
 
 pub const max_request_size = 512
 
-pub type Request = signal(Message) | pair(CallSign, CallSign)
+// This many of the longest lines fit in 1,200 bytes, which a network carries in one piece.
+pub const page_size = 16
+
+pub type Request = signal(Message) | pair(CallSign, CallSign) | agreed(start: Size)
+
+// Each has an address of its own.
+pub type Caller = vessel | operator
+
+// A page is far larger than its request. If vessels could ask for one, a forged sender's address
+// would turn the station into a way to flood someone else.
+pub table may_ask(caller: Caller, request: Request) -> Bool {
+  _         | :pair(_, _) => true
+  :vessel   | :signal(_)  => true
+  :operator | :agreed(_)  => true
+  _         | _           => false
+}
 
 pub type Mistake =
   | bad_arguments
@@ -13,6 +29,7 @@ pub type Mistake =
   | bad_number
   | not_blasts
   | unknown_pattern
+  | wrong_address
 
 // Returns none if the datagram doesn't begin with a command. Those get no reply, since two servers
 // that answered each other's errors would never stop.
@@ -26,7 +43,9 @@ pub fn parse(datagram: [u8]) -> Request? fails Mistake {
       if a == b { fail :same_vessel }
       :pair(parse_call_sign(a), parse_call_sign(b))
     }
-    ["SIGNAL" | "PAIR", ..] => fail :bad_arguments
+    ["AGREED"] => :agreed(0)
+    ["AGREED", start] => :agreed(parse_position(start))
+    ["SIGNAL" | "PAIR" | "AGREED", ..] => fail :bad_arguments
     else => none
   }
 }
@@ -64,6 +83,11 @@ fn parse_number(word: Str) -> Number fails Mistake {
   Number.of(digits) else fail :bad_number
 }
 
+fn parse_position(word: Str) -> Size fails Mistake {
+  digits = word.parse_digits(10) else fail :bad_number
+  Size.of(digits) else fail :bad_number
+}
+
 pub fn error_line(mistake: Mistake) -> Text { "error {mistake.name}\n" }
 
 pub fn outcome_line(number: Number, outcome: Outcome) -> Text {
@@ -84,6 +108,14 @@ pub fn status_text(status: Status) -> Text {
     :requested(overtake) => "requested {describe(overtake)}"
     :agreed(overtake) => "agreed {describe(overtake)}"
   }
+}
+
+// The first line lets an operator tell this page from a late copy of another.
+pub fn page_lines(start: Size, page: Page) -> Text {
+  var lines = "page {start}\n"
+  for overtake in page.overtakes { lines.add("{status_text(:agreed(overtake))}\n") }
+  lines.add(if page.next is some(next) { "more {next}\n" } else { "end\n" })
+  lines
 }
 
 fn describe(overtake: Overtake) -> Text {

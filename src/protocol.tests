@@ -8,7 +8,10 @@ expect parse("SIGNAL ADA BEA 3 LSLS 9\n") == signal(3, :agreement(9))
 expect parse("SIGNAL ADA BEA 4 SSSSS 9") == signal(4, :doubt)
 expect parse("SIGNAL ADA BEA 9223372036854775807 SSSSS") == signal(Int.max_value(), :doubt)
 expect parse("PAIR ADA 0123456789ABCDEF") == :pair("ADA", "0123456789ABCDEF")
+expect parse("AGREED\n") == :agreed(0)
+expect parse("AGREED 17") == :agreed(17)
 
+expect parse(each("AGREED -1", "AGREED x", "AGREED 9223372036854775807")) fails :bad_number
 expect parse("SIGNAL ADA BEA 1 LLX") fails :not_blasts
 expect parse("SIGNAL ADA BEA 1 LLL") fails :unknown_pattern
 expect parse(each("SIGNAL ADA ADA 1 LLS", "PAIR ADA ADA")) fails :same_vessel
@@ -21,6 +24,7 @@ test "a command needs just the right number of words" {
     "SIGNAL ADA BEA 1 LLS 1",
     "SIGNAL ADA BEA 1 LLS\nSIGNAL ADA BEA 2 LLS",
     "PAIR ADA",
+    "AGREED 1 2",
   )
   expect parse(line) fails :bad_arguments
 }
@@ -52,4 +56,16 @@ test "a message reads back as it was written" (message: Message) {
   }
 
   expect parse("SIGNAL {message.from} {message.to} {message.number} {blasts}") == :signal(message)
+}
+
+test "the largest page fits in 1,200 bytes, and isn't taken for a command" {
+  overtake = Overtake {
+    overtaker: "A".repeat(pair.max_call_sign_size),
+    overtaken: "B".repeat(pair.max_call_sign_size),
+    side: :starboard,
+    request: Int.max_value(),
+  }
+
+  lines = page_lines(1 << 56, Page { overtakes: List.filled(page_size, overtake), next: 1 << 56 })
+  expect lines.size <= 1200 and parse(lines) is none
 }

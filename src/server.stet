@@ -4,22 +4,26 @@ import net
 import tasks
 import server/mailbox
 import ./owner { Owner }
-import ./protocol
+import ./protocol { Caller, Mistake }
 
-// Serves until it's canceled or the socket fails.
-pub fn run(socket: net.Socket, max_pairs: Size) {
+// Serves until it's canceled or a socket fails.
+pub fn run(vessels: net.Socket, operators: net.Socket, max_pairs: Size) {
   with Owner = mailbox.new() {
-    tasks.cancel_when(() => serve_socket(socket), () => owner.run(max_pairs))
+    _ = tasks.race(
+      () => serve_socket(vessels, :vessel),
+      () => serve_socket(operators, :operator),
+      () => owner.run(max_pairs),
+    )
   }
 }
 
 // Takes one datagram at a time, so a flood waits in the socket's buffer and not in our memory.
-fn serve_socket(socket: net.Socket) {
+fn serve_socket(socket: net.Socket, caller: Caller) {
   loop {
     var datagram = List<u8>()
     match Udp.receive(socket, edit datagram, protocol.max_request_size) {
       :ok(_, sender) => {
-        reply = answer(datagram) else continue
+        reply = answer(caller, datagram) else continue
         _ = Udp.reply(socket, sender, reply)  // A sender that hears nothing asks again.
       }
       :refused | :timed_out => {}
@@ -28,15 +32,15 @@ fn serve_socket(socket: net.Socket) {
   }
 }
 
-fn answer(datagram: [u8]) -> Text? {
-  request = protocol.parse(datagram) catch mistake {
-    logging.warn("rejected", [
-      ("reason", "{mistake.name}"),
-      ("datagram", "{datagram.utf8_lossy()}"),
-    ])
-    return protocol.error_line(mistake)
-  }
+fn answer(caller: Caller, datagram: [u8]) -> Text? {
+  request = try (protocol.parse(datagram) catch mistake { return reject(datagram, mistake) })
+  if not protocol.may_ask(caller, request) { return reject(datagram, :wrong_address) }
 
   // The call has no time limit, so it fails only when the server is stopping.
-  mailbox.call(Owner, try request) catch _ { return none }
+  mailbox.call(Owner, request) catch _ { return none }
+}
+
+fn reject(datagram: [u8], mistake: Mistake) -> Text {
+  logging.warn("rejected", [("reason", "{mistake.name}"), ("datagram", "{datagram.utf8_lossy()}")])
+  protocol.error_line(mistake)
 }

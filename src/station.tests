@@ -22,6 +22,26 @@ test "a full station takes no new pair, but still hears those that it has" {
   expect station.hear(message("BEA", "ADA", 2, :doubt)) == :cancelled
 }
 
+fn Station.agree(edit self, overtaker: CallSign, overtaken: CallSign) {
+  expect @hear(message(overtaker, overtaken, 1, :request(:port))) == :accepted
+  expect @hear(message(overtaken, overtaker, 1, :agreement(1))) == :accepted
+}
+
+fn Page.overtakers(self) -> List<Text> { @overtakes.map(overtake => overtake.overtaker) }
+
+test "a change between two pages doesn't hide or repeat another overtake" {
+  var station = Station(10)
+  for name in ["D", "C", "B"] { station.agree(name, "Z") }
+  first = station.agreed(0, 2)
+  expect first.overtakers() == ["D", "C"] and first.next == 2
+
+  _ = station.hear(message("D", "Z", 2, :doubt))
+  station.agree("A", "Z")
+  second = station.agreed(2, 2)
+  expect second.overtakers() == ["B", "A"] and second.next is none
+  expect station.agreed(99, 2) == Page { overtakes: [], next: none }
+}
+
 // A slow model, which keeps every datagram and works a status out by looking back through them.
 
 fn counts(earlier: [Message], next: Message) -> Bool {

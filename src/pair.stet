@@ -24,6 +24,7 @@ pub type Outcome = accepted | cancelled | ignored(Reason)
 
 // The highest numbers that one vessel has sent to the other, or 0 before the first.
 type Numbers { latest: Int = 0, latest_doubt: Int = 0 }
+  claim @latest_doubt <= @latest
 
 // A doubt is compared only with other doubts. If its sender's next datagram gets here first, the
 // doubt still has to cancel.
@@ -45,8 +46,28 @@ pub type Pair {
 
 pub fn Pair.new() -> Pair { Pair {} }
 
+// Whether hearing `earlier` makes `message` too old to count.
+pub spec fn outdates(earlier: Message, message: Message) -> Bool {
+  earlier.from == message.from
+    and earlier.to == message.to
+    and earlier.number >= message.number
+    and (earlier.intent is :doubt or message.intent is not :doubt)
+}
+
+pub spec fn Pair.is_new(self, message: Message) -> Bool {
+  if message.from < message.to { @first.is_new(message) } else { @second.is_new(message) }
+}
+
 // Applies a message between this pair's two vessels.
 pub fn Pair.hear(edit self, message: Message) -> Outcome {
+  claim (result == :ignored(:old_number)) == not (old self).is_new(message)
+  claim every other: Message {
+    if (other.from, other.to) == (message.from, message.to)
+        or (other.to, other.from) == (message.from, message.to) {
+      @is_new(other) == ((old self).is_new(other) and not outdates(message, other))
+    }
+  }
+
   edit numbers = if message.from < message.to { @first } else { @second }
   if not numbers.is_new(message) { return :ignored(:old_number) }
 

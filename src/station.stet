@@ -1,5 +1,5 @@
 // The state of every pair of vessels that the station has heard from.
-import ./pair { CallSign, Message, Outcome, Overtake, Pair, Status }
+import ./pair { CallSign, Message, Outcome, Overtake, Pair, Status, outdates }
 
 // A pair's two call signs, in order.
 type PairKey = (CallSign, CallSign)
@@ -10,7 +10,55 @@ fn key_of(a: CallSign, b: CallSign) -> PairKey {
 
 // A pair is never removed, even once it's clear. Its numbers are what stops a late copy of an old
 // request and its agreement from counting again.
-pub type Station { max_pairs: Size, pairs: Map<PairKey, Pair> = Map() }
+pub type Station {
+  max_pairs: Size,
+  pairs: Map<PairKey, Pair> = Map(),
+  heard: ProofOnly<List<Message>> = proof_only([]),  // all but those that found the station full
+}
+  claim @pairs.size <= @max_pairs
+
+  // No overtake is agreed unless one vessel asked for that side, and the other agreed to that
+  // request.
+  claim every key, pair in @pairs {
+    match pair.status {
+      :clear => true
+      :requested(overtake) => is_filed_under(key, overtake) and was_requested(@heard, overtake)
+      :agreed(overtake) => is_filed_under(key, overtake)
+        and was_requested(@heard, overtake)
+        and was_agreed_to(@heard, overtake)
+    }
+  }
+
+  // The few numbers that a pair keeps say as much as the whole history would.
+  claim every message: Message {
+    is_outdated(@heard, message)
+      == (@pairs.get(key_of(message.from, message.to)) is some(pair) and not pair.is_new(message))
+  }
+
+spec fn is_outdated(heard: [Message], message: Message) -> Bool {
+  any earlier in heard { outdates(earlier, message) }
+}
+
+spec fn is_filed_under(key: PairKey, overtake: Overtake) -> Bool {
+  key == key_of(overtake.overtaker, overtake.overtaken)
+}
+
+spec fn was_requested(heard: [Message], overtake: Overtake) -> Bool {
+  any message in heard {
+    message.from == overtake.overtaker
+      and message.to == overtake.overtaken
+      and message.number == overtake.request
+      and message.intent == :request(overtake.side)
+  }
+}
+
+spec fn was_agreed_to(heard: [Message], overtake: Overtake) -> Bool {
+  any message in heard {
+    message.from == overtake.overtaken
+      and message.to == overtake.overtaker
+      and message.intent == :agreement(overtake.request)
+  }
+}
 
 pub fn Station.new(max_pairs: Size) -> Station { Station { max_pairs } }
 
@@ -19,8 +67,51 @@ pub fn Station.status(self, a: CallSign, b: CallSign) -> Status {
 }
 
 pub fn Station.hear(edit self, message: Message) -> Outcome {
+  spec before = (old self).status(message.from, message.to)
+  claim @heard
+    == if result == :ignored(:station_full) { old @heard } else { old @heard + [message] }
+
+  // A copy of any earlier message changes nothing, whatever came in between.
+  claim if (old @heard).has(message) { result == :ignored(:old_number) }
+  claim if result is :ignored(_) { @status(message.from, message.to) == before }
+
+  // A message is turned away only if it's outdated, or if there's no room for a new pair.
+  claim (result == :ignored(:old_number)) == is_outdated(old @heard, message)
+  claim (result == :ignored(:station_full))
+    == (old @pairs.size == @max_pairs and not (old @pairs).has(key_of(message.from, message.to)))
+
+  // Any other message does what its signal says.
+  claim if result is not :ignored(:old_number | :station_full) {
+    after = @status(message.from, message.to)
+    match message.intent {
+      :request(side) => result == :accepted
+        and after == :requested(Overtake {
+          overtaker: message.from,
+          overtaken: message.to,
+          side,
+          request: message.number,
+        })
+      :agreement(request) => if before is :requested(overtake)
+          and overtake.overtaken == message.from
+          and overtake.request == request {
+        result == :accepted and after == :agreed(overtake)
+      } else {
+        result is :ignored(_)
+      }
+      :doubt => after == :clear and (result == :cancelled) == (before != :clear)
+    }
+  }
+
+  // No other pair changes.
+  claim every a: CallSign, b: CallSign {
+    (a, b) == (message.from, message.to)
+      or (b, a) == (message.from, message.to)
+      or @status(a, b) == (old self).status(a, b)
+  }
+
   key = key_of(message.from, message.to)
   if @pairs.size >= @max_pairs and not @pairs.has(key) { return :ignored(:station_full) }
+  @heard = proof_only(@heard + [message])
   @pairs.get_or_insert(key, Pair()).hear(message)
 }
 

@@ -6,7 +6,21 @@ pub type DecodeError = not_blasts | unknown_pattern
 
 const min_doubt_blasts = 5
 
+spec fn is_doubt(pattern: Str) -> Bool {
+  pattern.size >= 5 and every blast in pattern.bytes { blast == 'S' }
+}
+
 pub fn decode(pattern: Str) -> Signal fails DecodeError {
+  claim succeeds == (pattern is "LLS" | "LLSS" | "LSLS" or is_doubt(pattern))
+  claim if succeeds {
+    match result {
+      :request(:starboard) => pattern == "LLS"
+      :request(:port) => pattern == "LLSS"
+      :agreement => pattern == "LSLS"
+      :doubt => is_doubt(pattern)
+    }
+  }
+
   if pattern.bytes.any(blast => blast != 'L' and blast != 'S') { fail :not_blasts }
   if pattern.size >= min_doubt_blasts and not pattern.has('L') { return :doubt }
 

@@ -3,6 +3,8 @@
 // A traffic station that hears vessels' whistle signals over UDP, and tracks which overtakes are
 // agreed.
 
+must only panic explicitly
+
 import cli
 import logging
 import net

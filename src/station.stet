@@ -66,6 +66,10 @@ pub fn Station.status(self, a: CallSign, b: CallSign) -> Status {
   @pairs.get(key_of(a, b))?.status else :clear
 }
 
+pub proof fn both_vessels_see_one_status(station: Station, a: CallSign, b: CallSign) {
+  claim station.status(a, b) == station.status(b, a)
+}
+
 pub fn Station.hear(edit self, message: Message) -> Outcome {
   spec before = (old self).status(message.from, message.to)
   claim @heard
@@ -122,6 +126,19 @@ pub data Page { overtakes: List<Overtake>, next: Size? }
 // an overtake that stays agreed while the pages are read is on exactly one of them.
 pub fn Station.agreed(self, start: Size, page_size: Size) -> Page {
   require page_size > 0
+
+  spec end = result.next else @pairs.size
+  claim result.overtakes.size <= page_size
+  claim if result.next is some(next) { start < next < @pairs.size }
+
+  // The page has each agreed overtake from its run of pairs, and nothing else.
+  claim every position in start..end {
+    if @pairs.value_at(position).status is :agreed(overtake) { result.overtakes.has(overtake) }
+  }
+
+  claim every overtake in result.overtakes {
+    @status(overtake.overtaker, overtake.overtaken) == :agreed(overtake)
+  }
 
   var overtakes = List<Overtake>()
   for position in start..@pairs.size {

@@ -14,3 +14,13 @@
 5. A signal between two vessels never changes any other pair.
 6. A blast pattern means exactly one signal, or it's an error.
 7. Operators are shown every agreed overtake, and nothing that isn't agreed.
+
+## Other rules
+- A pair has one request or agreement at a time. A new request from either vessel replaces it, even for the same side, and needs an agreement of its own.
+- Numbers are compared within a pair, so a vessel's datagrams to different vessels can arrive in any order. A request or an agreement is ignored unless its number is above all that its sender has used in that pair. A doubt only has to be above its sender's earlier doubts there.
+- An ignored signal uses up its number, so an agreement that arrives before its request has to be sent again with a new one. A mistake doesn't use it up.
+- A doubt may end with a request's number, which makes no difference. A request may not.
+- A pair is never forgotten, even once it's clear. A full station ignores new pairs until it's restarted, logs a warning for each, and still serves the pairs that it has.
+- Overtakes are listed in the order that their pairs were first heard. One that stays agreed while the pages are read is on exactly one page.
+- A datagram that's too long, or doesn't begin with a command, gets no reply and isn't logged.
+- If the log goes to a pipe that isn't read in time, lines are dropped and counted, and the station carries on.

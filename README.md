@@ -1,3 +1,58 @@
 # Narrow Channel Whistle Agreements
 
-A UDP server that tracks vessels' overtaking agreements. SPEC.md says what it's for.
+A UDP server for a harbour's traffic station. Vessels send it their whistle signals, it tracks each pair's overtaking request and agreement, and operators ask it which overtakes are agreed.
+
+    stet build
+    tmp/main --listen 127.0.0.1:7400 --operators 127.0.0.1:7401
+
+It prints `ready`, logs to standard error, and stops on SIGTERM or Ctrl-C. It keeps up to `--max-pairs` pairs in memory, and the default of a million takes about 230 MB. There's no sign-in, so put each address on a network that only its callers can reach.
+
+Try it from bash:
+
+    ask() { (exec 3<>/dev/udp/127.0.0.1/$1; echo "$2" >&3; timeout 0.2 cat <&3); }
+    ask 7400 "SIGNAL ADA BEA 7 LLSS"      # accepted 7, requested ADA BEA port 7
+    ask 7400 "SIGNAL BEA ADA 1 LSLS 7"    # accepted 1, agreed ADA BEA port 7
+    ask 7401 "AGREED"                     # page 0, agreed ADA BEA port 7, end
+    ask 7400 "SIGNAL ADA BEA 8 SSSSS"     # cancelled 8, clear ADA BEA
+
+## The whistle code
+| Pattern | Signal |
+|-|-|
+| `LLS` | May I overtake on your starboard side? |
+| `LLSS` | May I overtake on your port side? |
+| `LSLS` | Agreement |
+| `SSSSS`, or more | Doubt |
+
+## The protocol
+A datagram holds one command, in at most 512 bytes. A call sign is 1 to 16 capitals and digits.
+
+| Command | Address | Reply |
+|-|-|-|
+| `SIGNAL FROM TO NUMBER PATTERN [REQUEST]` | vessels' | An outcome line, and then the pair's status line |
+| `PAIR A B` | either | The pair's status line |
+| `AGREED [START]` | operators' | `page START`, up to 16 status lines, and then `end`, or `more NEXT` to say that `AGREED NEXT` has more |
+
+- **Numbers.** A vessel gives each new signal a higher NUMBER, from 1 to 2^63 - 1, even after its beacon restarts. The time in milliseconds will do. If no reply comes, it sends the same datagram again.
+- **An agreement** ends with REQUEST, the number of the request that it answers, so that a delayed one can't bind a later request for the other side. `PAIR` shows that number.
+- **A status** is `clear A B`, `requested OVERTAKER OVERTAKEN SIDE REQUEST` or `agreed OVERTAKER OVERTAKEN SIDE REQUEST`.
+- **An outcome** is `accepted NUMBER`, `cancelled NUMBER` or `ignored NUMBER REASON`. The reason is `old_number`, `no_pending_request`, `other_request`, `nothing_to_cancel` or `station_full`.
+- **A mistake** gets `error REASON`, which is `bad_arguments`, `bad_call_sign`, `same_vessel`, `bad_number`, `not_blasts`, `unknown_pattern` or `wrong_address`.
+
+Each signal logs a line of JSON, whose `msg` is `accepted`, `ignored` or `cancelled`, with the pair's status `before` and `after`. A mistake logs `rejected`.
+
+## What's proved
+These hold for any signals in any order, within one run of the server:
+- An overtake is agreed only if one vessel requested that side, and the other agreed to that very request.
+- A request becomes the pending one, and the other vessel's agreement to it binds it, unless the signal's number is old or there's no room for a new pair. Any other agreement is ignored.
+- A doubt from either vessel leaves the pair clear, unless that doubt or a later one from the same vessel was already heard.
+- A copy of an earlier signal changes nothing, whatever came in between.
+- A signal changes no other pair, and the station never holds more pairs than its limit.
+- The decoder takes just the patterns above, each as its one signal, and gives an error for the rest.
+- A page lists every agreed overtake in its run of pairs, and nothing that isn't agreed.
+- No index, sum or range check in the program's own code can fail. That doesn't cover the libraries.
+
+## What's only tested
+Parsing commands, wording replies and log lines, keeping the two addresses apart, passing requests to the owner task, and reading a list over several pages. The tests include a slow model of the rules, simulated runs that lose, duplicate and reorder datagrams, and the built server with a million pairs.
+
+## The source
+In src/, whistle.stet decodes patterns, pair.stet has the rules for one pair, and station.stet holds all the pairs. owner.stet is the task that keeps the station, server.stet serves the sockets, and protocol.stet reads and writes the datagrams.

@@ -11,13 +11,12 @@ import net
 import serving
 import tasks
 import ./server
-
-type PairCount = Size where it >= 1
+import ./station { PairLimit }
 
 data Options is cli.Cli {
   listen: net.Address,               // where vessels send their signals
   operators: net.Address,            // where operators ask which overtakes are agreed
-  max_pairs: PairCount = 1_000_000,  // how many pairs of vessels to keep
+  max_pairs: PairLimit = 1_000_000,  // how many pairs of vessels to keep
 }
 
 fn main() -> u8 {

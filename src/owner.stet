@@ -3,12 +3,12 @@ import logging
 import server/mailbox
 import ./pair { Message, Outcome, Status }
 import ./protocol { Request }
-import ./station { Station }
+import ./station { PairLimit, Station }
 
 pub shared port Owner = mailbox.Mailbox<Request, Text>
 
 // Answers requests in order of arrival, until it's canceled.
-pub fn run(max_pairs: Size) {
+pub fn run(max_pairs: PairLimit) {
   var station = Station(max_pairs)
   mailbox.serve(Owner, request => answer(edit station, request))
 }

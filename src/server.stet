@@ -5,9 +5,10 @@ import tasks
 import server/mailbox
 import ./owner { Owner }
 import ./protocol { Caller, Mistake }
+import ./station { PairLimit }
 
 // Serves until it's canceled or a socket fails.
-pub fn run(vessels: net.Socket, operators: net.Socket, max_pairs: Size) {
+pub fn run(vessels: net.Socket, operators: net.Socket, max_pairs: PairLimit) {
   with Owner = mailbox.new() {
     _ = tasks.race(
       () => serve_socket(vessels, :vessel),

@@ -8,10 +8,12 @@ fn key_of(a: CallSign, b: CallSign) -> PairKey {
   if a < b { (a, b) } else { (b, a) }
 }
 
+pub type PairLimit = Int where it >= 1
+
 // A pair is never removed, even once it's clear. Its numbers are what stops a late copy of an old
 // request and its agreement from counting again.
 pub type Station {
-  max_pairs: Size,
+  max_pairs: PairLimit,
   pairs: Map<PairKey, Pair> = Map(),
   heard: ProofOnly<List<Message>> = proof_only([]),  // all but those that found the station full
 }
@@ -60,7 +62,7 @@ spec fn was_agreed_to(heard: [Message], overtake: Overtake) -> Bool {
   }
 }
 
-pub fn Station.new(max_pairs: Size) -> Station { Station { max_pairs } }
+pub fn Station.new(max_pairs: PairLimit) -> Station { Station { max_pairs } }
 
 pub fn Station.status(self, a: CallSign, b: CallSign) -> Status {
   @pairs.get(key_of(a, b))?.status else :clear

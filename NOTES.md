@@ -22,5 +22,6 @@
 - A doubt may end with a request's number, which makes no difference. A request may not.
 - A pair is never forgotten, even once it's clear. A full station ignores new pairs until it's restarted, logs a warning for each, and still serves the pairs that it has.
 - Overtakes are listed in the order that their pairs were first heard. One that stays agreed while the pages are read is on exactly one page.
-- A datagram that's too long, or doesn't begin with a command, gets no reply and isn't logged.
+- A datagram that doesn't begin with a command gets no reply, and isn't logged.
+- A datagram that's too long gets no reply either. It logs a warning, at most once an hour for the whole server, which doesn't say who sent it.
 - If the log goes to a pipe that isn't read in time, lines are dropped and counted, and the station carries on.

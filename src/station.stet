@@ -37,6 +37,15 @@ pub type Station {
       == (@pairs.get(key_of(message.from, message.to)) is some(pair) and not pair.is_new(message))
   }
 
+  // No pair is removed or moved, since an operator may be between two pages of the list.
+  claim every method { @keeps_places_of(old self) }
+
+  claim every method { @max_pairs == old @max_pairs }
+
+spec fn Station.keeps_places_of(self, earlier: Station) -> Bool {
+  earlier.pairs.keys().is_prefix_of(@pairs.keys())
+}
+
 spec fn is_outdated(heard: [Message], message: Message) -> Bool {
   any earlier in heard { outdates(earlier, message) }
 }
@@ -62,7 +71,11 @@ spec fn was_agreed_to(heard: [Message], overtake: Overtake) -> Bool {
   }
 }
 
-pub fn Station.new(max_pairs: PairLimit) -> Station { Station { max_pairs } }
+pub fn Station.new(max_pairs: PairLimit) -> Station {
+  claim result.max_pairs == max_pairs and result.pairs.is_empty() and result.heard == []
+
+  Station { max_pairs }
+}
 
 pub fn Station.status(self, a: CallSign, b: CallSign) -> Status {
   @pairs.get(key_of(a, b))?.status else :clear
@@ -114,6 +127,15 @@ pub fn Station.hear(edit self, message: Message) -> Outcome {
       or (b, a) == (message.from, message.to)
       or @status(a, b) == (old self).status(a, b)
   }
+
+  // A new pair goes at the end of the list, and no other is added.
+  spec pair_key = key_of(message.from, message.to)
+  claim @pairs.keys()
+    == if (old @pairs).has(pair_key) or result == :ignored(:station_full) {
+      (old @pairs).keys()
+    } else {
+      (old @pairs).keys() + [pair_key]
+    }
 
   key = key_of(message.from, message.to)
   if @pairs.size >= @max_pairs and not @pairs.has(key) { return :ignored(:station_full) }

@@ -42,6 +42,21 @@ test "a change between two pages doesn't hide or repeat another overtake" {
   expect station.agreed(99, 2) == Page { overtakes: [], next: none }
 }
 
+test "a pair keeps its place in the list, whatever it signals between two pages" {
+  names: List<CallSign> = ["E", "D", "C", "B"]
+  var station = Station(10)
+  for name in names { station.agree(name, "Z") }
+  first = station.agreed(0, 2)
+
+  changed = each(names)
+  _ = station.hear(message(changed, "Z", 2, each(:request(:starboard), :agreement(1), :doubt)))
+  _ = station.hear(message(changed, "Z", 3, :request(:port)))
+  _ = station.hear(message("Z", changed, 2, :agreement(3)))
+
+  second = station.agreed(first.next else panic("there's a second page"), 2)
+  expect first.overtakers() + second.overtakers() == names
+}
+
 // A slow model, which keeps every datagram and works a status out by looking back through them.
 
 fn counts(earlier: [Message], next: Message) -> Bool {

@@ -146,6 +146,11 @@ pub fn Station.hear(edit self, message: Message) -> Outcome {
 // `next` is where the following page starts, unless this one is the last.
 pub data Page { overtakes: List<Overtake>, next: Size? }
 
+// The position of the overtake's pair in the list, or -1 if that pair was never heard.
+spec fn Station.place_of(self, overtake: Overtake) -> Int {
+  @pairs.position(key_of(overtake.overtaker, overtake.overtaken)) else -1
+}
+
 // Lists agreed overtakes, from the pair at position `start`. A pair keeps its position for good, so
 // an overtake that stays agreed while the pages are read is on exactly one of them.
 pub fn Station.agreed(self, start: Size, page_size: Size) -> Page {
@@ -164,6 +169,18 @@ pub fn Station.agreed(self, start: Size, page_size: Size) -> Page {
     @status(overtake.overtaker, overtake.overtaken) == :agreed(overtake)
   }
 
+  // None is there twice, and none is from outside the run.
+  claim every overtake in result.overtakes {
+    result.overtakes.count_of(overtake) == 1 and start <= @place_of(overtake) < end
+  }
+
+  // They're in the order of their pairs, and only the last page is short.
+  claim every i in 1..result.overtakes.size {
+    @place_of(result.overtakes[i - 1]) < @place_of(result.overtakes[i])
+  }
+
+  claim if result.next is not none { result.overtakes.size == page_size }
+
   var overtakes = List<Overtake>()
   for position in start..@pairs.size {
     :agreed(overtake) = @pairs.value_at(position).status else continue
@@ -172,4 +189,36 @@ pub fn Station.agreed(self, start: Size, page_size: Size) -> Page {
   }
 
   Page { overtakes, next: none }
+}
+
+// An operator reads `pages` in turn from the start, each from the station as it is by then. An
+// overtake that stays agreed all the while is listed exactly once, unless its page is still to
+// come.
+pub proof fn is_listed_once(
+  stations: [Station],
+  pages: [Page],
+  page_size: Size,
+  overtake: Overtake,
+) {
+  require page_size > 0, stations.size == pages.size, pages.size > 0
+  require pages[0] == stations[0].agreed(0, page_size)
+  require every i in 1..pages.size {
+    stations[i].keeps_places_of(stations[i - 1])
+      and pages[i - 1].next is some(start)
+      and pages[i] == stations[i].agreed(start, page_size)
+  }
+
+  require every station in stations {
+    station.status(overtake.overtaker, overtake.overtaken) == :agreed(overtake)
+  }
+
+  spec place = stations[0].place_of(overtake)
+  spec last = pages.size - 1
+  claim stations[last].place_of(overtake) == place
+  claim pages.sum(page => page.overtakes.count_of(overtake))
+    == if pages[last].next is some(next) and place >= next { 0 } else { 1 }
+
+  if last > 0 {
+    is_listed_once(stations[..last], pages[..last], page_size, overtake)
+  }
 }

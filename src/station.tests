@@ -57,6 +57,25 @@ test "a pair keeps its place in the list, whatever it signals between two pages"
   expect first.overtakers() + second.overtakers() == names
 }
 
+test "a page has just the agreed overtakes of its own run of pairs" {
+  var station = Station(10)
+  for name in ["E", "D", "C", "B", "A"] { station.agree(name, "Z") }
+  _ = station.hear(message("D", "Z", 2, :doubt))
+  _ = station.hear(message("B", "Z", 2, :request(:port)))
+
+  (start, page_size, overtakers, next): (Size, Size, Str, Size?) = each(
+    (0, 1, "E", 2),
+    (0, 2, "E C", 4),
+    (0, 3, "E C A", none),
+    (1, 1, "C", 4),
+    (2, 2, "C A", none),
+    (3, 1, "A", none),
+    (5, 1, "", none),
+  )
+  page = station.agreed(start, page_size)
+  expect page.overtakers().join(" ") == overtakers and page.next == next
+}
+
 // A slow model, which keeps every datagram and works a status out by looking back through them.
 
 fn counts(earlier: [Message], next: Message) -> Bool {

@@ -31,9 +31,50 @@ pub type Mistake =
   | unknown_pattern
   | wrong_address
 
+pub spec fn words_of(datagram: [u8]) -> List<List<u8>> { datagram.utf8_lossy().word_list() }
+
+// The commands, as README.md gives them.
+pub spec fn spells(words: [List<u8>], request: Request) -> Bool {
+  match request {
+    :signal(message) => 5 <= words.size <= 6
+      and words[0] == "SIGNAL"
+      and words[1] == message.from
+      and words[2] == message.to
+      and spells_number(words[3], message.number)
+      and match message.intent {
+        :request(:starboard) => words[4] == "LLS" and words.size == 5
+        :request(:port) => words[4] == "LLSS" and words.size == 5
+        :agreement(answered) =>
+          words[4] == "LSLS" and words.size == 6 and spells_number(words[5], answered)
+        :doubt => words[4].size >= 5
+          and (every blast in words[4] { blast == 'S' })
+          and (words.size == 5 or words[5].parse_digits(10) is some(answered) and answered >= 1)
+      }
+    :pair(a, b) =>
+      words.size == 3 and words[0] == "PAIR" and words[1] == a and words[2] == b and a != b
+    :agreed(start) => 1 <= words.size <= 2
+      and words[0] == "AGREED"
+      and if words.size == 1 { start == 0 } else { spells_number(words[1], start) }
+  }
+}
+
+spec fn spells_number(word: [u8], number: Int) -> Bool { word.parse_digits(10) == number }
+
 // Returns none if the datagram doesn't begin with a command. Those get no reply, since two servers
 // that answered each other's errors would never stop.
 pub fn parse(datagram: [u8]) -> Request? fails Mistake {
+  spec words = words_of(datagram)
+
+  // It reads the request that the datagram spells, and never turns one away.
+  claim if succeeds and result is some(request) { spells(words, request) }
+  claim every request: Request {
+    if spells(words, request) { succeeds and result == request }
+  }
+
+  // Anything else that begins with a command is a mistake.
+  claim (succeeds and result is none)
+    == not (words.size > 0 and (words[0] == "SIGNAL" or words[0] == "PAIR" or words[0] == "AGREED"))
+
   match datagram.utf8_lossy().words().list() {
     ["SIGNAL", from, to, number, pattern] => :signal(parse_message(from, to, number, pattern, none))
     ["SIGNAL", from, to, number, pattern, request] => {

@@ -2,7 +2,7 @@
 import logging
 import server/mailbox
 import ./pair { Message, Outcome, Status }
-import ./protocol { Request }
+import ./protocol { Request, spelled_outcome, spelled_page, spelled_status }
 import ./station { PairLimit, Station }
 
 pub shared port Owner = mailbox.Mailbox<Request, Text>
@@ -14,6 +14,26 @@ pub fn run(max_pairs: PairLimit) {
 }
 
 fn answer(edit station: Station, request: Request) -> Text {
+  // The station hears the request's signal once, and nothing else changes it.
+  claim Station.hear.calls.size == if request is :signal(_) { 1 } else { 0 }
+  claim before Station.hear(hearer, heard) {
+    request == :signal(heard) and identical(hearer, old station)
+  }
+
+  claim if request is not :signal(_) { identical(station, old station) }
+
+  // The reply says what the station now holds.
+  claim match request {
+    :signal(message) => any Station.hear(hearer, _) returned outcome {
+      identical(station, hearer)
+        and result
+          == spelled_outcome(message.number, outcome)
+            + spelled_status(message.from, message.to, station.status(message.from, message.to))
+    }
+    :pair(a, b) => result == spelled_status(a, b, station.status(a, b))
+    :agreed(start) => result == spelled_page(start, station.agreed(start, 16))
+  }
+
   match request {
     :signal(message) => {
       before = station.status(message.from, message.to)

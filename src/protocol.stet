@@ -129,9 +129,53 @@ fn parse_position(word: Str) -> Size fails Mistake {
   Size.of(digits) else fail :bad_number
 }
 
+// The replies, as README.md gives them. These are kept apart from the code that writes them.
+
+pub spec fn spelled_outcome(number: Number, outcome: Outcome) -> [u8] {
+  match outcome {
+    :accepted => "accepted " + signed_decimal(number) + "\n"
+    :cancelled => "cancelled " + signed_decimal(number) + "\n"
+    :ignored(reason) => "ignored " + signed_decimal(number) + " " + reason.name + "\n"
+  }
+}
+
+pub spec fn spelled_status(a: CallSign, b: CallSign, status: Status) -> [u8] {
+  match status {
+    :clear => "clear " + a + " " + b + "\n"
+    :requested(overtake) => "requested " + spelled_overtake(overtake) + "\n"
+    :agreed(overtake) => "agreed " + spelled_overtake(overtake) + "\n"
+  }
+}
+
+pub spec fn spelled_page(start: Size, page: Page) -> [u8] {
+  ending = if page.next is some(next) { "more " + signed_decimal(next) + "\n" } else { "end\n" }
+  "page " + signed_decimal(start) + "\n" + spelled_list(page.overtakes) + ending
+}
+
+spec fn spelled_list(overtakes: [Overtake]) -> [u8] {
+  overtakes.flat_map(overtake => "agreed " + spelled_overtake(overtake) + "\n")
+}
+
+spec fn spelled_overtake(overtake: Overtake) -> [u8] {
+  side = match overtake.side {
+    :starboard => "starboard"
+    :port => "port"
+  }
+
+  overtake.overtaker
+    + " "
+    + overtake.overtaken
+    + " "
+    + side
+    + " "
+    + signed_decimal(overtake.request)
+}
+
 pub fn error_line(mistake: Mistake) -> Text { "error {mistake.name}\n" }
 
 pub fn outcome_line(number: Number, outcome: Outcome) -> Text {
+  claim result == spelled_outcome(number, outcome)
+
   match outcome {
     :accepted => "accepted {number}\n"
     :cancelled => "cancelled {number}\n"
@@ -140,6 +184,8 @@ pub fn outcome_line(number: Number, outcome: Outcome) -> Text {
 }
 
 pub fn status_line(a: CallSign, b: CallSign, status: Status) -> Text {
+  claim result == spelled_status(a, b, status)
+
   if status is :clear { "clear {a} {b}\n" } else { "{status_text(status)}\n" }
 }
 
@@ -153,6 +199,8 @@ pub fn status_text(status: Status) -> Text {
 
 // The first line lets an operator tell this page from a late copy of another.
 pub fn page_lines(start: Size, page: Page) -> Text {
+  claim result == spelled_page(start, page)
+
   var lines = "page {start}\n"
   for overtake in page.overtakes { lines.add("{status_text(:agreed(overtake))}\n") }
   lines.add(if page.next is some(next) { "more {next}\n" } else { "end\n" })
@@ -161,4 +209,16 @@ pub fn page_lines(start: Size, page: Page) -> Text {
 
 fn describe(overtake: Overtake) -> Text {
   "{overtake.overtaker} {overtake.overtaken} {overtake.side.name} {overtake.request}"
+}
+
+// Whoever splits a status line into words gets the vessels, the side and the request, each whole
+// and in its place. So no call sign can make one overtake read as another.
+pub proof fn overtake_reads_back(overtake: Overtake) {
+  claim spelled_overtake(overtake).word_list() is [overtaker, overtaken, side, request]
+    and overtaker == overtake.overtaker
+    and overtaken == overtake.overtaken
+    and side == overtake.side.name
+    and spells_number(request, overtake.request)
+
+  number_reads_back(overtake.request, 0)
 }

@@ -10,8 +10,16 @@ import logging
 import net
 import serving
 import tasks
+import server/mailbox
+import ./owner
 import ./server
 import ./station { PairLimit }
+
+// The claims on these functions cover every signal and reply, since there's no way around them.
+claim never uses station.Station.hear except [owner.answer]
+claim never uses owner.answer except [owner.run]
+claim never uses mailbox.call except [server.answer]
+claim never uses Udp except [net.listen_udp, server.serve_socket]
 
 data Options is cli.Cli {
   listen: net.Address,               // where vessels send their signals

@@ -9,8 +9,17 @@ pub shared port Owner = mailbox.Mailbox<Request, Text>
 
 // Answers requests in order of arrival, until it's canceled.
 pub fn run(max_pairs: PairLimit) {
+  claim before Station.new(limit) { limit == max_pairs }
+  claim Station.new.calls.size <= 1
+
   var station = Station(max_pairs)
-  mailbox.serve(Owner, request => answer(edit station, request))
+  mailbox.serve(Owner, request => {
+    claim answer.calls.size == 1
+    claim before answer(held, asked) { asked == request and identical(held, old station) }
+    claim any answer(held, _) returned reply { result == reply and identical(station, held) }
+
+    answer(edit station, request)
+  })
 }
 
 fn answer(edit station: Station, request: Request) -> Text {

@@ -4,11 +4,14 @@ import net
 import tasks
 import server/mailbox
 import ./owner { Owner }
-import ./protocol { Caller, Mistake }
+import ./protocol { Caller, Mistake, Request, spells, words_of }
 import ./station { PairLimit }
 
 // Serves until it's canceled or a socket fails.
 pub fn run(vessels: net.Socket, operators: net.Socket, max_pairs: PairLimit) {
+  claim owner.run.calls.size <= 1
+  claim before owner.run(limit) { limit == max_pairs }
+
   with Owner = mailbox.new() {
     _ = tasks.race(
       () => serve_socket(vessels, :vessel),
@@ -20,6 +23,21 @@ pub fn run(vessels: net.Socket, operators: net.Socket, max_pairs: PairLimit) {
 
 // Takes one datagram at a time, so a flood waits in the socket's buffer and not in our memory.
 fn serve_socket(socket: net.Socket, caller: Caller) {
+  // Each datagram that arrives is answered by itself, and the reply goes to its sender.
+  claim before Udp.receive(_, buffer, _) { buffer.is_empty() }
+  claim after Udp.receive(_, _, _) returned :ok(_, _) { answer called }
+  claim after answer(_, _) returned some(_) { Udp.reply called }
+  claim before answer(asker, datagram) {
+    asker == caller and last Udp.receive(_, received, _) returned :ok(_, _) and received == datagram
+  }
+
+  claim before Udp.reply(_, to, bytes) {
+    last answer returned some(reply)
+      and bytes == reply
+      and last Udp.receive returned :ok(_, sender)
+      and to == sender
+  }
+
   loop {
     var datagram = List<u8>()
     match Udp.receive(socket, edit datagram, protocol.max_request_size) {
@@ -33,7 +51,31 @@ fn serve_socket(socket: net.Socket, caller: Caller) {
   }
 }
 
+spec fn is_at_right_address(caller: Caller, request: Request) -> Bool {
+  match request {
+    :signal(_) => caller == :vessel
+    :pair(_, _) => true
+    :agreed(_) => caller == :operator
+  }
+}
+
 fn answer(caller: Caller, datagram: [u8]) -> Text? {
+  spec words = words_of(datagram)
+
+  // The owner is asked just what the datagram spells, once, and only from the right address.
+  claim before mailbox.call<Request, Text>(request: asked) {
+    spells(words, asked) and is_at_right_address(caller, asked)
+  }
+
+  claim mailbox.call.calls.size <= 1
+  claim every request: Request {
+    if spells(words, request) and is_at_right_address(caller, request) { mailbox.call called }
+  }
+
+  // Its reply is passed on as it is. Any other is an error.
+  claim every mailbox.call<Request, Text>(_, _, _) returned reply { result == reply }
+  claim if result is some(reply) { mailbox.call returned _ or reply.starts_with("error ") }
+
   request = try (protocol.parse(datagram) catch mistake { return reject(datagram, mistake) })
   if not protocol.may_ask(caller, request) { return reject(datagram, :wrong_address) }
 

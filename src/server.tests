@@ -17,30 +17,88 @@ shared type Sightings {
   consented: Set<Text> = Set(),  // by the vessel to be overtaken
   reported: Set<Text> = Set(),   // as agreed, in a reply or in the log
   changes: List<Text> = [],      // the sender and number of each datagram that changed a pair
+
+  doubts: Set<(Text, Int)> = Set(),             // the sender and number of each that was sent
+  last_doubt: Map<(Text, Text), Int> = Map(),   // the highest that arrived, by sender and receiver
+  last_signal: Map<(Text, Text), Int> = Map(),  // the same, of any signal
+  standing: Map<(Text, Text), Text> = Map(),    // each pair's latest status in the log
+  cancelled: Set<Text> = Set(),                 // the overtakes that a doubt should have ended
+  late_cancels: Int = 0,                        // by a doubt that its sender's next signal overtook
 }
+
+// What the log says of one signal.
+data Entry { from: Text, to: Text, number: Int, before: Text, after: Text }
 
 shared port Witness = Sightings {
   note_request,
   note_consent,
   note_line,
-  note_change,
-  rules_hold,
+  note_doubt,
+  note_entry,
+  binds_only_what_was_requested,
+  counts_nothing_twice,
+  doubts_cancel_for_good,
   agreed_count,
+  cancel_count,
+  late_cancel_count,
 }
 
 fn Sightings.note_request(edit self, overtake: Str) { @requested.add(overtake) }
 fn Sightings.note_consent(edit self, overtake: Str) { @consented.add(overtake) }
-fn Sightings.note_change(edit self, datagram: Str) { @changes.push(datagram) }
+fn Sightings.note_doubt(edit self, from: Str, number: Int) { @doubts.add((from, number)) }
 fn Sightings.agreed_count(self) -> Int { @reported.size }
+fn Sightings.cancel_count(self) -> Int { @cancelled.size }
+fn Sightings.late_cancel_count(self) -> Int { @late_cancels }
 
 fn Sightings.note_line(edit self, line: Str) {
   if line.strip_prefix("agreed ") is some(overtake) { @reported.add(overtake) }
 }
 
-fn Sightings.rules_hold(self) -> Bool {
-  @requested.has_all(@reported)
-    and @consented.has_all(@reported)
-    and Set.of(@changes).size == @changes.size
+// The log tells the witness when a datagram arrived, but only its sender says that it was a doubt.
+fn Sightings.note_entry(edit self, entry: Entry) {
+  @note_line(entry.after)
+  if entry.before != entry.after { @changes.push("{entry.from} {entry.number}") }
+
+  route = (entry.from, entry.to)
+  pair = if entry.from < entry.to { route } else { (entry.to, entry.from) }
+  last_signal = @last_signal.get(route) else 0
+  if @doubts.has((entry.from, entry.number)) and entry.number > (@last_doubt.get(route) else 0) {
+    @last_doubt[route] = entry.number
+    if overtake_in(@standing.get(pair) else "clear") is some(overtake) {
+      @cancelled.add(overtake)
+      if entry.number < last_signal { @late_cancels += 1 }
+    }
+  }
+
+  @last_signal[route] = max(last_signal, entry.number)
+  @standing[pair] = entry.after
+}
+
+fn overtake_in(status: Str) -> Text? { try status.cut(' ').1 }
+
+fn Sightings.binds_only_what_was_requested(self) -> Bool {
+  @requested.has_all(@reported) and @consented.has_all(@reported)
+}
+
+fn Sightings.counts_nothing_twice(self) -> Bool { Set.of(@changes).size == @changes.size }
+
+fn Sightings.doubts_cancel_for_good(self) -> Bool {
+  not @standing.any(
+    (_, status) => overtake_in(status) is some(overtake) and @cancelled.has(overtake)
+  )
+}
+
+// Each rule has an `always` of its own, so that a failure says which one broke.
+fn watch(work: fn()) {
+  always(
+    () => Witness.binds_only_what_was_requested(),
+    () => {
+      always(
+        () => Witness.counts_nothing_twice(),
+        () => { always(() => Witness.doubts_cancel_for_good(), work) },
+      )
+    },
+  )
 }
 
 data WitnessedLog {}
@@ -50,10 +108,13 @@ WitnessedLog is Log {
   fn line(self, _line: LogLine) {}
 
   fn record(self, record: system.LogRecord) {
-    Witness.note_line(field(record, "after"))
-    if field(record, "before") != field(record, "after") {
-      Witness.note_change("{field(record, "from")} {field(record, "number")}")
-    }
+    Witness.note_entry(Entry {
+      from: field(record, "from"),
+      to: field(record, "to"),
+      number: field(record, "number").to_int() else panic("a signal has a number"),
+      before: field(record, "before"),
+      after: field(record, "after"),
+    })
   }
 }
 
@@ -95,6 +156,7 @@ fn run_vessel(socket: net.Socket, name: Str, seed: Int, turns: Int) {
       Witness.note_consent("{overtaker} {name} {side} {request}")
       _ = exchange(socket, "SIGNAL {name} {overtaker} {number} LSLS {request}")
     } else if dice.below(5) == 0 {
+      Witness.note_doubt(name, number)
       _ = exchange(socket, "SIGNAL {name} {other} {number} SSSSS")
     } else {
       (side, pattern) = if dice.below(2) == 0 { ("starboard", "LLS") } else { ("port", "LLSS") }
@@ -119,11 +181,11 @@ type Channel {
   desk: net.Socket,
 }
 
-fn lossy_channel() -> Channel {
+fn lossy_channel(max_delay_ms: Int = 150) -> Channel {
   Network.set_faults(fake_net.Faults {
     losses_per_1000: 150,
     duplicates_per_1000: 300,
-    max_datagram_delay_ms: 150,
+    max_datagram_delay_ms: max_delay_ms,
   })
 
   Channel {
@@ -149,14 +211,21 @@ fn Channel.play(self, seed: Int, turns: Int) {
 
 with fake_net, Witness = Sightings {}
 
-test "on a lossy network, only a requested side is ever agreed, and no datagram counts twice" {
+test "on a lossy network, the rules always hold" {
   channel = lossy_channel()
-  always(() => Witness.rules_hold(), () => simulate(() => channel.play(Sim.below(1000), turns: 4)))
+  watch(() => simulate(() => channel.play(Sim.below(1000), turns: 4)))
 }
 
 // An outage can rightly stop every agreement, so the test above can't expect any.
-test "the same holds in long runs, in which vessels do reach agreements" {
+test "they hold in long runs, in which vessels do reach agreements and cancel them" {
   channel = lossy_channel()
-  always(() => Witness.rules_hold(), () => channel.play(each(0..50), turns: 40))
-  expect Witness.agreed_count() > 0
+  watch(() => channel.play(each(0..50), turns: 40))
+  expect Witness.agreed_count() > 0 and Witness.cancel_count() > 0
+}
+
+// A vessel's signals are at least 400 ms apart, so it takes a longer delay to reorder them.
+test "they hold on a network so slow that a doubt arrives after its sender's next signal" {
+  channel = lossy_channel(max_delay_ms: 3000)
+  watch(() => channel.play(each(0..5), turns: 200))
+  expect Witness.agreed_count() > 0 and Witness.late_cancel_count() > 0
 }

@@ -1,5 +1,6 @@
-// Three vessels and an operator use the server at once, over a network that loses, duplicates and
-// reorders datagrams. A witness sees what they send and are told, and what the station logs.
+// Three vessels, a convoy and an operator use the server at once, over a network that loses,
+// duplicates and reorders datagrams. A witness sees what they send and are told, and what the
+// station logs.
 import fake_net
 import fake_net { Network }
 import random
@@ -24,6 +25,13 @@ shared type Sightings {
   standing: Map<(Text, Text), Text> = Map(),    // each pair's latest status in the log
   cancelled: Set<Text> = Set(),                 // the overtakes that a doubt should have ended
   late_cancels: Int = 0,                        // by a doubt that its sender's next signal overtook
+
+  // Since the operator began to read the list.
+  always_agreed: Set<Text> = Set(),
+  ever_agreed: Set<Text> = Set(),
+
+  misread: Set<Text> = Set(),  // the overtakes that a list left out, repeated or made up
+  longest_list: Int = 0,
 }
 
 // What the log says of one signal.
@@ -35,20 +43,29 @@ shared port Witness = Sightings {
   note_line,
   note_doubt,
   note_entry,
+  begin_list,
+  end_list,
   binds_only_what_was_requested,
   counts_nothing_twice,
   doubts_cancel_for_good,
+  lists_are_right,
   agreed_count,
   cancel_count,
   late_cancel_count,
+  longest_list_size,
 }
 
 fn Sightings.note_request(edit self, overtake: Str) { @requested.add(overtake) }
 fn Sightings.note_consent(edit self, overtake: Str) { @consented.add(overtake) }
 fn Sightings.note_doubt(edit self, from: Str, number: Int) { @doubts.add((from, number)) }
-fn Sightings.agreed_count(self) -> Int { @reported.size }
 fn Sightings.cancel_count(self) -> Int { @cancelled.size }
 fn Sightings.late_cancel_count(self) -> Int { @late_cancels }
+fn Sightings.longest_list_size(self) -> Int { @longest_list }
+
+// This leaves out the convoy.
+fn Sightings.agreed_count(self) -> Int {
+  @reported.count(overtake => call_signs.any(name => overtake.starts_with(name)))
+}
 
 fn Sightings.note_line(edit self, line: Str) {
   if line.strip_prefix("agreed ") is some(overtake) { @reported.add(overtake) }
@@ -72,6 +89,28 @@ fn Sightings.note_entry(edit self, entry: Entry) {
 
   @last_signal[route] = max(last_signal, entry.number)
   @standing[pair] = entry.after
+
+  agreed = @agreed_now()
+  @always_agreed = @always_agreed.intersection(agreed)
+  @ever_agreed.add_all(agreed)
+}
+
+fn Sightings.agreed_now(self) -> Set<Text> {
+  Set.of(@standing.filter_map((_, status) => status.strip_prefix("agreed ").map(rest => copy rest)))
+}
+
+fn Sightings.begin_list(edit self) {
+  @always_agreed = @agreed_now()
+  @ever_agreed = @agreed_now()
+}
+
+// An overtake that was agreed for only a part of the time may be listed or not.
+fn Sightings.end_list(edit self, listed: [Text]) {
+  @misread.extend(
+    @always_agreed.keys().filter(overtake => listed.count(each => each == overtake) != 1)
+  )
+  @misread.extend(listed.filter(overtake => not @ever_agreed.has(overtake)))
+  @longest_list = max(@longest_list, listed.size)
 }
 
 fn overtake_in(status: Str) -> Text? { try status.cut(' ').1 }
@@ -88,18 +127,22 @@ fn Sightings.doubts_cancel_for_good(self) -> Bool {
   )
 }
 
+fn Sightings.lists_are_right(self) -> Bool { @misread.is_empty() }
+
 // Each rule has an `always` of its own, so that a failure says which one broke.
 fn watch(work: fn()) {
+  watch_agreements(() => watch_doubts(() => watch_lists(work)))
+}
+
+fn watch_agreements(work: fn()) {
   always(
     () => Witness.binds_only_what_was_requested(),
-    () => {
-      always(
-        () => Witness.counts_nothing_twice(),
-        () => { always(() => Witness.doubts_cancel_for_good(), work) },
-      )
-    },
+    () => always(() => Witness.counts_nothing_twice(), work),
   )
 }
+
+fn watch_doubts(work: fn()) { always(() => Witness.doubts_cancel_for_good(), work) }
+fn watch_lists(work: fn()) { always(() => Witness.lists_are_right(), work) }
 
 data WitnessedLog {}
 
@@ -167,9 +210,50 @@ fn run_vessel(socket: net.Socket, name: Str, seed: Int, turns: Int) {
   }
 }
 
-fn run_operator(socket: net.Socket, turns: Int) {
+// Other vessels agree once and stay agreed, until the list takes more than one page.
+fn run_convoy(socket: net.Socket, size: Int) {
+  for n in 0..size {
+    Witness.note_request("A{n} B{n} port 1")
+    _ = exchange(socket, "SIGNAL A{n} B{n} 1 LLSS")
+    Witness.note_consent("A{n} B{n} port 1")
+    _ = exchange(socket, "SIGNAL B{n} A{n} 1 LSLS 1")
+  }
+}
+
+// Asks for a page until it comes, and returns its lines after the first.
+fn read_page(socket: net.Socket, start: Str) -> List<Text>? {
+  for _ in 0..10 {
+    _ = Udp.write(socket, "AGREED {start}")
+    var bytes = List<u8>()
+    _ = tasks.limit_waits(500ms, () => Udp.receive(socket, edit bytes, 1200))
+    lines: List<Text> = bytes.utf8_lossy().lines().map(line => copy line)
+    for line in lines { Witness.note_line(line) }
+    if lines.first() == "page {start}" { return copy lines[1..] }
+  }
+
+  none
+}
+
+// Each list is read on a new socket, so that no page of it was written before it was begun.
+fn read_list() -> List<Text>? {
+  :ok(socket) = Udp.connect(host, operator_port) else return none
+  var listed = List<Text>(), start: Text = "0"
+  loop {
+    for line in try read_page(socket, start) {
+      match line.cut(' ') {
+        ("agreed", some(overtake)) => listed.push(overtake)
+        ("more", some(next)) => start = next
+        ("end", none) => return listed
+        else => panic("a page has no such line as {line}")
+      }
+    }
+  }
+}
+
+fn run_operator(turns: Int) {
   for _ in 0..turns {
-    _ = exchange(socket, "AGREED")
+    Witness.begin_list()
+    if read_list() is some(listed) { Witness.end_list(listed) }
     sim.sleep(300ms)
   }
 }
@@ -178,7 +262,7 @@ type Channel {
   vessels: net.Socket,
   operators: net.Socket,
   beacons: List<net.Socket>,
-  desk: net.Socket,
+  convoy: net.Socket,
 }
 
 fn lossy_channel(max_delay_ms: Int = 150) -> Channel {
@@ -192,20 +276,24 @@ fn lossy_channel(max_delay_ms: Int = 150) -> Channel {
     vessels: net.listen_udp(host, vessel_port),
     operators: net.listen_udp(host, operator_port),
     beacons: call_signs.map(_ => connect(vessel_port)),
-    desk: connect(operator_port),
+    convoy: connect(vessel_port),
   }
 }
 
-fn Channel.run_clients(self, seed: Int, turns: Int) {
+fn Channel.run_clients(self, seed: Int, turns: Int, convoy_size: Int) {
   _ = tasks.all(
     () => tasks.map_index(3, i => run_vessel(@beacons[i], call_signs[i], seed * 3 + i, turns)),
-    () => run_operator(@desk, turns),
+    () => run_convoy(@convoy, convoy_size),
+    () => run_operator(turns),
   )
 }
 
-fn Channel.play(self, seed: Int, turns: Int) {
+fn Channel.play(self, seed: Int, turns: Int, convoy_size: Int = 0) {
   with Log = WitnessedLog {} {
-    tasks.cancel_when(() => @run_clients(seed, turns), () => run(@vessels, @operators, 100))
+    tasks.cancel_when(
+      () => @run_clients(seed, turns, convoy_size),
+      () => run(@vessels, @operators, 100),
+    )
   }
 }
 
@@ -219,8 +307,9 @@ test "on a lossy network, the rules always hold" {
 // An outage can rightly stop every agreement, so the test above can't expect any.
 test "they hold in long runs, in which vessels do reach agreements and cancel them" {
   channel = lossy_channel()
-  watch(() => channel.play(each(0..50), turns: 40))
+  watch(() => channel.play(each(0..50), turns: 40, convoy_size: 40))
   expect Witness.agreed_count() > 0 and Witness.cancel_count() > 0
+  expect Witness.longest_list_size() > protocol.page_size
 }
 
 // A vessel's signals are at least 400 ms apart, so it takes a longer delay to reorder them.

@@ -41,6 +41,26 @@ test "a number is positive, and fits in 63 bits" {
   expect parse(line) fails :bad_number
 }
 
+// These words come from the names of cases, so renaming one would change the protocol.
+test "reasons and mistakes are worded as README.md gives them" {
+  expect pair.Reason.all.map(reason => outcome_line(7, :ignored(reason))) == [
+    "ignored 7 old_number\n",
+    "ignored 7 no_pending_request\n",
+    "ignored 7 other_request\n",
+    "ignored 7 nothing_to_cancel\n",
+    "ignored 7 station_full\n",
+  ]
+  expect Mistake.all.map(mistake => error_line(mistake)) == [
+    "error bad_arguments\n",
+    "error bad_call_sign\n",
+    "error same_vessel\n",
+    "error bad_number\n",
+    "error not_blasts\n",
+    "error unknown_pattern\n",
+    "error wrong_address\n",
+  ]
+}
+
 test "no reply is taken for a command" (message: Message, outcome: Outcome, mistake: Mistake) {
   expect parse(outcome_line(message.number, outcome)) is none
   expect parse(status_line(message.from, message.to, :clear)) is none

@@ -48,11 +48,22 @@ These hold for any signals in any order, within one run of the server:
 - A copy of an earlier signal changes nothing, whatever came in between.
 - A signal changes no other pair, and the station never holds more pairs than its limit.
 - The decoder takes just the patterns above, each as its one signal, and gives an error for the rest.
-- A page lists every agreed overtake in its run of pairs, and nothing that isn't agreed.
-- No index, sum or range check in the program's own code can fail. That doesn't cover the libraries.
+- A page lists every agreed overtake in its run of pairs, once and in order, and nothing else. Only the last page has fewer than 16.
+- A pair never leaves its place in the list. So an operator who follows `more` to the `end` is shown each overtake that stayed agreed exactly once, whatever is signalled between the pages.
+- A datagram is read as the command that it spells, with its vessels, numbers and signal. A well-formed one is passed to the owner task, once, if it came to the right address. No other is, and there's no other way for the station to hear a signal.
+- The owner's reply gives the outcome, and the vessels, side and request that the station then holds, laid out as above. It's sent unchanged to the datagram's sender.
+- No index, sum or range check in the program's own code can fail.
+
+The proofs stop at the libraries, and at the network. They follow a request into the mailbox, and take it up again where the owner is handed it, and likewise its reply. They don't say that the server keeps serving, or that a datagram arrives. No rule relies on a check at run time.
 
 ## What's only tested
-Parsing commands, wording replies and log lines, keeping the two addresses apart, passing requests to the owner task, and reading a list over several pages. The tests include a slow model of the rules, simulated runs that lose, duplicate and reorder datagrams, and the built server with a million pairs.
+- That the server starts, serves and stops, with its flags, and with each address given to the right callers.
+- That the mailbox gives the owner each request, and each caller its own reply.
+- Which mistake a bad command is given, and the words for reasons and mistakes.
+- The log, including the warning about a datagram that's too long.
+- The limit of 512 bytes, and that a page fits in 1,200.
+
+The tests include a slow model of the rules, and the built server with a million pairs. Simulated runs lose, duplicate and reorder datagrams, and check throughout that only a requested side is agreed, no datagram counts twice, a doubt cancels for good, and the operator's list has all that's agreed and nothing else.
 
 ## The source
 In src/, whistle.stet decodes patterns, pair.stet has the rules for one pair, and station.stet holds all the pairs. owner.stet is the task that keeps the station, server.stet serves the sockets, and protocol.stet reads and writes the datagrams.

@@ -18,8 +18,13 @@ import ./station { PairLimit }
 // The claims on these functions cover every signal and reply, since there's no way around them.
 claim never uses station.Station.hear except [owner.answer]
 claim never uses owner.answer except [owner.run]
+claim never uses owner.Owner except [server.answer, owner.run]
 claim never uses mailbox.call except [server.answer]
+claim never uses server.answer except [server.serve_socket]
 claim never uses Udp except [net.listen_udp, server.serve_socket]
+
+// A second station would have forgotten every agreement, and every number that was used.
+claim before station.Station.new(_) { station.Station.new never called }
 
 data Options is cli.Cli {
   listen: net.Address,               // where vessels send their signals

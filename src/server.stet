@@ -31,6 +31,11 @@ fn serve_socket(socket: net.Socket, caller: Caller) {
     asker == caller and last Udp.receive(_, received, _) returned :ok(_, _) and received == datagram
   }
 
+  // It's answered only once, even if the reply can't be sent.
+  claim before answer(_, _) {
+    after answer(_, _) returned _ { Udp.receive called }
+  }
+
   claim before Udp.reply(_, to, bytes) {
     last answer returned some(reply)
       and bytes == reply

@@ -58,6 +58,10 @@ pub spec fn spells(words: [List<u8>], request: Request) -> Bool {
   }
 }
 
+pub spec fn begins_with_command(words: [List<u8>]) -> Bool {
+  words.size > 0 and (words[0] == "SIGNAL" or words[0] == "PAIR" or words[0] == "AGREED")
+}
+
 spec fn spells_number(word: [u8], number: Int) -> Bool { word.parse_digits(10) == number }
 
 // Returns none if the datagram doesn't begin with a command. Those get no reply, since two servers
@@ -72,8 +76,7 @@ pub fn parse(datagram: [u8]) -> Request? fails Mistake {
   }
 
   // Anything else that begins with a command is a mistake.
-  claim (succeeds and result is none)
-    == not (words.size > 0 and (words[0] == "SIGNAL" or words[0] == "PAIR" or words[0] == "AGREED"))
+  claim (succeeds and result is none) == not begins_with_command(words)
 
   match datagram.utf8_lossy().words().list() {
     ["SIGNAL", from, to, number, pattern] => :signal(parse_message(from, to, number, pattern, none))

@@ -4,7 +4,7 @@ import net
 import tasks
 import server/mailbox
 import ./owner { Owner }
-import ./protocol { Caller, Mistake, Request, spells, words_of }
+import ./protocol { Caller, Mistake, Request, begins_with_command, spells, words_of }
 import ./station { PairLimit }
 
 // Serves until it's canceled or a socket fails.
@@ -80,6 +80,9 @@ fn answer(caller: Caller, datagram: [u8]) -> Text? {
   // Its reply is passed on as it is. Any other is an error.
   claim every mailbox.call<Request, Text>(_, _, _) returned reply { result == reply }
   claim if result is some(reply) { mailbox.call returned _ or reply.starts_with("error ") }
+
+  // A command gets a reply unless the owner has gone, and nothing else gets one.
+  claim (result is none) == (not begins_with_command(words) or mailbox.call failed)
 
   request = try (protocol.parse(datagram) catch mistake { return reject(datagram, mistake) })
   if not protocol.may_ask(caller, request) { return reject(datagram, :wrong_address) }

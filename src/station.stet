@@ -110,14 +110,18 @@ pub fn Station.hear(edit self, message: Message) -> Outcome {
           side,
           request: message.number,
         })
-      :agreement(request) => if before is :requested(overtake)
-          and overtake.overtaken == message.from
-          and overtake.request == request {
-        result == :accepted and after == :agreed(overtake)
-      } else {
-        result is :ignored(_)
+      :agreement(request) => match before {
+        :requested(overtake) if overtake.overtaken == message.from => {
+          if overtake.request == request {
+            result == :accepted and after == :agreed(overtake)
+          } else {
+            result == :ignored(:other_request)
+          }
+        }
+        else => result == :ignored(:no_pending_request)
       }
-      :doubt => after == :clear and (result == :cancelled) == (before != :clear)
+      :doubt => after == :clear
+        and result == if before == :clear { :ignored(:nothing_to_cancel) } else { :cancelled }
     }
   }
 

@@ -35,6 +35,18 @@ test "a call sign is up to 16 capitals and digits" {
   expect parse(line) fails :bad_call_sign
 }
 
+// The parser's claims take CallSign as it is, so they'd still hold if it refused a letter.
+test "a call sign may have any capital or digit, at any length up to 16, and no other byte" {
+  for byte in 0..256 {
+    for size in 1..=17 {
+      name = List.filled(size, u8(byte))
+      is_accepted = (parse(concat(["PAIR ADA ", name])) is not none) catch _ { false }
+      expect is_accepted
+        == (size <= 16 and "ABCDEFGHIJKLMNOPQRSTUVWXYZ0123456789".bytes.has(name[0]))
+    }
+  }
+}
+
 test "a number is positive, and fits in 63 bits" {
   number = each("0", "-1", "+1", "1.0", "x", "9223372036854775808", "9".repeat(40))
   line = each("SIGNAL ADA BEA {number} LLS", "SIGNAL ADA BEA 1 LSLS {number}")

@@ -21,6 +21,7 @@ claim never uses owner.answer except [owner.run]
 claim never uses owner.Owner except [server.answer, owner.run]
 claim never uses mailbox.call except [server.answer]
 claim never uses server.answer except [server.serve_socket]
+claim never uses server.serve_socket except [server.run]
 claim never uses Udp except [net.listen_udp, server.serve_socket]
 
 // A second station would have forgotten every agreement, and every number that was used.
@@ -37,7 +38,20 @@ fn main() -> u8 {
   with Log = logging.JsonLogger.new() { serve(options) }
 }
 
+spec fn was_opened_at(socket: net.Socket, address: net.Address) -> Bool {
+  any net.listen_udp(host, port) returned opened {
+    opened.id() == socket.id() and host == address.host and port == address.port
+  }
+}
+
 fn serve(options: Options) -> u8 {
+  // Whoever can reach only the vessels' address is never taken for an operator, or the reverse.
+  claim before server.run(for_vessels, for_operators, limit) {
+    was_opened_at(for_vessels, options.listen)
+      and was_opened_at(for_operators, options.operators)
+      and limit == options.max_pairs
+  }
+
   _serving = serving.begin()
   vessels = net.listen_udp(options.listen.host, options.listen.port)
   operators = net.listen_udp(options.operators.host, options.operators.port)

@@ -11,6 +11,9 @@ import ./station { PairLimit }
 pub fn run(vessels: net.Socket, operators: net.Socket, max_pairs: PairLimit) {
   claim owner.run.calls.size <= 1
   claim before owner.run(limit) { limit == max_pairs }
+  claim before serve_socket(socket, caller) {
+    socket.id() == if caller == :vessel { vessels.id() } else { operators.id() }
+  }
 
   with Owner = mailbox.new() {
     _ = tasks.race(

@@ -1,10 +1,15 @@
 # Notes
 
 ## Open questions
-- **Who may speak for a vessel?** The spec has no sign-in, so the station believes the call sign in a datagram. Anyone who can reach the vessels' address can forge a signal, use up a vessel's numbers or fill the station with made-up pairs. Keep it on the beacons' own network.
+- **Should an ignored agreement make an earlier request too old?** It does now. Say that ADA is agreed to starboard, asks for port, and then sends an agreement that's ignored. If those two arrive in the wrong order, the request gets `old_number`, and starboard stays listed as agreed until ADA asks again with a new number. We could instead let only an accepted agreement do that, though the station would then take some requests that their sender has moved on from.
+- **Should a reply say which question it answers?** A late or duplicated reply to `AGREED` or `PAIR` looks just like a fresh one, so a caller that keeps its socket can take a cancelled overtake as agreed. README.md tells callers to use a new socket. A tag that the reply repeats would settle it, but changes the protocol.
+- **Who may speak for a vessel?** The spec has no sign-in, so the station believes the call sign in a datagram. Anyone who can reach the vessels' address can forge a signal, use up a vessel's numbers or fill the station with made-up pairs. Each mistake that they send logs up to 3 KB, at any rate, and no line gives a sender's address. Keep it on the beacons' own network.
 - **When is an overtake over?** The code has no signal for it. An agreement stays listed until a doubt cancels it or a new request replaces it, however long that takes.
-- **Should agreements outlast a restart?** The spec has one task keep the state, so it's in memory. A restart clears every pair and forgets the numbers, and a datagram from before it then counts as new.
+- **Should agreements outlast a restart?** The spec has one task keep the state, so it's in memory. A restart clears every pair and forgets the numbers, and a datagram from before it then counts as new. So late copies of a request and its agreement can bring back an overtake that was cancelled.
 - **Should a late doubt cancel something newer?** We took "cancels any request or agreement" at its word. A doubt that arrives after its sender's later request or agreement still cancels, once, and the vessels have to agree again.
+- **Should a doubt cancel a request that hasn't arrived yet?** Only its sender's own. The other vessel's request still becomes pending, even if the doubt named it, though it takes a later agreement to bind it.
+- **May the log lose lines?** The station would rather keep answering than wait for its log, so the log isn't a full record if its reader is slow or its disk is full.
+- **How often will operators ask?** A page looks through the pairs until it has its 16 overtakes, which takes about 14 ms for a million pairs with few agreed. An operator who then asks without a pause slows the vessels to some 40 signals a second. An index of the agreed pairs would cure that, at the cost of more state.
 
 ## Rules that must always hold
 1. An overtake is agreed only on the side that was requested, and only if the vessel to be overtaken agreed to that very request.
@@ -24,4 +29,4 @@
 - Overtakes are listed in the order that their pairs were first heard. One that stays agreed while the pages are read is on exactly one page.
 - A datagram that doesn't begin with a command gets no reply, and isn't logged.
 - A datagram that's too long gets no reply either. It logs a warning, at most once an hour for the whole server, which doesn't say who sent it.
-- If the log goes to a pipe that isn't read in time, lines are dropped and counted, and the station carries on.
+- If the log can't be written, or goes to a pipe that isn't read in time, lines are dropped and the station carries on. It logs how many, if the log recovers.

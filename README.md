@@ -32,7 +32,8 @@ A datagram holds one command, in at most 512 bytes. A call sign is 1 to 16 capit
 | `PAIR A B` | either | The pair's status line |
 | `AGREED [START]` | operators' | `page START`, up to 16 status lines, and then `end`, or `more NEXT` to say that `AGREED NEXT` has more |
 
-- **Numbers.** A vessel gives each new signal a higher NUMBER, from 1 to 2^63 - 1, even after its beacon restarts. The time in milliseconds will do. If no reply comes, it sends the same datagram again.
+- **Numbers.** A vessel gives each new signal a higher NUMBER, from 1 to 2^63 - 1, even after its beacon restarts. The time in milliseconds will do, as long as it never repeats or steps back, which could get even a doubt ignored. If no reply comes, it sends the same datagram again. `old_number` is given both to a copy and to a signal that came too late, so the status shows whether to signal again with a new number.
+- **Late replies.** A reply can be delayed or duplicated, and then looks like the answer to a later question. So use a new socket for each `PAIR`, and for each reading of the list.
 - **An agreement** ends with REQUEST, the number of the request that it answers, so that a delayed one can't bind a later request for the other side. `PAIR` shows that number.
 - **A status** is `clear A B`, `requested OVERTAKER OVERTAKEN SIDE REQUEST` or `agreed OVERTAKER OVERTAKEN SIDE REQUEST`.
 - **An outcome** is `accepted NUMBER`, `cancelled NUMBER` or `ignored NUMBER REASON`. The reason is `old_number`, `no_pending_request`, `other_request`, `nothing_to_cancel` or `station_full`.

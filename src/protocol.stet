@@ -200,7 +200,7 @@ pub fn status_text(status: Status) -> Text {
   }
 }
 
-// The first line lets an operator tell this page from a late copy of another.
+// The first line lets an operator tell this page from a late copy of one with another start.
 pub fn page_lines(start: Size, page: Page) -> Text {
   claim result == spelled_page(start, page)
 

@@ -44,7 +44,7 @@ Each signal logs a line of JSON, whose `msg` is `accepted`, `ignored` or `cancel
 ## What's proved
 These hold for any signals in any order, within one run of the server:
 - An overtake is agreed only if one vessel requested that side, and the other agreed to that very request.
-- A request becomes the pending one, and the other vessel's agreement to it binds it, unless the signal's number is old or there's no room for a new pair. Any other agreement is ignored.
+- A request becomes the pending one, and the other vessel's agreement to it binds it, unless the signal's number is old or there's no room for a new pair. Any other agreement is ignored, with the reason that fits.
 - A doubt from either vessel leaves the pair clear, unless that doubt or a later one from the same vessel was already heard.
 - A copy of an earlier signal changes nothing, whatever came in between.
 - A signal changes no other pair, and the station never holds more pairs than its limit.
@@ -52,14 +52,17 @@ These hold for any signals in any order, within one run of the server:
 - A page lists every agreed overtake in its run of pairs, once and in order, and nothing else. Only the last page has fewer than 16.
 - A pair never leaves its place in the list. So an operator who follows `more` to the `end` is shown each overtake that stayed agreed exactly once, whatever is signalled between the pages.
 - A datagram is read as the command that it spells, with its vessels, numbers and signal. A well-formed one is passed to the owner task, once, if it came to the right address. No other is, and there's no other way for the station to hear a signal.
+- Signals are taken only at the `--listen` address, and the list is given only at `--operators`. The server makes one station, and never swaps it for an empty one.
+- A reply is sent for each command that the owner answers, and an error for each mistake. A datagram that doesn't begin with a command gets none.
 - The owner's reply gives the outcome, and the vessels, side and request that the station then holds, laid out as above. It's sent unchanged to the datagram's sender.
 - No index, sum or range check in the program's own code can fail.
 
 The proofs stop at the libraries, and at the network. They follow a request into the mailbox, and take it up again where the owner is handed it, and likewise its reply. They don't say that the server keeps serving, or that a datagram arrives. No rule relies on a check at run time.
 
 ## What's only tested
-- That the server starts, serves and stops, with its flags, and with each address given to the right callers.
+- That the server reads its flags, starts, serves and stops.
 - That the mailbox gives the owner each request, and each caller its own reply.
+- Which call signs and numbers are allowed.
 - Which mistake a bad command is given, and the words for reasons and mistakes.
 - The log, including the warning about a datagram that's too long.
 - The limit of 512 bytes, and that a page fits in 1,200.

@@ -52,6 +52,38 @@ test "operators see an overtake only while it's agreed" {
   })
 }
 
+test "an ignored agreement doesn't hold back its sender's request for the other side" {
+  with_station(() => {
+    _ = send("ada", "SIGNAL ADA BEA 7 LLS")
+    _ = send("bea", "SIGNAL BEA ADA 1 LSLS 7")
+    expect send("ada", "SIGNAL ADA BEA 9 LSLS 2")
+      == "ignored 9 no_pending_request\nagreed ADA BEA starboard 7\n"
+    expect send("ada", "SIGNAL ADA BEA 8 LLSS") == "accepted 8\nrequested ADA BEA port 8\n"
+    expect send("operator", "AGREED") == "page 0\nend\n"
+    expect send("ada", "SIGNAL ADA BEA 8 LLSS")
+      == "ignored 8 old_number\nrequested ADA BEA port 8\n"
+  })
+}
+
+test "an accepted agreement does hold back its sender's earlier request" {
+  with_station(() => {
+    expect send("bea", "SIGNAL BEA ADA 2 LLS") == "accepted 2\nrequested BEA ADA starboard 2\n"
+    expect send("ada", "SIGNAL ADA BEA 9 LSLS 2") == "accepted 9\nagreed BEA ADA starboard 2\n"
+    expect send("ada", "SIGNAL ADA BEA 8 LLSS")
+      == "ignored 8 old_number\nagreed BEA ADA starboard 2\n"
+  })
+}
+
+test "a copy of an ignored agreement stays old after a request with a lower number" {
+  with_station(() => {
+    expect send("ada", "SIGNAL ADA BEA 9 LSLS 2") == "ignored 9 no_pending_request\nclear ADA BEA\n"
+    expect send("ada", "SIGNAL ADA BEA 8 LLSS") == "accepted 8\nrequested ADA BEA port 8\n"
+    expect send("bea", "SIGNAL BEA ADA 2 LLS") == "accepted 2\nrequested BEA ADA starboard 2\n"
+    expect send("ada", "SIGNAL ADA BEA 9 LSLS 2")
+      == "ignored 9 old_number\nrequested BEA ADA starboard 2\n"
+  })
+}
+
 test "a long list comes in pages" {
   with_station(() => {
     for n in 0..17 {

@@ -84,12 +84,11 @@ test "a request that arrives after the doubt that withdrew it stays withdrawn" {
   expect pair.status == :clear
 }
 
-// NOTES.md asks the owner whether this request should count.
-test "a request that arrives after its sender's ignored agreement leaves the old side agreed" {
+test "a request that arrives after its sender's ignored agreement replaces the old side" {
   var pair = after([from_ada(1, :request(:starboard)), from_bea(1, :agreement(1))])
   expect pair.hear(from_ada(3, :agreement(2))) == :ignored(:no_pending_request)
-  expect pair.hear(from_ada(2, :request(:port))) == :ignored(:old_number)
-  expect pair.status == :agreed(ada_passes(:starboard, 1))
+  expect pair.hear(from_ada(2, :request(:port))) == :accepted
+  expect pair.status == :requested(ada_passes(:port, 2))
 
   expect pair.hear(from_ada(4, :request(:port))) == :accepted
   expect pair.status == :requested(ada_passes(:port, 4))

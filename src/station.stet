@@ -31,6 +31,13 @@ pub type Station {
     }
   }
 
+  // No overtake stands once its overtaker has been heard to move on from it, whatever the order.
+  claim every _, pair in @pairs {
+    if pair.status is :requested(overtake) | :agreed(overtake) {
+      not was_withdrawn(@heard, overtake)
+    }
+  }
+
   // The few numbers that a pair keeps say as much as the whole history would.
   claim every message: Message {
     is_outdated(@heard, message)
@@ -68,6 +75,16 @@ spec fn was_agreed_to(heard: [Message], overtake: Overtake) -> Bool {
     message.from == overtake.overtaken
       and message.to == overtake.overtaker
       and message.intent == :agreement(overtake.request)
+  }
+}
+
+// Whether the overtaker followed its request with another, or with a doubt.
+spec fn was_withdrawn(heard: [Message], overtake: Overtake) -> Bool {
+  any message in heard {
+    message.from == overtake.overtaker
+      and message.to == overtake.overtaken
+      and message.number > overtake.request
+      and message.intent is :request(_) | :doubt
   }
 }
 

@@ -1,7 +1,6 @@
 # Notes
 
 ## Open questions
-- **Should an ignored agreement make an earlier request too old?** It does now. Say that ADA is agreed to starboard, asks for port, and then sends an agreement that's ignored. If those two arrive in the wrong order, the request gets `old_number`, and starboard stays listed as agreed until ADA asks again with a new number. We could instead let only an accepted agreement do that, though the station would then take some requests that their sender has moved on from.
 - **Should a reply say which question it answers?** A late or duplicated reply to `AGREED` or `PAIR` looks just like a fresh one, so a caller that keeps its socket can take a cancelled overtake as agreed. README.md tells callers to use a new socket. A tag that the reply repeats would settle it, but changes the protocol.
 - **Who may speak for a vessel?** The spec has no sign-in, so the station believes the call sign in a datagram. Anyone who can reach the vessels' address can forge a signal, use up a vessel's numbers or fill the station with made-up pairs. Each mistake that they send logs up to 3 KB, at any rate, and no line gives a sender's address. Keep it on the beacons' own network.
 - **When is an overtake over?** The code has no signal for it. An agreement stays listed until a doubt cancels it or a new request replaces it, however long that takes.
@@ -19,11 +18,12 @@
 5. A signal between two vessels never changes any other pair.
 6. A blast pattern means exactly one signal, or it's an error.
 7. Operators are shown every agreed overtake, and nothing that isn't agreed.
+8. No overtake stays pending or agreed once a later request or doubt from its overtaker has been heard.
 
 ## Other rules
 - A pair has one request or agreement at a time. A new request from either vessel replaces it, even for the same side, and needs an agreement of its own.
-- Numbers are compared within a pair, so a vessel's datagrams to different vessels can arrive in any order. A request or an agreement is ignored unless its number is above all that its sender has used in that pair. A doubt only has to be above its sender's earlier doubts there.
-- An ignored signal uses up its number, so an agreement that arrives before its request has to be sent again with a new one. A mistake doesn't use it up.
+- Numbers are compared within a pair, so a vessel's datagrams to different vessels can arrive in any order. A request counts if its number is above those of its sender's requests, doubts and accepted agreements in that pair, so an ignored agreement doesn't hold it back. An agreement has to be above all that its sender has used there. A doubt only has to be above its sender's earlier doubts there.
+- A copy of an ignored signal is ignored too, so an agreement that arrives before its request has to be sent again with a new number. A mistake doesn't use up its number.
 - A doubt may end with a request's number, which makes no difference. A request may not.
 - A pair is never forgotten, even once it's clear. A full station ignores new pairs until it's restarted, logs a warning for each, and still serves the pairs that it has.
 - Overtakes are listed in the order that their pairs were first heard. One that stays agreed while the pages are read is on exactly one page.

@@ -45,6 +45,7 @@ Each signal logs a line of JSON, whose `msg` is `accepted`, `ignored` or `cancel
 These hold for any signals in any order, within one run of the server:
 - An overtake is agreed only if one vessel requested that side, and the other agreed to that very request.
 - A request becomes the pending one, and the other vessel's agreement to it binds it, unless the signal's number is old or there's no room for a new pair. Any other agreement is ignored, with the reason that fits.
+- An ignored agreement never makes a request's number old. No overtake stays pending or agreed once a later request or doubt from its overtaker has been heard, whichever arrived first.
 - A doubt from either vessel leaves the pair clear, unless that doubt or a later one from the same vessel was already heard.
 - A copy of an earlier signal changes nothing, whatever came in between.
 - A signal changes no other pair, and the station never holds more pairs than its limit.

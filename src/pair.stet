@@ -23,17 +23,30 @@ pub type Reason = old_number | no_pending_request | other_request | nothing_to_c
 pub type Outcome = accepted | cancelled | ignored(Reason)
 
 // The highest numbers that one vessel has sent to the other, or 0 before the first.
-type Numbers { latest: Int = 0, latest_doubt: Int = 0 }
-  claim @latest_doubt <= @latest
+type Numbers {
+  latest: Int = 0,
+  latest_decision: Int = 0,  // of a request, a doubt or an accepted agreement
+  latest_doubt: Int = 0,
+}
+  claim @latest_doubt <= @latest_decision <= @latest
 
-// A doubt is compared only with other doubts. If its sender's next datagram gets here first, the
-// doubt still has to cancel.
 fn Numbers.is_new(self, message: Message) -> Bool {
-  message.number > if message.intent is :doubt { @latest_doubt } else { @latest }
+  message.number > match message.intent {
+    // An ignored agreement replaced nothing, so the request before it still has to count.
+    :request(_) => @latest_decision
+    :agreement(_) => @latest
+
+    // If its sender's next datagram gets here first, a doubt still has to cancel.
+    :doubt => @latest_doubt
+  }
 }
 
-fn Numbers.record(edit self, message: Message) {
+fn Numbers.record(edit self, message: Message, outcome: Outcome) {
   @latest = max(@latest, message.number)
+  if message.intent is not :agreement(_) or outcome == :accepted {
+    @latest_decision = max(@latest_decision, message.number)
+  }
+
   if message.intent is :doubt { @latest_doubt = message.number }
 }
 
@@ -46,12 +59,16 @@ pub type Pair {
 
 pub fn Pair.new() -> Pair { Pair {} }
 
-// Whether hearing `earlier` makes `message` too old to count.
-pub spec fn outdates(earlier: Message, message: Message) -> Bool {
+// Whether hearing `earlier`, with that outcome, makes `message` too old to count.
+pub spec fn outdates(earlier: Message, outcome: Outcome, message: Message) -> Bool {
   earlier.from == message.from
     and earlier.to == message.to
     and earlier.number >= message.number
-    and (earlier.intent is :doubt or message.intent is not :doubt)
+    and match message.intent {
+      :request(_) => earlier.intent is :request(_) | :doubt or outcome == :accepted
+      :agreement(_) => true
+      :doubt => earlier.intent is :doubt
+    }
 }
 
 pub spec fn Pair.is_new(self, message: Message) -> Bool {
@@ -64,16 +81,18 @@ pub fn Pair.hear(edit self, message: Message) -> Outcome {
   claim every other: Message {
     if (other.from, other.to) == (message.from, message.to)
         or (other.to, other.from) == (message.from, message.to) {
-      @is_new(other) == ((old self).is_new(other) and not outdates(message, other))
+      @is_new(other) == ((old self).is_new(other) and not outdates(message, result, other))
     }
   }
 
   edit numbers = if message.from < message.to { @first } else { @second }
   if not numbers.is_new(message) { return :ignored(:old_number) }
 
-  // Even a message that's ignored uses up its number, so that a copy of it can't count later.
-  numbers.record(message)
-  @status.apply(message)
+  outcome = @status.apply(message)
+
+  // Even a message that's ignored is recorded, so that a copy of it can't count later.
+  numbers.record(message, outcome)
+  outcome
 }
 
 fn Status.apply(edit self, message: Message) -> Outcome {

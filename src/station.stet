@@ -10,12 +10,15 @@ fn key_of(a: CallSign, b: CallSign) -> PairKey {
 
 pub type PairLimit = Int where it >= 1
 
+// Each message and what came of it, apart from those that found the station full.
+type History = List<(Message, Outcome)>
+
 // A pair is never removed, even once it's clear. Its numbers are what stops a late copy of an old
 // request and its agreement from counting again.
 pub type Station {
   max_pairs: PairLimit,
   pairs: Map<PairKey, Pair> = Map(),
-  heard: ProofOnly<List<Message>> = proof_only([]),  // all but those that found the station full
+  heard: ProofOnly<History> = proof_only([]),
 }
   claim @pairs.size <= @max_pairs
 
@@ -53,16 +56,16 @@ spec fn Station.keeps_places_of(self, earlier: Station) -> Bool {
   earlier.pairs.keys().is_prefix_of(@pairs.keys())
 }
 
-spec fn is_outdated(heard: [Message], message: Message) -> Bool {
-  any earlier in heard { outdates(earlier, message) }
+spec fn is_outdated(heard: History, message: Message) -> Bool {
+  any (earlier, outcome) in heard { outdates(earlier, outcome, message) }
 }
 
 spec fn is_filed_under(key: PairKey, overtake: Overtake) -> Bool {
   key == key_of(overtake.overtaker, overtake.overtaken)
 }
 
-spec fn was_requested(heard: [Message], overtake: Overtake) -> Bool {
-  any message in heard {
+spec fn was_requested(heard: History, overtake: Overtake) -> Bool {
+  any (message, _) in heard {
     message.from == overtake.overtaker
       and message.to == overtake.overtaken
       and message.number == overtake.request
@@ -70,21 +73,22 @@ spec fn was_requested(heard: [Message], overtake: Overtake) -> Bool {
   }
 }
 
-spec fn was_agreed_to(heard: [Message], overtake: Overtake) -> Bool {
-  any message in heard {
+spec fn was_agreed_to(heard: History, overtake: Overtake) -> Bool {
+  any (message, _) in heard {
     message.from == overtake.overtaken
       and message.to == overtake.overtaker
       and message.intent == :agreement(overtake.request)
   }
 }
 
-// Whether the overtaker followed its request with another, or with a doubt.
-spec fn was_withdrawn(heard: [Message], overtake: Overtake) -> Bool {
-  any message in heard {
+// Whether the overtaker followed its request with another or with a doubt, or agreed to be
+// overtaken instead.
+spec fn was_withdrawn(heard: History, overtake: Overtake) -> Bool {
+  any (message, outcome) in heard {
     message.from == overtake.overtaker
       and message.to == overtake.overtaken
       and message.number > overtake.request
-      and message.intent is :request(_) | :doubt
+      and (message.intent is :request(_) | :doubt or outcome == :accepted)
   }
 }
 
@@ -105,10 +109,13 @@ pub proof fn both_vessels_see_one_status(station: Station, a: CallSign, b: CallS
 pub fn Station.hear(edit self, message: Message) -> Outcome {
   spec before = (old self).status(message.from, message.to)
   claim @heard
-    == if result == :ignored(:station_full) { old @heard } else { old @heard + [message] }
+    == if result == :ignored(:station_full) { old @heard } else { old @heard + [(message, result)] }
 
   // A copy of any earlier message changes nothing, whatever came in between.
-  claim if (old @heard).has(message) { result == :ignored(:old_number) }
+  claim every (earlier, _) in old @heard {
+    if earlier == message { result == :ignored(:old_number) }
+  }
+
   claim if result is :ignored(_) { @status(message.from, message.to) == before }
 
   // A message is turned away only if it's outdated, or if there's no room for a new pair.
@@ -160,8 +167,9 @@ pub fn Station.hear(edit self, message: Message) -> Outcome {
 
   key = key_of(message.from, message.to)
   if @pairs.size >= @max_pairs and not @pairs.has(key) { return :ignored(:station_full) }
-  @heard = proof_only(@heard + [message])
-  @pairs.get_or_insert(key, Pair()).hear(message)
+  outcome = @pairs.get_or_insert(key, Pair()).hear(message)
+  @heard = proof_only(@heard + [(message, outcome)])
+  outcome
 }
 
 // `next` is where the following page starts, unless this one is the last.

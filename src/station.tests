@@ -78,20 +78,34 @@ test "a page has just the agreed overtakes of its own run of pairs" {
 
 // A slow model, which keeps every datagram and works a status out by looking back through them.
 
-fn counts(earlier: [Message], next: Message) -> Bool {
-  not earlier.any(other => {
+data Delivery { message: Message, counts: Bool, is_accepted_agreement: Bool }
+
+fn model_delivery(earlier: [Delivery], next: Message) -> Delivery {
+  counts = not earlier.any(delivery => {
+    other = delivery.message
     other.from == next.from
       and other.to == next.to
       and other.number >= next.number
-      and (other.intent is :doubt or next.intent is not :doubt)
+      and match (other.intent, next.intent) {
+        (:doubt, _) | (_, :agreement(_)) | (:request(_), :request(_)) => true
+        (:agreement(_), :request(_)) => delivery.is_accepted_agreement
+        (_, :doubt) => false
+      }
   })
+
+  is_accepted_agreement = counts
+    and model_status(earlier, next.from, next.to) is :requested(overtake)
+    and overtake.overtaken == next.from
+    and next.intent == :agreement(overtake.request)
+  Delivery { message: next, counts, is_accepted_agreement }
 }
 
-fn model_status(history: [Message], a: CallSign, b: CallSign) -> Status {
+fn model_status(history: [Delivery], a: CallSign, b: CallSign) -> Status {
   var later = List<Message>()
-  for at, each in reverse history {
+  for _, delivery in reverse history {
+    each = delivery.message
     if not [(a, b), (b, a)].has((each.from, each.to)) { continue }
-    if not counts(history[..at], each) { continue }
+    if not delivery.counts { continue }
     match each.intent {
       :doubt => return :clear
       :agreement(_) => later.push(each)
@@ -127,13 +141,13 @@ fn Step.message(self) -> Message {
   })
 }
 
-fn check_against_model(history: [Message]) {
-  var station = Station(10)
-  for at, each in history {
+fn check_against_model(messages: [Message]) {
+  var station = Station(10), history = List<Delivery>()
+  for each in messages {
     _ = station.hear(each)
+    history.push(model_delivery(history, each))
     for route in Route.all {
-      expected = model_status(history[..at + 1], route.from, route.to)
-      expect station.status(route.from, route.to) == expected
+      expect station.status(route.from, route.to) == model_status(history, route.from, route.to)
     }
   }
 }
@@ -150,6 +164,8 @@ test "the station agrees with the model on any five deliveries from one conversa
     message("ADA", "BEA", 2, :request(:port)),
     message("BEA", "ADA", 3, :agreement(2)),
     message("ADA", "BEA", 3, :doubt),
+    message("BEA", "ADA", 4, :request(:port)),
+    message("ADA", "BEA", 4, :agreement(4)),
   ]
   for choice in 0..sent.size.pow(5) {
     check_against_model(List.filled_by(5, at => sent[choice / sent.size.pow(at) % sent.size]))

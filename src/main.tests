@@ -84,6 +84,39 @@ test "a copy of an ignored agreement stays old after a request with a lower numb
   })
 }
 
+test "a tag tells a late reply from a fresh one, and doesn't make a copy new" {
+  with_station(() => {
+    expect send("ada", "SIGNAL ADA BEA 7 LLS #a")
+      == "tag a\naccepted 7\nrequested ADA BEA starboard 7\n"
+    expect send("bea", "SIGNAL BEA ADA 1 LSLS 7") == "accepted 1\nagreed ADA BEA starboard 7\n"
+    expect send("operator", "AGREED #Q1") == "tag Q1\npage 0\nagreed ADA BEA starboard 7\nend\n"
+    _ = send("bea", "SIGNAL BEA ADA 2 SSSSS")
+    expect send("operator", "AGREED 0 #007") == "tag 007\npage 0\nend\n"
+    expect send("ada", "SIGNAL ADA BEA 7 LLS #b") == "tag b\nignored 7 old_number\nclear ADA BEA\n"
+  })
+}
+
+test "a mistake's reply has its tag, which is only ever a command's last word" {
+  with_station(() => {
+    expect send("ada", "AGREED #x") == "tag x\nerror wrong_address\n"
+    expect send("ada", "PAIR ADA #x") == "tag x\nerror bad_arguments\n"
+    expect send("ada", "PAIR #x BEA") == "error bad_call_sign\n"
+    expect send("operator", "AGREED #x #y") == "tag y\nerror bad_number\n"
+    for datagram in ["HELLO #x", "#x", "HELLO #a-b", "#"] { expect send("ada", datagram) == "" }
+  })
+}
+
+test "a bad tag is the mistake that's named, and changes nothing" {
+  with_station(() => {
+    expect send("ada", "SIGNAL ADA BEA 7 LLS #") == "error bad_tag\n"
+    expect send("ada", "SIGNAL ADA BEA 7 LLS #abcdefghijklm") == "error bad_tag\n"
+    expect send("ada", "PAIR ADA ADA #a-b") == "error bad_tag\n"
+    expect send("ada", "AGREED ##x") == "error bad_tag\n"
+    expect send("ada", "SIGNAL ADA BEA 7 LLS #abcdefghijkl")
+      == "tag abcdefghijkl\naccepted 7\nrequested ADA BEA starboard 7\n"
+  })
+}
+
 test "a long list comes in pages" {
   with_station(() => {
     for n in 0..17 {

@@ -33,6 +33,16 @@ pub type Mistake =
 
 pub spec fn words_of(datagram: [u8]) -> List<List<u8>> { datagram.utf8_lossy().word_list() }
 
+// What follows the # of the last word, whether or not it's a valid tag.
+spec fn tag_in(words: [List<u8>]) -> [u8]? {
+  last = words.last() else return none
+  last.strip_prefix("#")
+}
+
+spec fn is_tag(tag: [u8]) -> Bool {
+  1 <= tag.size <= 12 and every c in tag { c is 'A'..='Z' | 'a'..='z' | '0'..='9' }
+}
+
 // The commands, as README.md gives them.
 pub spec fn spells(words: [List<u8>], request: Request) -> Bool {
   match request {
@@ -133,6 +143,11 @@ fn parse_position(word: Str) -> Size fails Mistake {
 }
 
 // The replies, as README.md gives them. These are kept apart from the code that writes them.
+
+// What the reply to these words begins with.
+pub spec fn spelled_tag(words: [List<u8>]) -> [u8] {
+  if tag_in(words) is some(tag) and is_tag(tag) { "tag " + tag + "\n" } else { "" }
+}
 
 pub spec fn spelled_outcome(number: Number, outcome: Outcome) -> [u8] {
   match outcome {

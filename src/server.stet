@@ -4,7 +4,7 @@ import net
 import tasks
 import server/mailbox
 import ./owner { Owner }
-import ./protocol { Caller, Mistake, Request, begins_with_command, spells, words_of }
+import ./protocol { Caller, Mistake, Request, begins_with_command, spelled_tag, spells, words_of }
 import ./station { PairLimit }
 
 // Serves until it's canceled or a socket fails.
@@ -80,9 +80,14 @@ fn answer(caller: Caller, datagram: [u8]) -> Text? {
     if spells(words, request) and is_at_right_address(caller, request) { mailbox.call called }
   }
 
-  // Its reply is passed on as it is. Any other is an error.
-  claim every mailbox.call<Request, Text>(_, _, _) returned reply { result == reply }
-  claim if result is some(reply) { mailbox.call returned _ or reply.starts_with("error ") }
+  // A reply begins with this datagram's tag, if it has one. The rest is the owner's reply as it is,
+  // or else an error.
+  spec tag = spelled_tag(words)
+  claim every mailbox.call<Request, Text>(_, _, _) returned reply {
+    result is some(sent) and sent == tag + reply
+  }
+
+  claim if result is some(sent) { mailbox.call returned _ or sent.starts_with(tag + "error ") }
 
   // A command gets a reply unless the owner has gone, and nothing else gets one.
   claim (result is none) == (not begins_with_command(words) or mailbox.call failed)

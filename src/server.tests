@@ -220,26 +220,34 @@ fn run_convoy(socket: net.Socket, size: Int) {
   }
 }
 
-// Asks for a page until it comes, and returns its lines after the first.
-fn read_page(socket: net.Socket, start: Str) -> List<Text>? {
+// Asks for a page until it comes, and returns its overtakes and its last line. Only the tag sets it
+// apart from the late replies to earlier questions.
+fn read_page(socket: net.Socket, start: Str, tag: Str) -> List<Text>? {
   for _ in 0..10 {
-    _ = Udp.write(socket, "AGREED {start}")
-    var bytes = List<u8>()
-    _ = tasks.limit_waits(500ms, () => Udp.receive(socket, edit bytes, 1200))
-    lines: List<Text> = bytes.utf8_lossy().lines().map(line => copy line)
-    for line in lines { Witness.note_line(line) }
-    if lines.first() == "page {start}" { return copy lines[1..] }
+    _ = Udp.write(socket, "AGREED {start} #{tag}")
+    if tasks.limit_waits(500ms, () => receive_tagged(socket, tag)) is some(lines) {
+      expect lines.first() == "page {start}"
+      return copy lines[1..]
+    }
   }
 
   none
 }
 
-// Each list is read on a new socket, so that no page of it was written before it was begun.
-fn read_list() -> List<Text>? {
-  :ok(socket) = Udp.connect(host, operator_port) else return none
+fn receive_tagged(socket: net.Socket, tag: Str) -> List<Text>? {
+  loop {
+    var bytes = List<u8>()
+    if Udp.receive(socket, edit bytes, 1200) is not :ok(_, _) { return none }
+    lines: List<Text> = bytes.utf8_lossy().lines().map(line => copy line)
+    for line in lines { Witness.note_line(line) }
+    if lines.first() == "tag {tag}" { return copy lines[1..] }
+  }
+}
+
+fn read_list(socket: net.Socket, turn: Int) -> List<Text>? {
   var listed = List<Text>(), start: Text = "0"
   loop {
-    for line in try read_page(socket, start) {
+    for line in try read_page(socket, start, "{turn}p{start}") {
       match line.cut(' ') {
         ("agreed", some(overtake)) => listed.push(overtake)
         ("more", some(next)) => start = next
@@ -250,10 +258,10 @@ fn read_list() -> List<Text>? {
   }
 }
 
-fn run_operator(turns: Int) {
-  for _ in 0..turns {
+fn run_operator(socket: net.Socket, turns: Int) {
+  for turn in 0..turns {
     Witness.begin_list()
-    if read_list() is some(listed) { Witness.end_list(listed) }
+    if read_list(socket, turn) is some(listed) { Witness.end_list(listed) }
     sim.sleep(300ms)
   }
 }
@@ -263,6 +271,7 @@ type Channel {
   operators: net.Socket,
   beacons: List<net.Socket>,
   convoy: net.Socket,
+  desk: net.Socket,
 }
 
 fn lossy_channel(max_delay_ms: Int = 150) -> Channel {
@@ -277,6 +286,7 @@ fn lossy_channel(max_delay_ms: Int = 150) -> Channel {
     operators: net.listen_udp(host, operator_port),
     beacons: call_signs.map(_ => connect(vessel_port)),
     convoy: connect(vessel_port),
+    desk: connect(operator_port),
   }
 }
 
@@ -284,7 +294,7 @@ fn Channel.run_clients(self, seed: Int, turns: Int, convoy_size: Int) {
   _ = tasks.all(
     () => tasks.map_index(3, i => run_vessel(@beacons[i], call_signs[i], seed * 3 + i, turns)),
     () => run_convoy(@convoy, convoy_size),
-    () => run_operator(turns),
+    () => run_operator(@desk, turns),
   )
 }
 

@@ -1,7 +1,6 @@
 # Notes
 
 ## Open questions
-- **Should a reply say which question it answers?** A late or duplicated reply to `AGREED` or `PAIR` looks just like a fresh one, so a caller that keeps its socket can take a cancelled overtake as agreed. README.md tells callers to use a new socket. A tag that the reply repeats would settle it, but changes the protocol.
 - **Who may speak for a vessel?** The spec has no sign-in, so the station believes the call sign in a datagram. Anyone who can reach the vessels' address can forge a signal, use up a vessel's numbers or fill the station with made-up pairs. Each mistake that they send logs up to 3 KB, at any rate, and no line gives a sender's address. Keep it on the beacons' own network.
 - **When is an overtake over?** The code has no signal for it. An agreement stays listed until a doubt cancels it or a new request replaces it, however long that takes.
 - **Should agreements outlast a restart?** The spec has one task keep the state, so it's in memory. A restart clears every pair and forgets the numbers, and a datagram from before it then counts as new. So late copies of a request and its agreement can bring back an overtake that was cancelled.
@@ -14,11 +13,12 @@
 1. An overtake is agreed only on the side that was requested, and only if the vessel to be overtaken agreed to that very request.
 2. An agreement with no pending request is ignored.
 3. A doubt from either vessel cancels the pair's request or agreement.
-4. A datagram that's duplicated or reordered never changes a pair's state twice.
+4. A datagram that's duplicated or reordered never changes a pair's state twice, whatever its tag.
 5. A signal between two vessels never changes any other pair.
 6. A blast pattern means exactly one signal, or it's an error.
 7. Operators are shown every agreed overtake, and nothing that isn't agreed.
 8. No overtake stays pending or agreed once a later request or doubt from its overtaker has been heard.
+9. A reply carries the tag of the datagram that it answers, and no other.
 
 ## Other rules
 - A pair has one request or agreement at a time. A new request from either vessel replaces it, even for the same side, and needs an agreement of its own.
@@ -27,6 +27,7 @@
 - A doubt may end with a request's number, which makes no difference. A request may not.
 - A pair is never forgotten, even once it's clear. A full station ignores new pairs until it's restarted, logs a warning for each, and still serves the pairs that it has.
 - Overtakes are listed in the order that their pairs were first heard. One that stays agreed while the pages are read is on exactly one page.
-- A datagram that doesn't begin with a command gets no reply, and isn't logged.
+- Only the last word can be a tag. An earlier word that begins with `#` is an argument, so `AGREED #a #b` gets `tag b` and `error bad_number`.
+- A datagram that doesn't begin with a command gets no reply, and isn't logged, even if it ends with a tag, good or bad.
 - A datagram that's too long gets no reply either. It logs a warning, at most once an hour for the whole server, which doesn't say who sent it.
 - If the log can't be written, or goes to a pipe that isn't read in time, lines are dropped and the station carries on. It logs how many, if the log recovers.

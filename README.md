@@ -12,7 +12,7 @@ Try it from bash:
     ask() { (exec 3<>/dev/udp/127.0.0.1/$1; echo "$2" >&3; timeout 0.2 cat <&3); }
     ask 7400 "SIGNAL ADA BEA 7 LLSS"      # accepted 7, requested ADA BEA port 7
     ask 7400 "SIGNAL BEA ADA 1 LSLS 7"    # accepted 1, agreed ADA BEA port 7
-    ask 7401 "AGREED"                     # page 0, agreed ADA BEA port 7, end
+    ask 7401 "AGREED #q1"                 # tag q1, page 0, agreed ADA BEA port 7, end
     ask 7400 "SIGNAL ADA BEA 8 SSSSS"     # cancelled 8, clear ADA BEA
 
 ## The whistle code
@@ -24,7 +24,7 @@ Try it from bash:
 | `SSSSS`, or more | Doubt |
 
 ## The protocol
-A datagram holds one command, in at most 512 bytes. A call sign is 1 to 16 capitals and digits.
+A datagram holds one command, in at most 512 bytes with any tag. A call sign is 1 to 16 capitals and digits.
 
 | Command | Address | Reply |
 |-|-|-|
@@ -33,11 +33,11 @@ A datagram holds one command, in at most 512 bytes. A call sign is 1 to 16 capit
 | `AGREED [START]` | operators' | `page START`, up to 16 status lines, and then `end`, or `more NEXT` to say that `AGREED NEXT` has more |
 
 - **Numbers.** A vessel gives each new signal a higher NUMBER, from 1 to 2^63 - 1, even after its beacon restarts. The time in milliseconds will do, as long as it never repeats or steps back, which could get even a doubt ignored. If no reply comes, it sends the same datagram again. `old_number` is given both to a copy and to a signal that came too late, so the status shows whether to signal again with a new number.
-- **Late replies.** A reply can be delayed or duplicated, and then looks like the answer to a later question. So use a new socket for each `PAIR`, and for each reading of the list.
+- **Tags.** A reply can be delayed or duplicated, and would then look like the answer to a later question. So use a new tag for each question, and skip any reply that doesn't have it. Any command may end with the word `#TAG`, where TAG is 1 to 12 ASCII letters, of either case, or digits. Its reply then begins with the line `tag TAG`, even if the rest is an error. A last word that begins with `#` and has any other form gets only `error bad_tag`. A tag has no part in whether a signal is a copy.
 - **An agreement** ends with REQUEST, the number of the request that it answers, so that a delayed one can't bind a later request for the other side. `PAIR` shows that number.
 - **A status** is `clear A B`, `requested OVERTAKER OVERTAKEN SIDE REQUEST` or `agreed OVERTAKER OVERTAKEN SIDE REQUEST`.
 - **An outcome** is `accepted NUMBER`, `cancelled NUMBER` or `ignored NUMBER REASON`. The reason is `old_number`, `no_pending_request`, `other_request`, `nothing_to_cancel` or `station_full`.
-- **A mistake** gets `error REASON`, which is `bad_arguments`, `bad_call_sign`, `same_vessel`, `bad_number`, `not_blasts`, `unknown_pattern` or `wrong_address`.
+- **A mistake** gets `error REASON`, which is `bad_arguments`, `bad_call_sign`, `same_vessel`, `bad_number`, `not_blasts`, `unknown_pattern`, `wrong_address` or `bad_tag`.
 
 Each signal logs a line of JSON, whose `msg` is `accepted`, `ignored` or `cancelled`, with the pair's status `before` and `after`. A mistake logs `rejected`.
 
@@ -47,7 +47,7 @@ These hold for any signals in any order, within one run of the server:
 - A request becomes the pending one, and the other vessel's agreement to it binds it, unless the signal's number is old or there's no room for a new pair. Any other agreement is ignored, with the reason that fits.
 - An ignored agreement never makes a request's number old. No overtake stays pending or agreed once a later request or doubt from its overtaker has been heard, whichever arrived first.
 - A doubt from either vessel leaves the pair clear, unless that doubt or a later one from the same vessel was already heard.
-- A copy of an earlier signal changes nothing, whatever came in between.
+- A copy of an earlier signal changes nothing, whatever its tag and whatever came in between.
 - A signal changes no other pair, and the station never holds more pairs than its limit.
 - The decoder takes just the patterns above, each as its one signal, and gives an error for the rest.
 - A page lists every agreed overtake in its run of pairs, once and in order, and nothing else. Only the last page has fewer than 16.
@@ -55,7 +55,8 @@ These hold for any signals in any order, within one run of the server:
 - A datagram is read as the command that it spells, with its vessels, numbers and signal. A well-formed one is passed to the owner task, once, if it came to the right address. No other is, and there's no other way for the station to hear a signal.
 - Signals are taken only at the `--listen` address, and the list is given only at `--operators`. The server makes one station, and never swaps it for an empty one.
 - A reply is sent for each command that the owner answers, and an error for each mistake. A datagram that doesn't begin with a command gets none.
-- The owner's reply gives the outcome, and the vessels, side and request that the station then holds, laid out as above. It's sent unchanged to the datagram's sender.
+- The owner's reply gives the outcome, and the vessels, side and request that the station then holds, laid out as above. It's sent to the datagram's sender, with nothing added but the tag line.
+- A reply begins with the tag of the datagram that it answers, spelled as it was sent, and has no tag line if that had none. Just the tags described above are taken. A command with any other gets only `error bad_tag`, and never reaches the station.
 - No index, sum or range check in the program's own code can fail.
 
 The proofs stop at the libraries, and at the network. They follow a request into the mailbox, and take it up again where the owner is handed it, and likewise its reply. They don't say that the server keeps serving, or that a datagram arrives. No rule relies on a check at run time.
@@ -64,11 +65,11 @@ The proofs stop at the libraries, and at the network. They follow a request into
 - That the server reads its flags, starts, serves and stops.
 - That the mailbox gives the owner each request, and each caller its own reply.
 - Which call signs and numbers are allowed.
-- Which mistake a bad command is given, and the words for reasons and mistakes.
+- Which other mistake a bad command is given, that a tag makes no difference to it, and the words for reasons and mistakes.
 - The log, including the warning about a datagram that's too long.
-- The limit of 512 bytes, and that a page fits in 1,200.
+- The limit of 512 bytes, and that a page fits in 1,200 with its tag.
 
-The tests include a slow model of the rules, and the built server with a million pairs. Simulated runs lose, duplicate and reorder datagrams, and check throughout that only a requested side is agreed, no datagram counts twice, a doubt cancels for good, and the operator's list has all that's agreed and nothing else.
+The tests include a slow model of the rules, and the built server with a million pairs. Simulated runs lose, duplicate and reorder datagrams, and check throughout that only a requested side is agreed, no datagram counts twice, a doubt cancels for good, and the list that an operator reads with tags, on one socket, has all that's agreed and nothing else.
 
 ## The source
 In src/, whistle.stet decodes patterns, pair.stet has the rules for one pair, and station.stet holds all the pairs. owner.stet is the task that keeps the station, server.stet serves the sockets, and protocol.stet reads and writes the datagrams.

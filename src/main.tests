@@ -117,6 +117,34 @@ test "a bad tag is the mistake that's named, and changes nothing" {
   })
 }
 
+test "with a tag, the rest of the reply is what the command gets without one" {
+  client = each("ada", "operator")
+  ending = each(" #aZ9", "\t#aZ9 \r\n")
+  with_station(() => {
+    _ = send("ada", "SIGNAL ADA BEA 7 LLS")
+    _ = send("bea", "SIGNAL BEA ADA 1 LSLS 7")
+    for command in [
+      "SIGNAL ADA BEA 7 LLS",
+      "SIGNAL BEA ADA 1 LSLS 7",
+      "SIGNAL ADA BEA 8 LSLS",
+      "SIGNAL ADA BEA 8 LLS 1",
+      "SIGNAL ADA BEA 8 LLX",
+      "SIGNAL ADA BEA 8 LLL",
+      "SIGNAL ADA BEA 0 LLS",
+      "SIGNAL",
+      "PAIR BEA ADA",
+      "PAIR ADA ADA",
+      "PAIR ada BEA",
+      "PAIR ADA BEA#x",
+      "AGREED",
+      "AGREED 1",
+      "AGREED 1 2",
+    ] {
+      expect send(client, command + ending) == "tag aZ9\n" + send(client, command)
+    }
+  })
+}
+
 test "a long list comes in pages" {
   with_station(() => {
     for n in 0..17 {
@@ -154,6 +182,22 @@ test "of two copies that arrive at once, just one counts" {
   })
 }
 
+test "callers who ask at once each get their own tag, and just one of their copies counts" {
+  with_station(() => {
+    (ada, bea, operator) = simulate(
+      only: [],
+      () => tasks.all(
+        () => send("ada", "SIGNAL A B 1 LLSS #ada"),
+        () => send("bea", "SIGNAL A B 1 LLSS #bea"),
+        () => send("operator", "AGREED #desk"),
+      ),
+    )
+    expect [ada.strip_prefix("tag ada\n") else "", bea.strip_prefix("tag bea\n") else ""].sorted()
+      == ["accepted 1\nrequested A B port 1\n", "ignored 1 old_number\nrequested A B port 1\n"]
+    expect operator == "tag desk\npage 0\nend\n"
+  })
+}
+
 test "a doubt that races an agreement always leaves the pair clear" {
   with_station(() => {
     _ = send("ada", "SIGNAL ADA BEA 1 LLS")
@@ -180,6 +224,14 @@ test "a datagram of over 512 bytes is dropped" {
     expect send("ada", "SIGNAL ADA BEA 1 ".pad_end(513, 'S')) == ""
     expect send("ada", "SIGNAL ADA BEA 1 ".pad_end(512, 'S'))
       == "ignored 1 nothing_to_cancel\nclear ADA BEA\n"
+  })
+}
+
+test "a tag counts toward the 512 bytes" {
+  with_station(() => {
+    expect send("ada", "SIGNAL ADA BEA 1 ".pad_end(510, 'S') + " #x") == ""
+    expect send("ada", "SIGNAL ADA BEA 1 ".pad_end(509, 'S') + " #x")
+      == "tag x\nignored 1 nothing_to_cancel\nclear ADA BEA\n"
   })
 }
 
@@ -216,6 +268,8 @@ test "each accepted, ignored, cancelled and rejected signal is logged as a line 
         + `"reason":"station_full","before":"clear","after":"clear","number":8}`
     expect logged_for("SIGNAL A B 9 \"L\n")
       == `"level":"warn","msg":"rejected","reason":"not_blasts","datagram":"SIGNAL A B 9 \"L\n"}`
+    expect logged_for("SIGNAL A B 9 LLS #")
+      == `"level":"warn","msg":"rejected","reason":"bad_tag","datagram":"SIGNAL A B 9 LLS #"}`
   })
 }
 

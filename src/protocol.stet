@@ -5,8 +5,16 @@ import ./whistle
 
 pub const max_request_size = 512
 
-// This many of the longest lines fit in 1,200 bytes, which a network carries in one piece.
+// This many of the longest lines fit in 1,200 bytes with the longest tag, and a network carries
+// that in one piece.
 pub const page_size = 16
+
+const max_tag_size = 12
+
+// A caller's name for one question, which the reply repeats. It's no part of the Request, so the
+// station can't take a copy with another tag for a new signal.
+type Tag = Text
+  where 1 <= it.size <= max_tag_size and it.bytes.all(c => c.is_letter() or c.is_digit())
 
 pub type Request = signal(Message) | pair(CallSign, CallSign) | agreed(start: Size)
 
@@ -30,6 +38,7 @@ pub type Mistake =
   | not_blasts
   | unknown_pattern
   | wrong_address
+  | bad_tag
 
 pub spec fn words_of(datagram: [u8]) -> List<List<u8>> { datagram.utf8_lossy().word_list() }
 
@@ -43,8 +52,19 @@ spec fn is_tag(tag: [u8]) -> Bool {
   1 <= tag.size <= 12 and every c in tag { c is 'A'..='Z' | 'a'..='z' | '0'..='9' }
 }
 
+pub spec fn has_bad_tag(words: [List<u8>]) -> Bool {
+  begins_with_command(words) and tag_in(words) is some(tag) and not is_tag(tag)
+}
+
 // The commands, as README.md gives them.
 pub spec fn spells(words: [List<u8>], request: Request) -> Bool {
+  match tag_in(words) {
+    some(tag) => is_tag(tag) and spells_untagged(words[..words.size - 1], request)
+    none => spells_untagged(words, request)
+  }
+}
+
+spec fn spells_untagged(words: [List<u8>], request: Request) -> Bool {
   match request {
     :signal(message) => 5 <= words.size <= 6
       and words[0] == "SIGNAL"
@@ -88,7 +108,17 @@ pub fn parse(datagram: [u8]) -> Request? fails Mistake {
   // Anything else that begins with a command is a mistake.
   claim (succeeds and result is none) == not begins_with_command(words)
 
-  match datagram.utf8_lossy().words().list() {
+  claim (fails :bad_tag) == has_bad_tag(words)
+
+  text = datagram.utf8_lossy()
+  var command = text.words().list()
+  if command is not ["SIGNAL" | "PAIR" | "AGREED", ..] { return none }
+  if after_hash(command) is some(tag) {
+    if Tag.of(tag) is none { fail :bad_tag }
+    command.pop()
+  }
+
+  match command {
     ["SIGNAL", from, to, number, pattern] => :signal(parse_message(from, to, number, pattern, none))
     ["SIGNAL", from, to, number, pattern, request] => {
       :signal(parse_message(from, to, number, pattern, parse_number(request)))
@@ -99,10 +129,11 @@ pub fn parse(datagram: [u8]) -> Request? fails Mistake {
     }
     ["AGREED"] => :agreed(0)
     ["AGREED", start] => :agreed(parse_position(start))
-    ["SIGNAL" | "PAIR" | "AGREED", ..] => fail :bad_arguments
-    else => none
+    else => fail :bad_arguments
   }
 }
+
+fn after_hash(words: [Str]) -> Str? { (try words.last()).strip_prefix("#") }
 
 fn parse_message(sender: Str, receiver: Str, number: Str, pattern: Str, request: Number?) -> Message
     fails Mistake {
@@ -187,6 +218,16 @@ spec fn spelled_overtake(overtake: Overtake) -> [u8] {
     + side
     + " "
     + signed_decimal(overtake.request)
+}
+
+// The line that begins the reply to this datagram, or nothing if it has no valid tag.
+pub fn tag_line(datagram: [u8]) -> Text {
+  claim result == spelled_tag(words_of(datagram))
+
+  text = datagram.utf8_lossy()
+  word = after_hash(text.words().list()) else return ""
+  tag = Tag.of(word) else return ""
+  "tag {tag}\n"
 }
 
 pub fn error_line(mistake: Mistake) -> Text { "error {mistake.name}\n" }

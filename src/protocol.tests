@@ -53,6 +53,22 @@ test "a number is positive, and fits in 63 bits" {
   expect parse(line) fails :bad_number
 }
 
+test "a tag may have any letter or digit, at any length up to 12, and no other byte" {
+  allowed = "ABCDEFGHIJKLMNOPQRSTUVWXYZabcdefghijklmnopqrstuvwxyz0123456789"
+  for byte in 0..256 {
+    for size in 1..=13 {
+      tag = List.filled(size, u8(byte))
+      datagram = concat(["AGREED #", tag])
+      if size <= 12 and allowed.bytes.has(tag[0]) {
+        expect parse(datagram) == :agreed(0) and tag_line(datagram) == "tag {tag.utf8_lossy()}\n"
+      } else {
+        expect parse(datagram) fails :bad_tag
+        expect tag_line(datagram) == ""
+      }
+    }
+  }
+}
+
 // These words come from the names of cases, so renaming one would change the protocol.
 test "reasons and mistakes are worded as README.md gives them" {
   expect pair.Reason.all.map(reason => outcome_line(7, :ignored(reason))) == [
@@ -70,6 +86,7 @@ test "reasons and mistakes are worded as README.md gives them" {
     "error not_blasts\n",
     "error unknown_pattern\n",
     "error wrong_address\n",
+    "error bad_tag\n",
   ]
 }
 
@@ -77,6 +94,7 @@ test "no reply is taken for a command" (message: Message, outcome: Outcome, mist
   expect parse(outcome_line(message.number, outcome)) is none
   expect parse(status_line(message.from, message.to, :clear)) is none
   expect parse(error_line(mistake)) is none
+  expect parse(tag_line("AGREED #AGREED") + error_line(mistake)) is none
 }
 
 test "a message reads back as it was written" (message: Message) {
@@ -100,4 +118,7 @@ test "the largest page fits in 1,200 bytes, and isn't taken for a command" {
 
   lines = page_lines(1 << 56, Page { overtakes: List.filled(page_size, overtake), next: 1 << 56 })
   expect lines.size <= 1200 and parse(lines) is none
+
+  tagged = tag_line("AGREED #" + "x".repeat(max_tag_size)) + lines
+  expect lines.size < tagged.size <= 1200 and parse(tagged) is none
 }

@@ -4,7 +4,7 @@ import net
 import tasks
 import server/mailbox
 import ./owner { Owner }
-import ./protocol { Caller, Mistake, Request, begins_with_command, spelled_tag, spells, words_of }
+import ./protocol { Caller, Mistake, Request, begins_with_command, spells, words_of }
 import ./station { PairLimit }
 
 // Serves until it's canceled or a socket fails.
@@ -82,7 +82,7 @@ fn answer(caller: Caller, datagram: [u8]) -> Text? {
 
   // A reply begins with this datagram's tag, if it has one. The rest is the owner's reply as it is,
   // or else an error.
-  spec tag = spelled_tag(words)
+  spec tag = protocol.spelled_tag(words)
   claim every mailbox.call<Request, Text>(_, _, _) returned reply {
     result is some(sent) and sent == tag + reply
   }
@@ -92,6 +92,14 @@ fn answer(caller: Caller, datagram: [u8]) -> Text? {
   // A command gets a reply unless the owner has gone, and nothing else gets one.
   claim (result is none) == (not begins_with_command(words) or mailbox.call failed)
 
+  // A bad tag is the one mistake that's named, whatever else is wrong.
+  claim if protocol.has_bad_tag(words) { result is some(sent) and sent == "error bad_tag\n" }
+
+  reply = try untagged_reply(caller, datagram)
+  protocol.tag_line(datagram) + reply
+}
+
+fn untagged_reply(caller: Caller, datagram: [u8]) -> Text? {
   request = try (protocol.parse(datagram) catch mistake { return reject(datagram, mistake) })
   if not protocol.may_ask(caller, request) { return reject(datagram, :wrong_address) }
 

@@ -1,5 +1,5 @@
-// Fills the built server to its default limit over real sockets, with the longest call signs and
-// numbers, and then reads the whole list of agreements.
+// Fills the built server to its default limit over real sockets, with the longest call signs,
+// numbers and tags, and then reads the whole list of agreements.
 import net
 import ./harness { Server, check_reply, send }
 
@@ -31,6 +31,10 @@ fn check_every_page(desk: net.Socket) {
     ending = if start + 16 < pair_count { "more {start + 16}" } else { "end" }
     send(desk, "AGREED {start}")
     check_reply(desk, "page {start}\n{lines}{ending}\n")
+
+    tag = start.zero_pad(12)
+    send(desk, "AGREED {start} #{tag}")
+    check_reply(desk, "tag {tag}\npage {start}\n{lines}{ending}\n")
   }
 }
 

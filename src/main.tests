@@ -273,6 +273,28 @@ test "each accepted, ignored, cancelled and rejected signal is logged as a line 
   })
 }
 
+test "a request's line gives the side that was asked for" {
+  with_station(() => {
+    expect logged_for("SIGNAL ADA BEA 7 LLS")
+      == `"level":"info","msg":"accepted","from":"ADA","to":"BEA","signal":"request",`
+        + `"side":"starboard","before":"clear","after":"requested ADA BEA starboard 7","number":7}`
+    expect logged_for("SIGNAL ADA BEA 8 LLSS")
+      == `"level":"info","msg":"accepted","from":"ADA","to":"BEA","signal":"request",`
+        + `"side":"port","before":"requested ADA BEA starboard 7",`
+        + `"after":"requested ADA BEA port 8","number":8}`
+  })
+}
+
+test "a copy of a signal logs a line of its own" {
+  with_station(() => {
+    _ = logged_for("SIGNAL ADA BEA 7 LLS")
+    expect logged_for("SIGNAL ADA BEA 7 LLS")
+      == `"level":"info","msg":"ignored","from":"ADA","to":"BEA","signal":"request",`
+        + `"side":"starboard","reason":"old_number","before":"requested ADA BEA starboard 7",`
+        + `"after":"requested ADA BEA starboard 7","number":7}`
+  })
+}
+
 test "a shutdown is prompt and clean" {
   with_station(() => {
     since = checkpoint()

@@ -19,6 +19,7 @@
 7. Operators are shown every agreed overtake, and nothing that isn't agreed.
 8. No overtake stays pending or agreed once a later request or doubt from its overtaker has been heard.
 9. A reply carries the tag of the datagram that it answers, and no other.
+10. Each signal's log line says what was signalled, and what came of it.
 
 ## Other rules
 - A pair has one request or agreement at a time. A new request from either vessel replaces it, even for the same side, and needs an agreement of its own.

@@ -57,6 +57,7 @@ These hold for any signals in any order, within one run of the server:
 - A reply is sent for each command that the owner answers, and an error for each mistake. A datagram that doesn't begin with a command gets none.
 - The owner's reply gives the outcome, and the vessels, side and request that the station then holds, laid out as above. It's sent to the datagram's sender, with nothing added but the tag line.
 - A reply begins with the tag of the datagram that it answers, spelled as it was sent, and has no tag line if that had none. Just the tags described above are taken. A command with any other gets only `error bad_tag`, and never reaches the station.
+- Each signal hands the logger exactly one line, and so does each mistake. The code that words a signal's line is given that signal, its outcome, and the pair's status before and after.
 - No index, sum or range check in the program's own code can fail.
 
 The proofs stop at the libraries, and at the network. They follow a request into the mailbox, and take it up again where the owner is handed it, and likewise its reply. They don't say that the server keeps serving, or that a datagram arrives. No rule relies on a check at run time.
@@ -66,7 +67,7 @@ The proofs stop at the libraries, and at the network. They follow a request into
 - That the mailbox gives the owner each request, and each caller its own reply.
 - Which call signs and numbers are allowed.
 - Which other mistake a bad command is given, that a tag makes no difference to it, and the words for reasons and mistakes.
-- The log, including the warning about a datagram that's too long.
+- What a log line says, and that it's written. That's tried for every kind of signal in every state of a pair, for every mistake, and for the warning about a datagram that's too long.
 - The limit of 512 bytes, and that a page fits in 1,200 with its tag.
 
 The tests include a slow model of the rules, and the built server with a million pairs. Simulated runs lose, duplicate and reorder datagrams, and check throughout that only a requested side is agreed, no datagram counts twice, a doubt cancels for good, and the list that an operator reads with tags, on one socket, has all that's agreed and nothing else.

@@ -1,5 +1,6 @@
 // These tests run the real main on a simulated network and clock.
 import server/scenarios { checkpoint, send_sigterm, udp_connect_to, write_bytes }
+import ./protocol
 
 with scenarios
 
@@ -242,13 +243,17 @@ test "a datagram of some other protocol gets no reply" {
   })
 }
 
-// Sends a datagram, and returns the one line that it logged, from after its time.
+// Returns each line from after its time.
+fn logged_since(since: scenarios.Checkpoint) -> List<Text> {
+  since.log_lines().map(line => copy (line.cut(',').1 else panic("a line has more than its time")))
+}
+
+// Sends a datagram, and returns the one line that it logged.
 fn logged_for(datagram: Str) -> Text {
   since = checkpoint()
   _ = send("ada", datagram)
-  [line] = since.log_lines() else panic("a signal logs one line")
-  (_, rest) = line.cut(',')
-  rest else panic("a line has more than its time")
+  [line] = logged_since(since) else panic("a signal logs one line")
+  line
 }
 
 test "each accepted, ignored, cancelled and rejected signal is logged as a line of JSON" {
@@ -292,6 +297,83 @@ test "a copy of a signal logs a line of its own" {
       == `"level":"info","msg":"ignored","from":"ADA","to":"BEA","signal":"request",`
         + `"side":"starboard","reason":"old_number","before":"requested ADA BEA starboard 7",`
         + `"after":"requested ADA BEA starboard 7","number":7}`
+  })
+}
+
+// The line that a signal should log, worked out from just the datagram, the reply to it and the
+// pair's status line from before it.
+fn expected_line(datagram: Str, status_before: Str, reply: Str) -> Text {
+  [_, from, to, number, pattern, ..] = datagram.words().list() else panic("it's a signal")
+  (signal, request): (Str, Text) = match pattern {
+    "LLS" => (`"signal":"request","side":"starboard"`, "")
+    "LLSS" => (`"signal":"request","side":"port"`, "")
+    "LSLS" => (`"signal":"agreement"`, ",\"request\":{datagram.words().list()[5]}")
+    else => (`"signal":"doubt"`, "")
+  }
+
+  [outcome, status_after] = reply.lines() else panic("a signal's reply has two lines")
+  (event, reason): (Str, Text) = match outcome.words().list() {
+    [event, _] => (event, "")
+    [event, _, reason] => (event, ",\"reason\":\"{reason}\"")
+    else => panic("there's no such outcome as {outcome}")
+  }
+
+  level = if reason.contains("station_full") { "warn" } else { "info" }
+  "\"level\":\"{level}\",\"msg\":\"{event}\",\"from\":\"{from}\",\"to\":\"{to}\",{signal}{reason},"
+    + "\"before\":\"{as_logged(status_before)}\",\"after\":\"{as_logged(status_after)}\","
+    + "\"number\":{number}{request}}"
+}
+
+fn as_logged(status: Str) -> Text {
+  if status.starts_with("clear") { "clear" } else { status.trim() }
+}
+
+test "every signal, in every state of its pair, logs what was signalled and what came of it" {
+  request = "SIGNAL ADA BEA 7 {each("LLS", "LLSS")}"
+  earlier = [request, "SIGNAL BEA ADA 1 LSLS 7", "SIGNAL BEA ADA 2 SSSSS"]
+  earlier_count = each(0..=3)
+  route = each("ADA BEA", "BEA ADA", "CYD ADA")
+  number = each(1, Int.max_value())
+  signal = "SIGNAL {route} {number} {each("LLS", "LLSS", "LSLS 7", "LSLS 6", "SSSSS", "SSSSSS 7")}"
+
+  with_station(max_pairs: 1, () => {
+    for datagram in earlier[..earlier_count] { _ = send("bea", datagram) }
+
+    // The second is a copy.
+    for _ in 0..2 {
+      since = checkpoint()
+      before = send("ada", "PAIR {route}")
+      reply = send("ada", signal)
+      expect logged_since(since) == [expected_line(signal, before, reply)]
+    }
+  })
+}
+
+test "a tag makes no difference to a signal's line" {
+  with_station(() => {
+    expect logged_for("SIGNAL A B 7 SSSSS #x")
+      == `"level":"info","msg":"ignored","from":"A","to":"B","signal":"doubt",`
+        + `"reason":"nothing_to_cancel","before":"clear","after":"clear","number":7}`
+  })
+}
+
+test "every mistake logs its reason and its datagram" {
+  mistake = each(protocol.Mistake.all)
+  datagram = match mistake {
+    :bad_arguments => "PAIR ADA #x"
+    :bad_call_sign => "PAIR ada BEA"
+    :same_vessel => "SIGNAL ADA ADA 1 LLS"
+    :bad_number => "SIGNAL ADA BEA 0 LLS"
+    :not_blasts => "SIGNAL ADA BEA 1 LLX"
+    :unknown_pattern => "SIGNAL ADA BEA 1 LLL"
+    :wrong_address => "AGREED"
+    :bad_tag => "AGREED #a-b"
+  }
+
+  with_station(() => {
+    expect logged_for(datagram)
+      == `"level":"warn","msg":"rejected",`
+        + "\"reason\":\"{mistake.name}\",\"datagram\":\"{datagram}\"}"
   })
 }
 

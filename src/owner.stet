@@ -31,6 +31,17 @@ fn answer(edit station: Station, request: Request) -> Text {
 
   claim if request is not :signal(_) { identical(station, old station) }
 
+  // Every signal logs one line, about the outcome that it had and the change that it made.
+  claim log_signal.calls.size == if request is :signal(_) { 1 } else { 0 }
+  claim never uses Log except [log_signal]
+  claim before log_signal(message, outcome, earlier, later) {
+    request == :signal(message)
+      and earlier == (old station).status(message.from, message.to)
+      and any Station.hear(hearer, _) returned given {
+        outcome == given and later == hearer.status(message.from, message.to)
+      }
+  }
+
   // The reply says what the station now holds.
   claim match request {
     :signal(message) => any Station.hear(hearer, _) returned outcome {
@@ -61,6 +72,9 @@ fn answer(edit station: Station, request: Request) -> Text {
 
 // `before` shows what a doubt cancelled, or what a request replaced.
 fn log_signal(message: Message, outcome: Outcome, before: Status, after: Status) {
+  claim logging.log.calls.size == 1
+  claim never uses Log except [logging.log]
+
   var fields: List<(LogLine, LogLine)> = [("from", "{message.from}"), ("to", "{message.to}")]
   var numbers: List<(LogLine, Int)> = [("number", message.number)]
   match message.intent {

@@ -95,6 +95,10 @@ fn answer(caller: Caller, datagram: [u8]) -> Text? {
   // A bad tag is the one mistake that's named, whatever else is wrong.
   claim if protocol.has_bad_tag(words) { result is some(sent) and sent == "error bad_tag\n" }
 
+  // Each mistake logs one line here. Signals are logged by the owner.
+  claim logging.warn.calls.size
+    == if begins_with_command(words) and mailbox.call never called { 1 } else { 0 }
+
   reply = try untagged_reply(caller, datagram)
   protocol.tag_line(datagram) + reply
 }

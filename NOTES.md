@@ -1,15 +1,11 @@
 # Notes
 
 ## Open questions
-- **Who may speak for a vessel?** The spec has no sign-in, so the station believes the call sign in a datagram. Anyone who can reach the vessels' address can forge a signal, use up a vessel's numbers or fill the station with made-up pairs. Each mistake that they send logs up to 3 KB, at any rate, and no line gives a sender's address. Keep it on the beacons' own network.
 - **When is an overtake over?** The code has no signal for it. An agreement stays listed until a doubt cancels it or a new request replaces it, however long that takes.
-- **Should agreements outlast a restart?** The spec has one task keep the state, so it's in memory. A restart clears every pair and forgets the numbers, and a datagram from before it then counts as new. So late copies of a request and its agreement can bring back an overtake that was cancelled.
-- **Should a late doubt cancel something newer?** We took "cancels any request or agreement" at its word. A doubt that arrives after its sender's later request or agreement still cancels, once, and the vessels have to agree again.
-- **Should a doubt cancel a request that hasn't arrived yet?** Only its sender's own. The other vessel's request still becomes pending, even if the doubt named it, though it takes a later agreement to bind it.
-- **May the log lose lines?** The station would rather keep answering than wait for its log, so the log isn't a full record if its reader is slow or its disk is full.
-- **How often will operators ask?** A page looks through the pairs until it has its 16 overtakes, which takes about 14 ms for a million pairs with few agreed. An operator who then asks without a pause slows the vessels to some 40 signals a second. An index of the agreed pairs would cure that, at the cost of more state.
 
 ## Rules that must always hold
+These are about one run of the server, since a restart forgets everything.
+
 1. An overtake is agreed only on the side that was requested, and only if the vessel to be overtaken agreed to that very request.
 2. An agreement with no pending request is ignored.
 3. A doubt from either vessel cancels the pair's request or agreement.
@@ -25,10 +21,14 @@
 - A pair has one request or agreement at a time. A new request from either vessel replaces it, even for the same side, and needs an agreement of its own.
 - Numbers are compared within a pair, so a vessel's datagrams to different vessels can arrive in any order. A request counts if its number is above those of its sender's requests, doubts and accepted agreements in that pair, so an ignored agreement doesn't hold it back. An agreement has to be above all that its sender has used there. A doubt only has to be above its sender's earlier doubts there.
 - A copy of an ignored signal is ignored too, so an agreement that arrives before its request has to be sent again with a new number. A mistake doesn't use up its number.
+- A doubt that arrives after its sender's later request or agreement still cancels, once, and the vessels have to agree again.
+- Of the requests that arrive after a doubt, it holds back only its sender's earlier ones. The other vessel's still becomes pending, even if the doubt named it, though it takes a later agreement to bind it.
 - A doubt may end with a request's number, which makes no difference. A request may not.
 - A pair is never forgotten, even once it's clear. A full station ignores new pairs until it's restarted, logs a warning for each, and still serves the pairs that it has.
 - Overtakes are listed in the order that their pairs were first heard. One that stays agreed while the pages are read is on exactly one page.
 - Only the last word can be a tag. An earlier word that begins with `#` is an argument, so `AGREED #a #b` gets `tag b` and `error bad_number`.
 - A datagram that doesn't begin with a command gets no reply, and isn't logged, even if it ends with a tag, good or bad.
 - A datagram that's too long gets no reply either. It logs a warning, at most once an hour for the whole server, which doesn't say who sent it.
-- If the log can't be written, or goes to a pipe that isn't read in time, lines are dropped and the station carries on. It logs how many, if the log recovers.
+- The log may drop lines rather than hold up the vessels, so it isn't a full record if it can't be written, or goes to a pipe that isn't read in time. It logs how many, if it recovers.
+- With no sign-in, the station believes the call sign in a datagram. Anyone who can reach the vessels' address can forge a signal, use up a vessel's numbers or fill the station with made-up pairs. Each mistake that they send logs up to 3 KB, at any rate, and no line gives a sender's address.
+- A page looks through the pairs until it has its 16 overtakes, which takes about 14 ms for a million pairs with few agreed. An operator who then asks without a pause slows the vessels to some 40 signals a second.

@@ -5,7 +5,9 @@ A UDP server for a harbour's traffic station. Vessels send it their whistle sign
     stet build
     tmp/main --listen 127.0.0.1:7400 --operators 127.0.0.1:7401
 
-It prints `ready`, logs to standard error, and stops on SIGTERM or Ctrl-C. It keeps up to `--max-pairs` pairs in memory, and the default of a million takes about 230 MB. There's no sign-in, so put each address on a network that only its callers can reach.
+It prints `ready`, logs to standard error, and stops on SIGTERM or Ctrl-C. It keeps up to `--max-pairs` pairs in memory, and the default of a million takes about 245 MB. There's no sign-in, so put each address on a network that only its callers can reach.
+
+A restart forgets everything, so vessels then have to agree again. It forgets their numbers too, so late copies of datagrams from before it count as new, and can bring back an overtake that was cancelled.
 
 Try it from bash:
 
@@ -34,6 +36,7 @@ A datagram holds one command, in at most 512 bytes with any tag. A call sign is 
 
 - **Numbers.** A vessel gives each new signal a higher NUMBER, from 1 to 2^63 - 1, even after its beacon restarts. The time in milliseconds will do, as long as it never repeats or steps back, which could get even a doubt ignored. If no reply comes, it sends the same datagram again. `old_number` is given both to a copy and to a signal that came too late, so the status shows whether to signal again with a new number.
 - **Tags.** A reply can be delayed or duplicated, and would then look like the answer to a later question. So use a new tag for each question, and skip any reply that doesn't have it. Any command may end with the word `#TAG`, where TAG is 1 to 12 ASCII letters, of either case, or digits. Its reply then begins with the line `tag TAG`, even if the rest is an error. A last word that begins with `#` and has any other form gets only `error bad_tag`. A tag has no part in whether a signal is a copy.
+- **START** is 0 if it's left out. The largest is 2^56, or 72057594037927936, and a larger one gets `error bad_number`.
 - **An agreement** ends with REQUEST, the number of the request that it answers, so that a delayed one can't bind a later request for the other side. `PAIR` shows that number.
 - **A status** is `clear A B`, `requested OVERTAKER OVERTAKEN SIDE REQUEST` or `agreed OVERTAKER OVERTAKEN SIDE REQUEST`.
 - **An outcome** is `accepted NUMBER`, `cancelled NUMBER` or `ignored NUMBER REASON`. The reason is `old_number`, `no_pending_request`, `other_request`, `nothing_to_cancel` or `station_full`.
@@ -63,9 +66,9 @@ These hold for any signals in any order, within one run of the server:
 The proofs stop at the libraries, and at the network. They follow a request into the mailbox, and take it up again where the owner is handed it, and likewise its reply. They don't say that the server keeps serving, or that a datagram arrives. No rule relies on a check at run time.
 
 ## What's only tested
-- That the server reads its flags, starts, serves and stops.
+- That the server reads its flags, starts, serves and stops, and that a restart forgets everything.
 - That the mailbox gives the owner each request, and each caller its own reply.
-- Which call signs and numbers are allowed.
+- Which call signs and numbers are allowed, and the largest START.
 - Which other mistake a bad command is given, that a tag makes no difference to it, and the words for reasons and mistakes.
 - What a log line says, and that it's written. That's tried for every kind of signal in every state of a pair, for every mistake, and for the warning about a datagram that's too long.
 - The limit of 512 bytes, and that a page fits in 1,200 with its tag.

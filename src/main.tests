@@ -377,6 +377,17 @@ test "every mistake logs its reason and its datagram" {
   })
 }
 
+test "a restart forgets the agreements, and takes a late copy as new" {
+  with_station(() => {
+    _ = send("ada", "SIGNAL ADA BEA 7 LLS")
+    _ = send("bea", "SIGNAL BEA ADA 1 LSLS 7")
+    send_sigterm()
+    scenarios.start([])
+    expect send("operator", "AGREED") == "page 0\nend\n"
+    expect send("ada", "SIGNAL ADA BEA 7 LLS") == "accepted 7\nrequested ADA BEA starboard 7\n"
+  })
+}
+
 test "a shutdown is prompt and clean" {
   with_station(() => {
     since = checkpoint()

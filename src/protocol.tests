@@ -10,8 +10,10 @@ expect parse("SIGNAL ADA BEA 9223372036854775807 SSSSS") == signal(Int.max_value
 expect parse("PAIR ADA 0123456789ABCDEF") == :pair("ADA", "0123456789ABCDEF")
 expect parse("AGREED\n") == :agreed(0)
 expect parse("AGREED 17") == :agreed(17)
+expect parse("AGREED 72057594037927936") == :agreed(1 << 56)
 
 expect parse(each("AGREED -1", "AGREED x", "AGREED 9223372036854775807")) fails :bad_number
+expect parse("AGREED 72057594037927937") fails :bad_number
 expect parse("SIGNAL ADA BEA 1 LLX") fails :not_blasts
 expect parse("SIGNAL ADA BEA 1 LLL") fails :unknown_pattern
 expect parse(each("SIGNAL ADA ADA 1 LLS", "PAIR ADA ADA")) fails :same_vessel

@@ -26,7 +26,7 @@ Try it from bash:
 | `SSSSS`, or more | Doubt |
 
 ## The protocol
-A datagram holds one command, in at most 512 bytes with any tag. A call sign is 1 to 16 capitals and digits.
+A datagram holds one command, in at most 512 bytes including its tag. A call sign is 1 to 16 capitals and digits.
 
 | Command | Address | Reply |
 |-|-|-|

@@ -99,6 +99,8 @@ fn answer(caller: Caller, datagram: [u8]) -> Text? {
   claim logging.warn.calls.size
     == if begins_with_command(words) and mailbox.call never called { 1 } else { 0 }
 
+  claim never uses Log except [logging.warn]
+
   reply = try untagged_reply(caller, datagram)
   protocol.tag_line(datagram) + reply
 }

@@ -1,7 +1,7 @@
 # Notes
 
 ## Open questions
-- **When is an overtake over?** The code has no signal for it. An agreement stays listed until a doubt cancels it or a new request replaces it, however long that takes.
+None.
 
 ## Rules that must always hold
 These are about one run of the server, since a restart forgets everything.
@@ -12,20 +12,28 @@ These are about one run of the server, since a restart forgets everything.
 4. A datagram that's duplicated or reordered never changes a pair's state twice, whatever its tag.
 5. A signal between two vessels never changes any other pair.
 6. A blast pattern means exactly one signal, or it's an error.
-7. Operators are shown every agreed overtake, and nothing that isn't agreed.
+7. `AGREED` shows every agreed overtake, and nothing that isn't agreed.
 8. No overtake stays pending or agreed once a later request or doubt from its overtaker has been heard.
 9. A reply carries the tag of the datagram that it answers, and no other.
 10. Each signal's log line says what was signalled, and what came of it.
+11. An overtake that was finished, closed or lapsed is never pending or agreed again, however its datagrams are copied or reordered.
+12. Time alone never ends an agreed overtake, and a finish, close or lapse never ends a later overtake or another pair's.
+13. `ACTIVE` shows every pending or agreed overtake and nothing else, and no reply shows a request as pending once its time is up.
+14. Each close and each lapse logs one line. A lapse's comes within two seconds, and before any later line about its pair.
+15. Memory is bounded by `--max-pairs`, however many signals arrive.
 
 ## Other rules
-- A pair has one request or agreement at a time. A new request from either vessel replaces it, even for the same side, and needs an agreement of its own.
+- A pair has one request or agreement at a time. A new request from either vessel replaces it, even for the same side, and needs an agreement of its own. If that request lapses, the pair is clear, and the agreement that it replaced doesn't come back.
 - Numbers are compared within a pair, so a vessel's datagrams to different vessels can arrive in any order. A request counts if its number is above those of its sender's requests, doubts and accepted agreements in that pair, so an ignored agreement doesn't hold it back. An agreement has to be above all that its sender has used there. A doubt only has to be above its sender's earlier doubts there.
+- A finish is remembered even if it ends nothing. It makes its sender's requests and agreements in that pair old if they're numbered REQUEST or lower, and its finishes if they name REQUEST or lower. Nothing else makes a finish old. Its own NUMBER holds nothing back, and it never holds back a doubt.
+- A request numbered 2^63 - 1 can't be finished, since no NUMBER is above it. It can be closed.
+- An ignored close isn't remembered, and takes no room. So if it arrives before its request, a later copy of it does close that overtake.
 - A copy of an ignored signal is ignored too, so an agreement that arrives before its request has to be sent again with a new number. A mistake doesn't use up its number.
 - A doubt that arrives after its sender's later request or agreement still cancels, once, and the vessels have to agree again.
 - Of the requests that arrive after a doubt, it holds back only its sender's earlier ones. The other vessel's still becomes pending, even if the doubt named it, though it takes a later agreement to bind it.
 - A doubt may end with a request's number, which makes no difference. A request may not.
-- A pair is never forgotten, even once it's clear. A full station ignores new pairs until it's restarted, logs a warning for each, and still serves the pairs that it has.
-- Overtakes are listed in the order that their pairs were first heard. One that stays agreed while the pages are read is on exactly one page.
+- A pair is never forgotten, even once it's clear, so an overtake that ends makes no room. A full station ignores new pairs until it's restarted, logs a warning for each, and still serves the pairs that it has.
+- Overtakes are listed in the order that their pairs were first heard. One that stays on a list while its pages are read is on exactly one page, even if it's agreed between two pages of `ACTIVE`.
 - Only the last word can be a tag. An earlier word that begins with `#` is an argument, so `AGREED #a #b` gets `tag b` and `error bad_number`.
 - A datagram that doesn't begin with a command gets no reply, and isn't logged, even if it ends with a tag, good or bad.
 - A datagram that's too long gets no reply either. It logs a warning, at most once an hour for the whole server, which doesn't say who sent it.

@@ -85,6 +85,61 @@ test "a copy of an ignored agreement stays old after a request with a lower numb
   })
 }
 
+fn agree_on_7() {
+  expect send("ada", "SIGNAL ADA BEA 7 LLS") == "accepted 7\nrequested ADA BEA starboard 7\n"
+  expect send("bea", "SIGNAL BEA ADA 1 LSLS 7") == "accepted 1\nagreed ADA BEA starboard 7\n"
+}
+
+test "only the overtaker can finish an overtake, and only once" {
+  with_station(() => {
+    agree_on_7()
+    expect send("bea", "SIGNAL BEA ADA 9 LSSL 7")
+      == "ignored 9 nothing_to_finish\nagreed ADA BEA starboard 7\n"
+
+    since = checkpoint()
+    expect send("ada", "SIGNAL ADA BEA 8 LSSL 7") == "finished 8\nclear ADA BEA\n"
+    expect logged_since(since) == [
+      `"level":"info","msg":"finished","from":"ADA","to":"BEA","signal":"finish",`
+        + `"before":"agreed ADA BEA starboard 7","after":"clear","number":8,"request":7}`,
+    ]
+    expect send("operator", "AGREED") == "page 0\nend\n"
+    expect send("ada", "SIGNAL ADA BEA 8 LSSL 7") == "ignored 8 old_number\nclear ADA BEA\n"
+  })
+}
+
+test "a finish that arrives before its request holds back just that request" {
+  with_station(() => {
+    expect send("ada", "SIGNAL ADA BEA 9 LSSL 7") == "ignored 9 nothing_to_finish\nclear ADA BEA\n"
+    expect send("ada", "SIGNAL ADA BEA 7 LLS") == "ignored 7 old_number\nclear ADA BEA\n"
+    expect send("ada", "SIGNAL ADA BEA 8 LLSS") == "accepted 8\nrequested ADA BEA port 8\n"
+    expect send("ada", "SIGNAL ADA BEA 10 LSSL 8") == "finished 10\nclear ADA BEA\n"
+  })
+}
+
+test "a finish ends an earlier overtake than the one that it names, but not a later one" {
+  with_station(() => {
+    agree_on_7()
+    expect send("ada", "SIGNAL ADA BEA 9 LLSS") == "accepted 9\nrequested ADA BEA port 9\n"
+    expect send("ada", "SIGNAL ADA BEA 8 LSSL 7")
+      == "ignored 8 nothing_to_finish\nrequested ADA BEA port 9\n"
+    expect send("ada", "SIGNAL ADA BEA 12 LSSL 11") == "finished 12\nclear ADA BEA\n"
+  })
+}
+
+test "a finish has to name a request below its own number" {
+  with_station(() => {
+    expect send("ada", "SIGNAL ADA BEA 8 LSSL") == "error bad_arguments\n"
+    expect send("ada", "SIGNAL ADA BEA 8 LSSL 8") == "error bad_number\n"
+  })
+}
+
+test "a finish takes room even if it ends nothing" {
+  with_station(max_pairs: 1, () => {
+    expect send("ada", "SIGNAL ADA BEA 2 LSSL 1") == "ignored 2 nothing_to_finish\nclear ADA BEA\n"
+    expect send("ada", "SIGNAL ADA CY 3 LLS") == "ignored 3 station_full\nclear ADA CY\n"
+  })
+}
+
 test "a tag tells a late reply from a fresh one, and doesn't make a copy new" {
   with_station(() => {
     expect send("ada", "SIGNAL ADA BEA 7 LLS #a")
@@ -308,6 +363,7 @@ fn expected_line(datagram: Str, status_before: Str, reply: Str) -> Text {
     "LLS" => (`"signal":"request","side":"starboard"`, "")
     "LLSS" => (`"signal":"request","side":"port"`, "")
     "LSLS" => (`"signal":"agreement"`, ",\"request\":{datagram.words().list()[5]}")
+    "LSSL" => (`"signal":"finish"`, ",\"request\":{datagram.words().list()[5]}")
     else => (`"signal":"doubt"`, "")
   }
 
@@ -333,8 +389,9 @@ test "every signal, in every state of its pair, logs what was signalled and what
   earlier = [request, "SIGNAL BEA ADA 1 LSLS 7", "SIGNAL BEA ADA 2 SSSSS"]
   earlier_count = each(0..=3)
   route = each("ADA BEA", "BEA ADA", "CYD ADA")
-  number = each(1, Int.max_value())
-  signal = "SIGNAL {route} {number} {each("LLS", "LLSS", "LSLS 7", "LSLS 6", "SSSSS", "SSSSSS 7")}"
+  pattern = each("LLS", "LLSS", "LSLS 7", "LSLS 6", "SSSSS", "SSSSSS 7", "LSSL 7", "LSSL 6")
+  lowest_number = if pattern.starts_with("LSSL") { 8 } else { 1 }
+  signal = "SIGNAL {route} {each(lowest_number, Int.max_value())} {pattern}"
 
   with_station(max_pairs: 1, () => {
     for datagram in earlier[..earlier_count] { _ = send("bea", datagram) }

@@ -84,6 +84,10 @@ fn log_signal(message: Message, outcome: Outcome, before: Status, after: Status)
       numbers.push(("request", request))
     }
     :doubt => fields.push(("signal", "doubt"))
+    :finish(request) => {
+      fields.push(("signal", "finish"))
+      numbers.push(("request", request))
+    }
   }
 
   if outcome is :ignored(reason) { fields.push(("reason", "{reason.name}")) }
@@ -93,6 +97,7 @@ fn log_signal(message: Message, outcome: Outcome, before: Status, after: Status)
   (level, event): (logging.Level, LogLine) = match outcome {
     :accepted => (:info, "accepted")
     :cancelled => (:info, "cancelled")
+    :finished => (:info, "finished")
     :ignored(:station_full) => (:warn, "ignored")
     :ignored(_) => (:info, "ignored")
   }

@@ -11,43 +11,57 @@ pub type CallSign = Text
 pub type Number = Int where it >= 1
 
 // An agreement's blasts don't say which side, so it names the request that it answers. Otherwise
-// one that was held up could bind a later request for the other side.
-pub type Intent = request(Side) | agreement(request: Number) | doubt
+// one that was held up could bind a later request for the other side. A finish names its sender's
+// own request, so that it can't end a later one.
+pub type Intent = request(Side) | agreement(request: Number) | doubt | finish(request: Number)
 
 pub data Message { from: CallSign, to: CallSign, number: Number, intent: Intent } where from != to
 
 pub data Overtake { overtaker: CallSign, overtaken: CallSign, side: Side, request: Number }
 pub type Status = clear | requested(Overtake) | agreed(Overtake)
 
-pub type Reason = old_number | no_pending_request | other_request | nothing_to_cancel | station_full
-pub type Outcome = accepted | cancelled | ignored(Reason)
+pub type Reason =
+  | old_number
+  | no_pending_request
+  | other_request
+  | nothing_to_cancel
+  | nothing_to_finish
+  | station_full
 
-// The highest numbers that one vessel has sent to the other, or 0 before the first.
+pub type Outcome = accepted | cancelled | finished | ignored(Reason)
+
+// The highest numbers that one vessel has sent to the other, or 0 before the first. A finish counts
+// as the request that it names, which may not have arrived yet. Its own number doesn't count.
 type Numbers {
   latest: Int = 0,
   latest_decision: Int = 0,  // of a request, a doubt or an accepted agreement
   latest_doubt: Int = 0,
+  latest_finished: Int = 0,
 }
   claim @latest_doubt <= @latest_decision <= @latest
+  claim @latest_finished <= @latest_decision
 
 fn Numbers.is_new(self, message: Message) -> Bool {
-  message.number > match message.intent {
+  match message.intent {
     // An ignored agreement replaced nothing, so the request before it still has to count.
-    :request(_) => @latest_decision
-    :agreement(_) => @latest
+    :request(_) => message.number > @latest_decision
+    :agreement(_) => message.number > @latest
 
     // If its sender's next datagram gets here first, a doubt still has to cancel.
-    :doubt => @latest_doubt
+    :doubt => message.number > @latest_doubt
+    :finish(request) => request > @latest_finished
   }
 }
 
 fn Numbers.record(edit self, message: Message, outcome: Outcome) {
-  @latest = max(@latest, message.number)
+  number = if message.intent is :finish(request) { request } else { message.number }
+  @latest = max(@latest, number)
   if message.intent is not :agreement(_) or outcome == :accepted {
-    @latest_decision = max(@latest_decision, message.number)
+    @latest_decision = max(@latest_decision, number)
   }
 
-  if message.intent is :doubt { @latest_doubt = message.number }
+  if message.intent is :doubt { @latest_doubt = number }
+  if message.intent is :finish(_) { @latest_finished = number }
 }
 
 // `first` is for the vessel whose call sign sorts first.
@@ -63,11 +77,19 @@ pub fn Pair.new() -> Pair { Pair {} }
 pub spec fn outdates(earlier: Message, outcome: Outcome, message: Message) -> Bool {
   earlier.from == message.from
     and earlier.to == message.to
-    and earlier.number >= message.number
-    and match message.intent {
-      :request(_) => earlier.intent is :request(_) | :doubt or outcome == :accepted
-      :agreement(_) => true
-      :doubt => earlier.intent is :doubt
+    and if earlier.intent is :finish(finished) {
+      match message.intent {
+        :request(_) | :agreement(_) => message.number <= finished
+        :doubt => false
+        :finish(request) => request <= finished
+      }
+    } else {
+      earlier.number >= message.number and match message.intent {
+        :request(_) => earlier.intent is :request(_) | :doubt or outcome == :accepted
+        :agreement(_) => true
+        :doubt => earlier.intent is :doubt
+        :finish(_) => false
+      }
     }
 }
 
@@ -118,6 +140,16 @@ fn Status.apply(edit self, message: Message) -> Outcome {
       if self is :clear { return :ignored(:nothing_to_cancel) }
       self = :clear
       :cancelled
+    }
+    :finish(request) => {
+      if not (self is :requested(overtake) | :agreed(overtake)
+          and overtake.overtaker == message.from
+          and overtake.request <= request) {
+        return :ignored(:nothing_to_finish)
+      }
+
+      self = :clear
+      :finished
     }
   }
 }

@@ -94,6 +94,25 @@ test "a request that arrives after its sender's ignored agreement replaces the o
   expect pair.status == :requested(ada_passes(:port, 4))
 }
 
+test "a finish holds back its sender's agreements up to the request that it names" {
+  var pair = after([from_bea(1, :request(:port)), from_ada(9, :finish(7))])
+  expect pair.hear(from_ada(7, :agreement(1))) == :ignored(:old_number)
+  expect pair.hear(from_ada(8, :agreement(1))) == :accepted
+}
+
+test "a finish holds back no doubt, and nothing from the other vessel" {
+  var pair = after([from_ada(9, :finish(7))])
+  expect pair.hear(from_bea(1, :request(:port))) == :accepted
+  expect pair.hear(from_ada(6, :doubt)) == :cancelled
+}
+
+test "only a finish that names the same request or a later one makes a finish old" {
+  var pair = after([from_ada(7, :request(:port)), from_ada(20, :agreement(1))])
+  expect pair.hear(from_ada(30, :finish(5))) == :ignored(:nothing_to_finish)
+  expect pair.hear(from_ada(8, :finish(7))) == :finished
+  expect pair.hear(from_ada(40, :finish(each(6, 7)))) == :ignored(:old_number)
+}
+
 test "the highest number can be used" {
   top = Int.max_value()
   pair = after([from_ada(top, :request(:port)), from_bea(top, :agreement(top))])

@@ -79,6 +79,10 @@ spec fn spells_untagged(words: [List<u8>], request: Request) -> Bool {
         :doubt => words[4].size >= 5
           and (every blast in words[4] { blast == 'S' })
           and (words.size == 5 or words[5].parse_digits(10) is some(answered) and answered >= 1)
+        :finish(finished) => words[4] == "LSSL"
+          and words.size == 6
+          and spells_number(words[5], finished)
+          and finished < message.number
       }
     :pair(a, b) =>
       words.size == 3 and words[0] == "PAIR" and words[1] == a and words[2] == b and a != b
@@ -140,7 +144,15 @@ fn parse_message(sender: Str, receiver: Str, number: Str, pattern: Str, request:
   from = parse_call_sign(sender)
   to = parse_call_sign(receiver)
   if from == to { fail :same_vessel }
-  Message { from, to, number: parse_number(number), intent: parse_intent(pattern, request) }
+  message = Message {
+    from,
+    to,
+    number: parse_number(number),
+    intent: parse_intent(pattern, request),
+  }
+
+  if message.intent is :finish(finished) and finished >= message.number { fail :bad_number }
+  message
 }
 
 fn parse_intent(pattern: Str, request: Number?) -> Intent fails Mistake {
@@ -155,7 +167,8 @@ fn parse_intent(pattern: Str, request: Number?) -> Intent fails Mistake {
     (:request(side), none) => :request(side)
     (:agreement, some(number)) => :agreement(number)
     (:doubt, _) => :doubt  // A doubt isn't turned away for naming the request that it answers.
-    (:request(_), some(_)) | (:agreement, none) => fail :bad_arguments
+    (:finish, some(number)) => :finish(number)
+    (:request(_), some(_)) | (:agreement, none) | (:finish, none) => fail :bad_arguments
   }
 }
 
@@ -184,6 +197,7 @@ pub spec fn spelled_outcome(number: Number, outcome: Outcome) -> [u8] {
   match outcome {
     :accepted => "accepted " + signed_decimal(number) + "\n"
     :cancelled => "cancelled " + signed_decimal(number) + "\n"
+    :finished => "finished " + signed_decimal(number) + "\n"
     :ignored(reason) => "ignored " + signed_decimal(number) + " " + reason.name + "\n"
   }
 }
@@ -238,6 +252,7 @@ pub fn outcome_line(number: Number, outcome: Outcome) -> Text {
   match outcome {
     :accepted => "accepted {number}\n"
     :cancelled => "cancelled {number}\n"
+    :finished => "finished {number}\n"
     :ignored(reason) => "ignored {number} {reason.name}\n"
   }
 }

@@ -7,6 +7,7 @@ expect parse("SIGNAL ADA BEA 2 LLSS\r\n") == signal(2, :request(:port))
 expect parse("SIGNAL ADA BEA 3 LSLS 9\n") == signal(3, :agreement(9))
 expect parse("SIGNAL ADA BEA 4 SSSSS 9") == signal(4, :doubt)
 expect parse("SIGNAL ADA BEA 9223372036854775807 SSSSS") == signal(Int.max_value(), :doubt)
+expect parse("SIGNAL ADA BEA 8 LSSL 7") == signal(8, :finish(7))
 expect parse("PAIR ADA 0123456789ABCDEF") == :pair("ADA", "0123456789ABCDEF")
 expect parse("AGREED\n") == :agreed(0)
 expect parse("AGREED 17") == :agreed(17)
@@ -14,6 +15,7 @@ expect parse("AGREED 72057594037927936") == :agreed(1 << 56)
 
 expect parse(each("AGREED -1", "AGREED x", "AGREED 9223372036854775807")) fails :bad_number
 expect parse("AGREED 72057594037927937") fails :bad_number
+expect parse("SIGNAL ADA BEA 8 LSSL {each(0, 8, 9)}") fails :bad_number
 expect parse("SIGNAL ADA BEA 1 LLX") fails :not_blasts
 expect parse("SIGNAL ADA BEA 1 LLL") fails :unknown_pattern
 expect parse(each("SIGNAL ADA ADA 1 LLS", "PAIR ADA ADA")) fails :same_vessel
@@ -23,6 +25,8 @@ test "a command needs just the right number of words" {
     "SIGNAL",
     "SIGNAL ADA BEA LLS",
     "SIGNAL ADA BEA 1 LSLS",
+    "SIGNAL ADA BEA 8 LSSL",
+    "SIGNAL ADA BEA 8 LSSL 7 6",
     "SIGNAL ADA BEA 1 LLS 1",
     "SIGNAL ADA BEA 1 LLS\nSIGNAL ADA BEA 2 LLS",
     "PAIR ADA",
@@ -78,6 +82,7 @@ test "reasons and mistakes are worded as README.md gives them" {
     "ignored 7 no_pending_request\n",
     "ignored 7 other_request\n",
     "ignored 7 nothing_to_cancel\n",
+    "ignored 7 nothing_to_finish\n",
     "ignored 7 station_full\n",
   ]
   expect Mistake.all.map(mistake => error_line(mistake)) == [
@@ -105,9 +110,15 @@ test "a message reads back as it was written" (message: Message) {
     :request(:port) => "LLSS"
     :agreement(request) => "LSLS {request}"
     :doubt => "SSSSS"
+    :finish(request) => "LSSL {request}"
   }
 
-  expect parse("SIGNAL {message.from} {message.to} {message.number} {blasts}") == :signal(message)
+  datagram = "SIGNAL {message.from} {message.to} {message.number} {blasts}"
+  if message.intent is :finish(request) and request >= message.number {
+    expect parse(datagram) fails :bad_number
+  } else {
+    expect parse(datagram) == :signal(message)
+  }
 }
 
 test "the largest page fits in 1,200 bytes, and isn't taken for a command" {

@@ -41,6 +41,13 @@ pub type Station {
     }
   }
 
+  // Nor once its overtaker has finished it or a later one, even if the finish arrived first.
+  claim every _, pair in @pairs {
+    if pair.status is :requested(overtake) | :agreed(overtake) {
+      not was_finished(@heard, overtake)
+    }
+  }
+
   // The few numbers that a pair keeps say as much as the whole history would.
   claim every message: Message {
     is_outdated(@heard, message)
@@ -89,6 +96,15 @@ spec fn was_withdrawn(heard: History, overtake: Overtake) -> Bool {
       and message.to == overtake.overtaken
       and message.number > overtake.request
       and (message.intent is :request(_) | :doubt or outcome == :accepted)
+  }
+}
+
+spec fn was_finished(heard: History, overtake: Overtake) -> Bool {
+  any (message, _) in heard {
+    message.from == overtake.overtaker
+      and message.to == overtake.overtaken
+      and message.intent is :finish(request)
+      and request >= overtake.request
   }
 }
 
@@ -146,6 +162,12 @@ pub fn Station.hear(edit self, message: Message) -> Outcome {
       }
       :doubt => after == :clear
         and result == if before == :clear { :ignored(:nothing_to_cancel) } else { :cancelled }
+      :finish(request) => match before {
+        :requested(overtake) | :agreed(overtake)
+          if overtake.overtaker == message.from and overtake.request <= request =>
+            result == :finished and after == :clear
+        else => result == :ignored(:nothing_to_finish)
+      }
     }
   }
 

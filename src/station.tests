@@ -83,14 +83,14 @@ data Delivery { message: Message, counts: Bool, is_accepted_agreement: Bool }
 fn model_delivery(earlier: [Delivery], next: Message) -> Delivery {
   counts = not earlier.any(delivery => {
     other = delivery.message
-    other.from == next.from
-      and other.to == next.to
-      and other.number >= next.number
-      and match (other.intent, next.intent) {
-        (:doubt, _) | (_, :agreement(_)) | (:request(_), :request(_)) => true
-        (:agreement(_), :request(_)) => delivery.is_accepted_agreement
-        (_, :doubt) => false
-      }
+    other.from == next.from and other.to == next.to and match (other.intent, next.intent) {
+      (:finish(named), :finish(request)) => request <= named
+      (:finish(named), :request(_) | :agreement(_)) => next.number <= named
+      (:finish(_), _) | (_, :finish(_)) => false
+      (:doubt, _) | (_, :agreement(_)) | (:request(_), :request(_)) => other.number >= next.number
+      (:agreement(_), :request(_)) => other.number >= next.number and delivery.is_accepted_agreement
+      (_, :doubt) => false
+    }
   })
 
   is_accepted_agreement = counts
@@ -108,8 +108,15 @@ fn model_status(history: [Delivery], a: CallSign, b: CallSign) -> Status {
     if not delivery.counts { continue }
     match each.intent {
       :doubt => return :clear
-      :agreement(_) => later.push(each)
+      :agreement(_) | :finish(_) => later.push(each)
       :request(side) => {
+        is_finished = later.any(
+          other => other.from == each.from
+            and other.intent is :finish(named)
+            and each.number <= named
+        )
+        if is_finished { return :clear }
+
         overtake = Overtake { overtaker: each.from, overtaken: each.to, side, request: each.number }
         is_agreed =
           later.any(reply => reply.from == each.to and reply.intent == :agreement(each.number))
@@ -129,7 +136,7 @@ table Route  | from: Str | to: Str {
 }
 
 type Small = Int where 1 <= it <= 4
-type Blasts = starboard | port | agree(Small) | doubt
+type Blasts = starboard | port | agree(Small) | doubt | finish(Small)
 data Step { route: Route, number: Small, blasts: Blasts }
 
 fn Step.message(self) -> Message {
@@ -138,6 +145,7 @@ fn Step.message(self) -> Message {
     :port => :request(:port)
     :agree(request) => :agreement(request)
     :doubt => :doubt
+    :finish(request) => :finish(request)
   })
 }
 
@@ -156,8 +164,14 @@ test "the station agrees with the model" (steps: List<Step>) {
   check_against_model(steps.map(step => step.message()))
 }
 
+fn check_any_five(sent: [Message]) {
+  for choice in 0..sent.size.pow(5) {
+    check_against_model(List.filled_by(5, at => sent[choice / sent.size.pow(at) % sent.size]))
+  }
+}
+
 test "the station agrees with the model on any five deliveries from one conversation" {
-  sent = [
+  check_any_five([
     message("ADA", "BEA", 1, :request(:starboard)),
     message("BEA", "ADA", 1, :agreement(1)),
     message("BEA", "ADA", 2, :doubt),
@@ -166,8 +180,17 @@ test "the station agrees with the model on any five deliveries from one conversa
     message("ADA", "BEA", 3, :doubt),
     message("BEA", "ADA", 4, :request(:port)),
     message("ADA", "BEA", 4, :agreement(4)),
-  ]
-  for choice in 0..sent.size.pow(5) {
-    check_against_model(List.filled_by(5, at => sent[choice / sent.size.pow(at) % sent.size]))
-  }
+  ])
+}
+
+test "it does so too for a conversation in which overtakes end" {
+  check_any_five([
+    message("ADA", "BEA", 1, :request(:starboard)),
+    message("BEA", "ADA", 1, :agreement(1)),
+    message("ADA", "BEA", 2, :finish(1)),
+    message("BEA", "ADA", 2, :request(:port)),
+    message("ADA", "BEA", 3, :agreement(2)),
+    message("ADA", "BEA", 4, :request(:port)),
+    message("ADA", "BEA", 5, :finish(4)),
+  ])
 }

@@ -1,7 +1,7 @@
 // The whistle code. A pattern is a text of L, for a long blast, and S, for a short one.
 
 pub type Side = starboard | port
-pub type Signal = request(Side) | agreement | doubt
+pub type Signal = request(Side) | agreement | doubt | finish
 pub type DecodeError = not_blasts | unknown_pattern
 
 const min_doubt_blasts = 5
@@ -11,13 +11,14 @@ spec fn is_doubt(pattern: Str) -> Bool {
 }
 
 pub fn decode(pattern: Str) -> Signal fails DecodeError {
-  claim succeeds == (pattern is "LLS" | "LLSS" | "LSLS" or is_doubt(pattern))
+  claim succeeds == (pattern is "LLS" | "LLSS" | "LSLS" | "LSSL" or is_doubt(pattern))
   claim if succeeds {
     match result {
       :request(:starboard) => pattern == "LLS"
       :request(:port) => pattern == "LLSS"
       :agreement => pattern == "LSLS"
       :doubt => is_doubt(pattern)
+      :finish => pattern == "LSSL"
     }
   }
 
@@ -28,6 +29,7 @@ pub fn decode(pattern: Str) -> Signal fails DecodeError {
     "LLS" => :request(:starboard)
     "LLSS" => :request(:port)
     "LSLS" => :agreement
+    "LSSL" => :finish
     else => fail :unknown_pattern
   }
 }

@@ -17,7 +17,9 @@ import ./station { PairLimit }
 
 // The claims on these functions cover every signal and reply, since there's no way around them.
 claim never uses station.Station.hear except [owner.answer]
+claim never uses station.Station.close except [owner.answer]
 claim never uses owner.log_signal except [owner.answer]
+claim never uses owner.log_close except [owner.answer]
 claim never uses owner.answer except [owner.run]
 claim never uses owner.Owner except [server.answer, owner.run]
 claim never uses mailbox.call except [server.answer]

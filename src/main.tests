@@ -140,6 +140,69 @@ test "a finish takes room even if it ends nothing" {
   })
 }
 
+test "an operator closes exactly the overtake that's named" {
+  with_station(() => {
+    agree_on_7()
+    for command in ["CLOSE ADA BEA 6", "CLOSE ADA BEA 8"] {
+      expect send("operator", command).ends_with(" nothing_to_close\nagreed ADA BEA starboard 7\n")
+    }
+
+    expect send("operator", "CLOSE BEA ADA 7")
+      == "ignored 7 nothing_to_close\nagreed ADA BEA starboard 7\n"
+    expect send("operator", "CLOSE ADA BEA 7 #c") == "tag c\nclosed 7\nclear ADA BEA\n"
+    expect send("ada", "SIGNAL ADA BEA 8 LLSS") == "accepted 8\nrequested ADA BEA port 8\n"
+    expect send("operator", "CLOSE ADA BEA 7 #c")
+      == "tag c\nignored 7 nothing_to_close\nrequested ADA BEA port 8\n"
+    expect send("operator", "CLOSE ADA BEA 8") == "closed 8\nclear ADA BEA\n"
+  })
+}
+
+test "late datagrams don't bring a closed overtake back" {
+  with_station(() => {
+    agree_on_7()
+    _ = send("operator", "CLOSE ADA BEA 7")
+    expect send("ada", "SIGNAL ADA BEA 7 LLS") == "ignored 7 old_number\nclear ADA BEA\n"
+    expect send("bea", "SIGNAL BEA ADA 2 LSLS 7") == "ignored 2 no_pending_request\nclear BEA ADA\n"
+    expect send("ada", "SIGNAL ADA BEA 8 LSSL 7") == "ignored 8 nothing_to_finish\nclear ADA BEA\n"
+  })
+}
+
+test "an ignored close isn't remembered, and takes no room" {
+  with_station(max_pairs: 1, () => {
+    expect send("operator", "CLOSE CY DI 1") == "ignored 1 nothing_to_close\nclear CY DI\n"
+    expect send("operator", "CLOSE ADA BEA 7") == "ignored 7 nothing_to_close\nclear ADA BEA\n"
+    agree_on_7()
+    expect send("operator", "CLOSE CY DI 1") == "ignored 1 nothing_to_close\nclear CY DI\n"
+  })
+}
+
+test "a close's mistakes are named, and vessels can't close" {
+  with_station(() => {
+    agree_on_7()
+    expect send("operator", "CLOSE ADA BEA") == "error bad_arguments\n"
+    expect send("operator", "CLOSE ADA BEA 0") == "error bad_number\n"
+    expect send("operator", "CLOSE ADA ADA 7") == "error same_vessel\n"
+    expect send("operator", "CLOSE ADA BEA 7 #") == "error bad_tag\n"
+    expect send("ada", "CLOSE ADA BEA 7") == "error wrong_address\n"
+    expect send("ada", "PAIR ADA BEA") == "agreed ADA BEA starboard 7\n"
+  })
+}
+
+test "of a close and a finish that arrive at once, just one ends the overtake" {
+  with_station(() => {
+    agree_on_7()
+    replies = simulate(
+      only: [],
+      () => tasks.all(
+        () => send("ada", "SIGNAL ADA BEA 8 LSSL 7"),
+        () => send("operator", "CLOSE ADA BEA 7"),
+      ),
+    )
+    expect replies == ("finished 8\nclear ADA BEA\n", "ignored 7 nothing_to_close\nclear ADA BEA\n")
+      or replies == ("ignored 8 nothing_to_finish\nclear ADA BEA\n", "closed 7\nclear ADA BEA\n")
+  })
+}
+
 test "a tag tells a late reply from a fresh one, and doesn't make a copy new" {
   with_station(() => {
     expect send("ada", "SIGNAL ADA BEA 7 LLS #a")
@@ -195,6 +258,8 @@ test "with a tag, the rest of the reply is what the command gets without one" {
       "AGREED",
       "AGREED 1",
       "AGREED 1 2",
+      "CLOSE ADA BEA 6",
+      "CLOSE ADA BEA",
     ] {
       expect send(client, command + ending) == "tag aZ9\n" + send(client, command)
     }
@@ -304,9 +369,9 @@ fn logged_since(since: scenarios.Checkpoint) -> List<Text> {
 }
 
 // Sends a datagram, and returns the one line that it logged.
-fn logged_for(datagram: Str) -> Text {
+fn logged_for(datagram: Str, client: Str = "ada") -> Text {
   since = checkpoint()
-  _ = send("ada", datagram)
+  _ = send(client, datagram)
   [line] = logged_since(since) else panic("a signal logs one line")
   line
 }
@@ -342,6 +407,21 @@ test "a request's line gives the side that was asked for" {
       == `"level":"info","msg":"accepted","from":"ADA","to":"BEA","signal":"request",`
         + `"side":"port","before":"requested ADA BEA starboard 7",`
         + `"after":"requested ADA BEA port 8","number":8}`
+  })
+}
+
+test "each close logs one line" {
+  with_station(() => {
+    agree_on_7()
+    expect logged_for("CLOSE BEA ADA 6", "operator")
+      == `"level":"info","msg":"ignored","overtaker":"BEA","overtaken":"ADA",`
+        + `"reason":"nothing_to_close","before":"agreed ADA BEA starboard 7",`
+        + `"after":"agreed ADA BEA starboard 7","request":6}`
+    expect logged_for("CLOSE ADA BEA 7 #c", "operator")
+      == `"level":"info","msg":"closed","overtaker":"ADA","overtaken":"BEA",`
+        + `"before":"agreed ADA BEA starboard 7","after":"clear","request":7}`
+    expect logged_for("CLOSE ADA BEA", "operator")
+      == `"level":"warn","msg":"rejected","reason":"bad_arguments","datagram":"CLOSE ADA BEA"}`
   })
 }
 

@@ -1,7 +1,7 @@
 // The one task that keeps the station's state. Other tasks reach it through its mailbox.
 import logging
 import server/mailbox
-import ./pair { Message, Outcome, Status }
+import ./pair { Close, Message, Outcome, Status }
 import ./protocol { Request, spelled_outcome, spelled_page, spelled_status }
 import ./station { PairLimit, Station }
 
@@ -23,22 +23,37 @@ pub fn run(max_pairs: PairLimit) {
 }
 
 fn answer(edit station: Station, request: Request) -> Text {
-  // The station hears the request's signal once, and nothing else changes it.
+  // The station hears the request's signal or close once, and nothing else changes it.
   claim Station.hear.calls.size == if request is :signal(_) { 1 } else { 0 }
   claim before Station.hear(hearer, heard) {
     request == :signal(heard) and identical(hearer, old station)
   }
 
-  claim if request is not :signal(_) { identical(station, old station) }
+  claim Station.close.calls.size == if request is :close(_) { 1 } else { 0 }
+  claim before Station.close(closer, close) {
+    request == :close(close) and identical(closer, old station)
+  }
+
+  claim if request is not :signal(_) | :close(_) { identical(station, old station) }
 
   // Every signal logs one line, about the outcome that it had and the change that it made.
   claim log_signal.calls.size == if request is :signal(_) { 1 } else { 0 }
-  claim never uses Log except [log_signal]
+  claim never uses Log except [log_signal, log_close]
   claim before log_signal(message, outcome, earlier, later) {
     request == :signal(message)
       and earlier == (old station).status(message.from, message.to)
       and any Station.hear(hearer, _) returned given {
         outcome == given and later == hearer.status(message.from, message.to)
+      }
+  }
+
+  // So does every close.
+  claim log_close.calls.size == if request is :close(_) { 1 } else { 0 }
+  claim before log_close(close, outcome, earlier, later) {
+    request == :close(close)
+      and earlier == (old station).status(close.overtaker, close.overtaken)
+      and any Station.close(closer, _) returned given {
+        outcome == given and later == closer.status(close.overtaker, close.overtaken)
       }
   }
 
@@ -52,6 +67,13 @@ fn answer(edit station: Station, request: Request) -> Text {
     }
     :pair(a, b) => result == spelled_status(a, b, station.status(a, b))
     :agreed(start) => result == spelled_page(start, station.agreed(start, 16))
+    :close(close) => any Station.close(closer, _) returned outcome {
+      status = station.status(close.overtaker, close.overtaken)
+      identical(station, closer)
+        and result
+          == spelled_outcome(close.request, outcome)
+            + spelled_status(close.overtaker, close.overtaken, status)
+    }
   }
 
   match request {
@@ -67,10 +89,18 @@ fn answer(edit station: Station, request: Request) -> Text {
     }
     :pair(a, b) => protocol.status_line(a, b, station.status(a, b))
     :agreed(start) => protocol.page_lines(start, station.agreed(start, protocol.page_size))
+    :close(close) => {
+      before = station.status(close.overtaker, close.overtaken)
+      outcome = station.close(close)
+      status = station.status(close.overtaker, close.overtaken)
+      log_close(close, outcome, before, status)
+
+      protocol.outcome_line(close.request, outcome)
+        + protocol.status_line(close.overtaker, close.overtaken, status)
+    }
   }
 }
 
-// `before` shows what a doubt cancelled, or what a request replaced.
 fn log_signal(message: Message, outcome: Outcome, before: Status, after: Status) {
   claim logging.log.calls.size == 1
   claim never uses Log except [logging.log]
@@ -90,6 +120,30 @@ fn log_signal(message: Message, outcome: Outcome, before: Status, after: Status)
     }
   }
 
+  log_outcome(outcome, before, after, fields, numbers)
+}
+
+fn log_close(close: Close, outcome: Outcome, before: Status, after: Status) {
+  claim logging.log.calls.size == 1
+  claim never uses Log except [logging.log]
+
+  log_outcome(
+    outcome,
+    before,
+    after,
+    fields: [("overtaker", "{close.overtaker}"), ("overtaken", "{close.overtaken}")],
+    numbers: [("request", close.request)],
+  )
+}
+
+// `before` shows what was ended, or what a request replaced.
+fn log_outcome(
+  outcome: Outcome,
+  before: Status,
+  after: Status,
+  take fields: List<(LogLine, LogLine)>,
+  numbers: [(LogLine, Int)],
+) {
   if outcome is :ignored(reason) { fields.push(("reason", "{reason.name}")) }
   fields.push(("before", "{protocol.status_text(before)}"))
   fields.push(("after", "{protocol.status_text(after)}"))
@@ -98,6 +152,7 @@ fn log_signal(message: Message, outcome: Outcome, before: Status, after: Status)
     :accepted => (:info, "accepted")
     :cancelled => (:info, "cancelled")
     :finished => (:info, "finished")
+    :closed => (:info, "closed")
     :ignored(:station_full) => (:warn, "ignored")
     :ignored(_) => (:info, "ignored")
   }

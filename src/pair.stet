@@ -17,6 +17,10 @@ pub type Intent = request(Side) | agreement(request: Number) | doubt | finish(re
 
 pub data Message { from: CallSign, to: CallSign, number: Number, intent: Intent } where from != to
 
+// An operator's order to end one overtake.
+pub data Close { overtaker: CallSign, overtaken: CallSign, request: Number }
+  where overtaker != overtaken
+
 pub data Overtake { overtaker: CallSign, overtaken: CallSign, side: Side, request: Number }
 pub type Status = clear | requested(Overtake) | agreed(Overtake)
 
@@ -26,9 +30,10 @@ pub type Reason =
   | other_request
   | nothing_to_cancel
   | nothing_to_finish
+  | nothing_to_close
   | station_full
 
-pub type Outcome = accepted | cancelled | finished | ignored(Reason)
+pub type Outcome = accepted | cancelled | finished | closed | ignored(Reason)
 
 // The highest numbers that one vessel has sent to the other, or 0 before the first. A finish counts
 // as the request that it names, which may not have arrived yet. Its own number doesn't count.
@@ -115,6 +120,14 @@ pub fn Pair.hear(edit self, message: Message) -> Outcome {
   // Even a message that's ignored is recorded, so that a copy of it can't count later.
   numbers.record(message, outcome)
   outcome
+}
+
+// The numbers stay, so no copy of the request can bring its overtake back.
+pub fn Pair.end_overtake(edit self) {
+  claim @status == :clear
+  claim every message: Message { @is_new(message) == (old self).is_new(message) }
+
+  @status = :clear
 }
 
 fn Status.apply(edit self, message: Message) -> Outcome {

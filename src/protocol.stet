@@ -1,5 +1,5 @@
 // What the datagrams say. README.md describes them.
-import ./pair { CallSign, Intent, Message, Number, Outcome, Overtake, Status }
+import ./pair { CallSign, Close, Intent, Message, Number, Outcome, Overtake, Status }
 import ./station { Page }
 import ./whistle
 
@@ -16,7 +16,7 @@ const max_tag_size = 12
 type Tag = Text
   where 1 <= it.size <= max_tag_size and it.bytes.all(c => c.is_letter() or c.is_digit())
 
-pub type Request = signal(Message) | pair(CallSign, CallSign) | agreed(start: Size)
+pub type Request = signal(Message) | pair(CallSign, CallSign) | agreed(start: Size) | close(Close)
 
 // Each has an address of its own.
 pub type Caller = vessel | operator
@@ -27,6 +27,7 @@ pub table may_ask(caller: Caller, request: Request) -> Bool {
   _         | :pair(_, _) => true
   :vessel   | :signal(_)  => true
   :operator | :agreed(_)  => true
+  :operator | :close(_)   => true
   _         | _           => false
 }
 
@@ -89,11 +90,17 @@ spec fn spells_untagged(words: [List<u8>], request: Request) -> Bool {
     :agreed(start) => 1 <= words.size <= 2
       and words[0] == "AGREED"
       and if words.size == 1 { start == 0 } else { spells_number(words[1], start) }
+    :close(close) => words.size == 4
+      and words[0] == "CLOSE"
+      and words[1] == close.overtaker
+      and words[2] == close.overtaken
+      and spells_number(words[3], close.request)
   }
 }
 
 pub spec fn begins_with_command(words: [List<u8>]) -> Bool {
-  words.size > 0 and (words[0] == "SIGNAL" or words[0] == "PAIR" or words[0] == "AGREED")
+  words.size > 0
+    and (words[0] == "SIGNAL" or words[0] == "PAIR" or words[0] == "AGREED" or words[0] == "CLOSE")
 }
 
 spec fn spells_number(word: [u8], number: Int) -> Bool { word.parse_digits(10) == number }
@@ -116,7 +123,7 @@ pub fn parse(datagram: [u8]) -> Request? fails Mistake {
 
   text = datagram.utf8_lossy()
   var command = text.words().list()
-  if command is not ["SIGNAL" | "PAIR" | "AGREED", ..] { return none }
+  if command is not ["SIGNAL" | "PAIR" | "AGREED" | "CLOSE", ..] { return none }
   if after_hash(command) is some(tag) {
     if Tag.of(tag) is none { fail :bad_tag }
     command.pop()
@@ -133,6 +140,7 @@ pub fn parse(datagram: [u8]) -> Request? fails Mistake {
     }
     ["AGREED"] => :agreed(0)
     ["AGREED", start] => :agreed(parse_position(start))
+    ["CLOSE", overtaker, overtaken, request] => :close(parse_close(overtaker, overtaken, request))
     else => fail :bad_arguments
   }
 }
@@ -153,6 +161,13 @@ fn parse_message(sender: Str, receiver: Str, number: Str, pattern: Str, request:
 
   if message.intent is :finish(finished) and finished >= message.number { fail :bad_number }
   message
+}
+
+fn parse_close(first: Str, second: Str, request: Str) -> Close fails Mistake {
+  overtaker = parse_call_sign(first)
+  overtaken = parse_call_sign(second)
+  if overtaker == overtaken { fail :same_vessel }
+  Close { overtaker, overtaken, request: parse_number(request) }
 }
 
 fn parse_intent(pattern: Str, request: Number?) -> Intent fails Mistake {
@@ -198,6 +213,7 @@ pub spec fn spelled_outcome(number: Number, outcome: Outcome) -> [u8] {
     :accepted => "accepted " + signed_decimal(number) + "\n"
     :cancelled => "cancelled " + signed_decimal(number) + "\n"
     :finished => "finished " + signed_decimal(number) + "\n"
+    :closed => "closed " + signed_decimal(number) + "\n"
     :ignored(reason) => "ignored " + signed_decimal(number) + " " + reason.name + "\n"
   }
 }
@@ -253,6 +269,7 @@ pub fn outcome_line(number: Number, outcome: Outcome) -> Text {
     :accepted => "accepted {number}\n"
     :cancelled => "cancelled {number}\n"
     :finished => "finished {number}\n"
+    :closed => "closed {number}\n"
     :ignored(reason) => "ignored {number} {reason.name}\n"
   }
 }

@@ -9,6 +9,7 @@ expect parse("SIGNAL ADA BEA 4 SSSSS 9") == signal(4, :doubt)
 expect parse("SIGNAL ADA BEA 9223372036854775807 SSSSS") == signal(Int.max_value(), :doubt)
 expect parse("SIGNAL ADA BEA 8 LSSL 7") == signal(8, :finish(7))
 expect parse("PAIR ADA 0123456789ABCDEF") == :pair("ADA", "0123456789ABCDEF")
+expect parse("CLOSE ADA BEA 7") == :close(Close { overtaker: "ADA", overtaken: "BEA", request: 7 })
 expect parse("AGREED\n") == :agreed(0)
 expect parse("AGREED 17") == :agreed(17)
 expect parse("AGREED 72057594037927936") == :agreed(1 << 56)
@@ -18,7 +19,7 @@ expect parse("AGREED 72057594037927937") fails :bad_number
 expect parse("SIGNAL ADA BEA 8 LSSL {each(0, 8, 9)}") fails :bad_number
 expect parse("SIGNAL ADA BEA 1 LLX") fails :not_blasts
 expect parse("SIGNAL ADA BEA 1 LLL") fails :unknown_pattern
-expect parse(each("SIGNAL ADA ADA 1 LLS", "PAIR ADA ADA")) fails :same_vessel
+expect parse(each("SIGNAL ADA ADA 1 LLS", "PAIR ADA ADA", "CLOSE ADA ADA 7")) fails :same_vessel
 
 test "a command needs just the right number of words" {
   line = each(
@@ -31,13 +32,22 @@ test "a command needs just the right number of words" {
     "SIGNAL ADA BEA 1 LLS\nSIGNAL ADA BEA 2 LLS",
     "PAIR ADA",
     "AGREED 1 2",
+    "CLOSE",
+    "CLOSE ADA BEA",
+    "CLOSE ADA BEA 7 8",
   )
   expect parse(line) fails :bad_arguments
 }
 
 test "a call sign is up to 16 capitals and digits" {
   name = each("ada", "A-1", "ÅSA", "0123456789ABCDEFG")
-  line = each("SIGNAL {name} BEA 1 LLS", "SIGNAL BEA {name} 1 LLS", "PAIR BEA {name}")
+  line = each(
+    "SIGNAL {name} BEA 1 LLS",
+    "SIGNAL BEA {name} 1 LLS",
+    "PAIR BEA {name}",
+    "CLOSE {name} BEA 1",
+    "CLOSE BEA {name} 1",
+  )
   expect parse(line) fails :bad_call_sign
 }
 
@@ -55,7 +65,8 @@ test "a call sign may have any capital or digit, at any length up to 16, and no 
 
 test "a number is positive, and fits in 63 bits" {
   number = each("0", "-1", "+1", "1.0", "x", "9223372036854775808", "9".repeat(40))
-  line = each("SIGNAL ADA BEA {number} LLS", "SIGNAL ADA BEA 1 LSLS {number}")
+  line =
+    each("SIGNAL ADA BEA {number} LLS", "SIGNAL ADA BEA 1 LSLS {number}", "CLOSE ADA BEA {number}")
   expect parse(line) fails :bad_number
 }
 
@@ -83,6 +94,7 @@ test "reasons and mistakes are worded as README.md gives them" {
     "ignored 7 other_request\n",
     "ignored 7 nothing_to_cancel\n",
     "ignored 7 nothing_to_finish\n",
+    "ignored 7 nothing_to_close\n",
     "ignored 7 station_full\n",
   ]
   expect Mistake.all.map(mistake => error_line(mistake)) == [

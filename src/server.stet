@@ -63,7 +63,7 @@ spec fn is_at_right_address(caller: Caller, request: Request) -> Bool {
   match request {
     :signal(_) => caller == :vessel
     :pair(_, _) => true
-    :agreed(_) => caller == :operator
+    :agreed(_) | :close(_) => caller == :operator
   }
 }
 
@@ -95,7 +95,7 @@ fn answer(caller: Caller, datagram: [u8]) -> Text? {
   // A bad tag is the one mistake that's named, whatever else is wrong.
   claim if protocol.has_bad_tag(words) { result is some(sent) and sent == "error bad_tag\n" }
 
-  // Each mistake logs one line here. Signals are logged by the owner.
+  // Each mistake logs one line here. Signals and closes are logged by the owner.
   claim logging.warn.calls.size
     == if begins_with_command(words) and mailbox.call never called { 1 } else { 0 }
 

@@ -1,5 +1,5 @@
 // The state of every pair of vessels that the station has heard from.
-import ./pair { CallSign, Message, Outcome, Overtake, Pair, Status, outdates }
+import ./pair { CallSign, Close, Message, Outcome, Overtake, Pair, Status, outdates }
 
 // A pair's two call signs, in order.
 type PairKey = (CallSign, CallSign)
@@ -19,6 +19,7 @@ pub type Station {
   max_pairs: PairLimit,
   pairs: Map<PairKey, Pair> = Map(),
   heard: ProofOnly<History> = proof_only([]),
+  ended: ProofOnly<List<Overtake>> = proof_only([]),  // by a close
 }
   claim @pairs.size <= @max_pairs
 
@@ -46,6 +47,12 @@ pub type Station {
     if pair.status is :requested(overtake) | :agreed(overtake) {
       not was_finished(@heard, overtake)
     }
+  }
+
+  // An overtake that the station ended never stands again, on either side.
+  claim every overtake in @ended { was_requested(@heard, overtake) }
+  claim every _, pair in @pairs {
+    if pair.status is :requested(overtake) | :agreed(overtake) { not was_ended(@ended, overtake) }
   }
 
   // The few numbers that a pair keeps say as much as the whole history would.
@@ -105,6 +112,20 @@ spec fn was_finished(heard: History, overtake: Overtake) -> Bool {
       and message.to == overtake.overtaken
       and message.intent is :finish(request)
       and request >= overtake.request
+  }
+}
+
+spec fn was_ended(ended: [Overtake], overtake: Overtake) -> Bool {
+  any each in ended {
+    each.overtaker == overtake.overtaker
+      and each.overtaken == overtake.overtaken
+      and each.request == overtake.request
+  }
+}
+
+spec fn Station.changes_only(self, earlier: Station, first: CallSign, second: CallSign) -> Bool {
+  every a: CallSign, b: CallSign {
+    (a, b) == (first, second) or (b, a) == (first, second) or @status(a, b) == earlier.status(a, b)
   }
 }
 
@@ -172,11 +193,8 @@ pub fn Station.hear(edit self, message: Message) -> Outcome {
   }
 
   // No other pair changes.
-  claim every a: CallSign, b: CallSign {
-    (a, b) == (message.from, message.to)
-      or (b, a) == (message.from, message.to)
-      or @status(a, b) == (old self).status(a, b)
-  }
+  claim @changes_only(old self, message.from, message.to)
+  claim @ended == old @ended
 
   // A new pair goes at the end of the list, and no other is added.
   spec pair_key = key_of(message.from, message.to)
@@ -192,6 +210,33 @@ pub fn Station.hear(edit self, message: Message) -> Outcome {
   outcome = @pairs.get_or_insert(key, Pair()).hear(message)
   @heard = proof_only(@heard + [(message, outcome)])
   outcome
+}
+
+pub fn Station.close(edit self, close: Close) -> Outcome {
+  // It ends exactly the overtake that's named, and otherwise nothing is remembered.
+  claim match (old self).status(close.overtaker, close.overtaken) {
+    :requested(overtake) | :agreed(overtake)
+      if overtake.overtaker == close.overtaker and overtake.request == close.request => result
+          == :closed
+        and @status(close.overtaker, close.overtaken) == :clear
+        and @ended == old @ended + [overtake]
+    else => result == :ignored(:nothing_to_close) and identical(self, old self)
+  }
+
+  claim @changes_only(old self, close.overtaker, close.overtaken)
+  claim @heard == old @heard and @pairs.keys() == (old @pairs).keys()
+
+  position = @pairs.position(key_of(close.overtaker, close.overtaken))
+    else return :ignored(:nothing_to_close)
+  :requested(overtake) | :agreed(overtake) =
+    @pairs.value_at(position).status else return :ignored(:nothing_to_close)
+  if overtake.overtaker != close.overtaker or overtake.request != close.request {
+    return :ignored(:nothing_to_close)
+  }
+
+  @ended = proof_only(@ended + [overtake])
+  @pairs.value_at(position).end_overtake()
+  :closed
 }
 
 // `next` is where the following page starts, unless this one is the last.

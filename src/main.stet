@@ -1,4 +1,4 @@
-// whistles --listen HOST:PORT --operators HOST:PORT [--max-pairs N]
+// whistles --listen HOST:PORT --operators HOST:PORT [--max-pairs N] [--request-secs N]
 //
 // A traffic station that hears vessels' whistle signals over UDP, and tracks which overtakes are
 // agreed.
@@ -13,14 +13,17 @@ import tasks
 import server/mailbox
 import ./owner
 import ./server
-import ./station { PairLimit }
+import ./station { PairLimit, RequestSeconds }
 
 // The claims on these functions cover every signal and reply, since there's no way around them.
 claim never uses station.Station.hear except [owner.answer]
 claim never uses station.Station.close except [owner.answer]
 claim never uses owner.log_signal except [owner.answer]
 claim never uses owner.log_close except [owner.answer]
-claim never uses owner.answer except [owner.run]
+claim never uses station.Station.advance except [owner.catch_up]
+claim never uses owner.log_lapse except [owner.catch_up]
+claim never uses owner.answer except [owner.answer_now]
+claim never uses owner.answer_now except [owner.run]
 claim never uses owner.Owner except [server.answer, owner.run]
 claim never uses mailbox.call except [server.answer]
 claim never uses server.answer except [server.serve_socket]
@@ -28,12 +31,13 @@ claim never uses server.serve_socket except [server.run]
 claim never uses Udp except [net.listen_udp, server.serve_socket]
 
 // A second station would have forgotten every agreement, and every number that was used.
-claim before station.Station.new(_) { station.Station.new never called }
+claim before station.Station.new(_, _) { station.Station.new never called }
 
 data Options is cli.Cli {
-  listen: net.Address,               // where vessels send their signals
-  operators: net.Address,            // where operators ask which overtakes are agreed
-  max_pairs: PairLimit = 1_000_000,  // how many pairs of vessels to keep
+  listen: net.Address,                 // where vessels send their signals
+  operators: net.Address,              // where operators ask which overtakes are agreed
+  max_pairs: PairLimit = 1_000_000,    // how many pairs of vessels to keep
+  request_secs: RequestSeconds = 120,  // how long a request may stay unanswered
 }
 
 fn main() -> u8 {
@@ -49,10 +53,11 @@ spec fn was_opened_at(socket: net.Socket, address: net.Address) -> Bool {
 
 fn serve(options: Options) -> u8 {
   // Whoever can reach only the vessels' address is never taken for an operator, or the reverse.
-  claim before server.run(for_vessels, for_operators, limit) {
+  claim before server.run(for_vessels, for_operators, limit, seconds) {
     was_opened_at(for_vessels, options.listen)
       and was_opened_at(for_operators, options.operators)
       and limit == options.max_pairs
+      and seconds == options.request_secs
   }
 
   _serving = serving.begin()
@@ -62,7 +67,7 @@ fn serve(options: Options) -> u8 {
 
   was_told_to_stop = tasks.cancel_when(
     () => {
-      server.run(vessels, operators, options.max_pairs)
+      server.run(vessels, operators, options.max_pairs, options.request_secs)
       tasks.is_canceled()
     },
     () => { _ = Signal.wait_for_term() },

@@ -1,25 +1,51 @@
 // The one task that keeps the station's state. Other tasks reach it through its mailbox.
 import logging
+import tasks
 import server/mailbox
-import ./pair { Close, Message, Outcome, Status }
+import ./pair { Close, Message, Outcome, Overtake, Status }
 import ./protocol { Request, spelled_outcome, spelled_page, spelled_status }
-import ./station { PairLimit, Station }
+import ./station { PairLimit, RequestSeconds, Station }
 
 pub shared port Owner = mailbox.Mailbox<Request, Text>
 
 // Answers requests in order of arrival, until it's canceled.
-pub fn run(max_pairs: PairLimit) {
-  claim before Station.new(limit) { limit == max_pairs }
+pub fn run(max_pairs: PairLimit, request_secs: RequestSeconds) {
+  claim before Station.new(limit, seconds) { limit == max_pairs and seconds == request_secs }
   claim Station.new.calls.size <= 1
 
-  var station = Station(max_pairs)
-  mailbox.serve(Owner, request => {
-    claim answer.calls.size == 1
-    claim before answer(held, asked) { asked == request and identical(held, old station) }
-    claim any answer(held, _) returned reply { result == reply and identical(station, held) }
+  var station = Station(max_pairs, request_secs)
+  while not tasks.is_canceled() {
+    catch_up(edit station)
 
-    answer(edit station, request)
-  })
+    // It stops waiting in time for the next lapse, which has to be logged even if nobody asks.
+    tasks.limit_waits(station.time_to_next_lapse(), () => {
+      while mailbox.receive(Owner) is some((ticket, request)) {
+        Owner.reply(ticket, answer_now(edit station, request))
+      }
+    })
+  }
+
+  Owner.close()
+}
+
+// Whatever is due lapses first, so neither a reply nor the log ever depends on a timely wakeup.
+fn answer_now(edit station: Station, request: Request) -> Text {
+  claim catch_up.calls.size == 1 and answer.calls.size == 1
+  claim before catch_up(held) { identical(held, old station) }
+  claim before answer(held, asked) {
+    asked == request and any catch_up(current) returned _ { identical(held, current) }
+  }
+
+  claim any answer(held, _) returned reply { result == reply and identical(station, held) }
+
+  catch_up(edit station)
+  answer(edit station, request)
+}
+
+// Brings the station up to the present. It reads the clock again after each lapse, since logging a
+// great many takes time too.
+fn catch_up(edit station: Station) {
+  while station.advance(Clock.monotonic()) is some(overtake) { log_lapse(overtake) }
 }
 
 fn answer(edit station: Station, request: Request) -> Text {
@@ -134,6 +160,19 @@ fn log_close(close: Close, outcome: Outcome, before: Status, after: Status) {
     fields: [("overtaker", "{close.overtaker}"), ("overtaken", "{close.overtaken}")],
     numbers: [("request", close.request)],
   )
+}
+
+fn log_lapse(overtake: Overtake) {
+  claim logging.log.calls.size == 1
+  claim never uses Log except [logging.log]
+
+  fields: List<(LogLine, LogLine)> = [
+    ("overtaker", "{overtake.overtaker}"),
+    ("overtaken", "{overtake.overtaken}"),
+    ("before", "{protocol.status_text(:requested(overtake))}"),
+    ("after", "{protocol.status_text(:clear)}"),
+  ]
+  logging.log(:info, "lapsed", fields, [("request", overtake.request)])
 }
 
 // `before` shows what was ended, or what a request replaced.

@@ -72,6 +72,7 @@ fn Numbers.record(edit self, message: Message, outcome: Outcome) {
 // `first` is for the vessel whose call sign sorts first.
 pub type Pair {
   pub readonly status: Status = :clear,
+  pub since: MonotonicTime = MonotonicTime.distant_past(),  // when it last accepted a signal
   first: Numbers = Numbers {},
   second: Numbers = Numbers {},
 }
@@ -124,7 +125,7 @@ pub fn Pair.hear(edit self, message: Message) -> Outcome {
 
 // The numbers stay, so no copy of the request can bring its overtake back.
 pub fn Pair.end_overtake(edit self) {
-  claim @status == :clear
+  claim @status == :clear and @since == old @since
   claim every message: Message { @is_new(message) == (old self).is_new(message) }
 
   @status = :clear

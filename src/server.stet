@@ -5,12 +5,17 @@ import tasks
 import server/mailbox
 import ./owner { Owner }
 import ./protocol { Caller, Mistake, Request, begins_with_command, spells, words_of }
-import ./station { PairLimit }
+import ./station { PairLimit, RequestSeconds }
 
 // Serves until it's canceled or a socket fails.
-pub fn run(vessels: net.Socket, operators: net.Socket, max_pairs: PairLimit) {
+pub fn run(
+  vessels: net.Socket,
+  operators: net.Socket,
+  max_pairs: PairLimit,
+  request_secs: RequestSeconds,
+) {
   claim owner.run.calls.size <= 1
-  claim before owner.run(limit) { limit == max_pairs }
+  claim before owner.run(limit, seconds) { limit == max_pairs and seconds == request_secs }
   claim before serve_socket(socket, caller) {
     socket.id() == if caller == :vessel { vessels.id() } else { operators.id() }
   }
@@ -19,7 +24,7 @@ pub fn run(vessels: net.Socket, operators: net.Socket, max_pairs: PairLimit) {
     _ = tasks.race(
       () => serve_socket(vessels, :vessel),
       () => serve_socket(operators, :operator),
-      () => owner.run(max_pairs),
+      () => owner.run(max_pairs, request_secs),
     )
   }
 }

@@ -43,6 +43,7 @@ shared port Witness = Sightings {
   note_line,
   note_doubt,
   note_entry,
+  note_status,
   begin_list,
   end_list,
   binds_only_what_was_requested,
@@ -77,7 +78,7 @@ fn Sightings.note_entry(edit self, entry: Entry) {
   if entry.before != entry.after { @changes.push("{entry.from} {entry.number}") }
 
   route = (entry.from, entry.to)
-  pair = if entry.from < entry.to { route } else { (entry.to, entry.from) }
+  pair = pair_of(entry.from, entry.to)
   last_signal = @last_signal.get(route) else 0
   if @doubts.has((entry.from, entry.number)) and entry.number > (@last_doubt.get(route) else 0) {
     @last_doubt[route] = entry.number
@@ -88,7 +89,15 @@ fn Sightings.note_entry(edit self, entry: Entry) {
   }
 
   @last_signal[route] = max(last_signal, entry.number)
-  @standing[pair] = entry.after
+  @note_status(entry.from, entry.to, entry.after)
+}
+
+fn pair_of(a: Text, b: Text) -> (Text, Text) {
+  if a < b { (a, b) } else { (b, a) }
+}
+
+fn Sightings.note_status(edit self, a: Text, b: Text, status: Text) {
+  @standing[pair_of(a, b)] = status
 
   agreed = @agreed_now()
   @always_agreed = @always_agreed.intersection(agreed)
@@ -151,6 +160,13 @@ WitnessedLog is Log {
   fn line(self, _line: LogLine) {}
 
   fn record(self, record: system.LogRecord) {
+    // A close or a lapse has no sender.
+    if record.field("from") is none {
+      (overtaker, overtaken) = (field(record, "overtaker"), field(record, "overtaken"))
+      Witness.note_status(overtaker, overtaken, field(record, "after"))
+      return
+    }
+
     Witness.note_entry(Entry {
       from: field(record, "from"),
       to: field(record, "to"),
@@ -162,7 +178,7 @@ WitnessedLog is Log {
 }
 
 fn field(record: system.LogRecord, name: Str) -> Text {
-  value = record.field(name) else panic("every signal's line has this field")
+  value = record.field(name) else panic("every such line has this field")
   value.to_text().trim_chars("\"")
 }
 
@@ -302,7 +318,7 @@ fn Channel.play(self, seed: Int, turns: Int, convoy_size: Int = 0) {
   with Log = WitnessedLog {} {
     tasks.cancel_when(
       () => @run_clients(seed, turns, convoy_size),
-      () => run(@vessels, @operators, 100),
+      () => run(@vessels, @operators, 100, 120),
     )
   }
 }

@@ -1,4 +1,5 @@
 // The state of every pair of vessels that the station has heard from.
+import sorted
 import ./pair { CallSign, Close, Message, Outcome, Overtake, Pair, Status, outdates }
 
 // A pair's two call signs, in order.
@@ -9,6 +10,7 @@ fn key_of(a: CallSign, b: CallSign) -> PairKey {
 }
 
 pub type PairLimit = Int where it >= 1
+pub type RequestSeconds = Int where 1 <= it <= 86_400
 
 // Each message and what came of it, apart from those that found the station full.
 type History = List<(Message, Outcome)>
@@ -17,11 +19,37 @@ type History = List<(Message, Outcome)>
 // request and its agreement from counting again.
 pub type Station {
   max_pairs: PairLimit,
+  request_time: Duration,
+  now: MonotonicTime = MonotonicTime.distant_past(),  // which only `advance` moves
   pairs: Map<PairKey, Pair> = Map(),
+
+  // The `since` and the position of each pair that has a pending request, oldest first.
+  pending: sorted.SortedMap<(MonotonicTime, Int), ()> = sorted.SortedMap.new(),
+
   heard: ProofOnly<History> = proof_only([]),
-  ended: ProofOnly<List<Overtake>> = proof_only([]),  // by a close
+  ended: ProofOnly<List<Overtake>> = proof_only([]),  // by a close or a lapse
 }
   claim @pairs.size <= @max_pairs
+  claim @request_time > 0s
+
+  // No request is pending once its time is up.
+  claim every _, pair in @pairs {
+    if pair.status is :requested(_) { @now - pair.since < @request_time }
+  }
+
+  // The index has each pending request and nothing else, so no run of signals can make it grow.
+  claim @pending.is_valid()
+  claim every position in 0..@pairs.size {
+    pair = @pairs.value_at(position)
+    if pair.status is :requested(_) { @pending.has((pair.since, position)) }
+  }
+
+  claim every entry in @pending.entries() {
+    (since, position) = entry.key
+    0 <= position < @pairs.size
+      and @pairs.value_at(position).status is :requested(_)
+      and @pairs.value_at(position).since == since
+  }
 
   // No overtake is agreed unless one vessel asked for that side, and the other agreed to that
   // request.
@@ -64,7 +92,9 @@ pub type Station {
   // No pair is removed or moved, since an operator may be between two pages of the list.
   claim every method { @keeps_places_of(old self) }
 
-  claim every method { @max_pairs == old @max_pairs }
+  claim every method {
+    @max_pairs == old @max_pairs and @request_time == old @request_time
+  }
 
 spec fn Station.keeps_places_of(self, earlier: Station) -> Bool {
   earlier.pairs.keys().is_prefix_of(@pairs.keys())
@@ -123,16 +153,23 @@ spec fn was_ended(ended: [Overtake], overtake: Overtake) -> Bool {
   }
 }
 
+spec fn Station.since(self, a: CallSign, b: CallSign) -> MonotonicTime {
+  @pairs.get(key_of(a, b))?.since else MonotonicTime.distant_past()
+}
+
 spec fn Station.changes_only(self, earlier: Station, first: CallSign, second: CallSign) -> Bool {
   every a: CallSign, b: CallSign {
-    (a, b) == (first, second) or (b, a) == (first, second) or @status(a, b) == earlier.status(a, b)
+    (a, b) == (first, second)
+      or (b, a) == (first, second)
+      or (@status(a, b) == earlier.status(a, b) and @since(a, b) == earlier.since(a, b))
   }
 }
 
-pub fn Station.new(max_pairs: PairLimit) -> Station {
+pub fn Station.new(max_pairs: PairLimit, request_secs: RequestSeconds) -> Station {
   claim result.max_pairs == max_pairs and result.pairs.is_empty() and result.heard == []
+  claim result.request_time == request_secs * 1s
 
-  Station { max_pairs }
+  Station { max_pairs, request_time: Duration.from_seconds(request_secs) }
 }
 
 pub fn Station.status(self, a: CallSign, b: CallSign) -> Status {
@@ -192,9 +229,13 @@ pub fn Station.hear(edit self, message: Message) -> Outcome {
     }
   }
 
+  // Only a request or an agreement that's accepted starts the time again.
+  claim @since(message.from, message.to)
+    == if result == :accepted { @now } else { (old self).since(message.from, message.to) }
+
   // No other pair changes.
   claim @changes_only(old self, message.from, message.to)
-  claim @ended == old @ended
+  claim @ended == old @ended and @now == old @now
 
   // A new pair goes at the end of the list, and no other is added.
   spec pair_key = key_of(message.from, message.to)
@@ -207,7 +248,16 @@ pub fn Station.hear(edit self, message: Message) -> Outcome {
 
   key = key_of(message.from, message.to)
   if @pairs.size >= @max_pairs and not @pairs.has(key) { return :ignored(:station_full) }
-  outcome = @pairs.get_or_insert(key, Pair()).hear(message)
+  position = @pairs.position_or_insert(key, Pair())
+  edit pair = @pairs.value_at(position)
+  was_pending = pair.status is :requested(_)
+  outcome = pair.hear(message)
+  if was_pending and outcome is not :ignored(_) { _ = @pending.remove((pair.since, position)) }
+  if outcome == :accepted {
+    pair.since = @now
+    if pair.status is :requested(_) { _ = @pending.put((@now, position), ()) }
+  }
+
   @heard = proof_only(@heard + [(message, outcome)])
   outcome
 }
@@ -224,7 +274,7 @@ pub fn Station.close(edit self, close: Close) -> Outcome {
   }
 
   claim @changes_only(old self, close.overtaker, close.overtaken)
-  claim @heard == old @heard and @pairs.keys() == (old @pairs).keys()
+  claim @heard == old @heard and @now == old @now and @pairs.keys() == (old @pairs).keys()
 
   position = @pairs.position(key_of(close.overtaker, close.overtaken))
     else return :ignored(:nothing_to_close)
@@ -234,9 +284,51 @@ pub fn Station.close(edit self, close: Close) -> Outcome {
     return :ignored(:nothing_to_close)
   }
 
-  @ended = proof_only(@ended + [overtake])
-  @pairs.value_at(position).end_overtake()
+  @end_overtake(position)
   :closed
+}
+
+fn Station.end_overtake(edit self, position: Int) {
+  require 0 <= position < @pairs.size
+
+  edit pair = @pairs.value_at(position)
+  :requested(overtake) | :agreed(overtake) = pair.status else return
+  @ended = proof_only(@ended + [overtake])
+  _ = @pending.remove((pair.since, position))
+  pair.end_overtake()
+}
+
+// Lapses the oldest request whose time is up at `now`, and returns it. The station's own time moves
+// to `now` only once there's none left, so call it until it returns none.
+pub fn Station.advance(edit self, now: MonotonicTime) -> Overtake? {
+  claim match result {
+    some(overtake) => (old self).status(overtake.overtaker, overtake.overtaken)
+        == :requested(overtake)
+      and now - (old self).since(overtake.overtaker, overtake.overtaken) >= @request_time
+      and @status(overtake.overtaker, overtake.overtaken) == :clear
+      and @changes_only(old self, overtake.overtaker, overtake.overtaken)
+      and @ended == old @ended + [overtake]
+    none => @now == now and identical(@pairs, old @pairs) and @ended == old @ended
+  }
+
+  claim @heard == old @heard and @pairs.keys() == (old @pairs).keys()
+
+  if @pending.first()?.key is some((since, position))
+      and now - since >= @request_time
+      and @pairs.value_at(position).status is :requested(overtake) {
+    lapsed = copy overtake
+    @end_overtake(position)
+    return lapsed
+  }
+
+  @now = now
+  none
+}
+
+// Nothing lapses sooner than this, not even a request that's still to come.
+pub fn Station.time_to_next_lapse(self) -> Duration {
+  oldest = @pending.first()?.key.0 else @now
+  @request_time - (@now - oldest)
 }
 
 // `next` is where the following page starts, unless this one is the last.

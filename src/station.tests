@@ -5,7 +5,7 @@ fn message(from: CallSign, to: CallSign, number: pair.Number, intent: Intent) ->
 }
 
 test "datagrams to different vessels may arrive in any order" {
-  var station = Station(10)
+  var station = Station(10, 120)
   expect station.hear(message("ADA", "CYD", 2, :request(:port))) == :accepted
   expect station.hear(message("ADA", "BEA", 1, :request(:port))) == :accepted
   expect station.hear(message("BEA", "ADA", 1, :doubt)) == :cancelled
@@ -14,7 +14,7 @@ test "datagrams to different vessels may arrive in any order" {
 }
 
 test "a full station takes no new pair, but still hears those that it has" {
-  var station = Station(1)
+  var station = Station(1, 120)
   expect station.hear(message("ADA", "BEA", 1, :request(:port))) == :accepted
   expect station.hear(message("ADA", "CYD", 2, :request(:port))) == :ignored(:station_full)
   expect station.status("ADA", "CYD") == :clear
@@ -30,7 +30,7 @@ fn Station.agree(edit self, overtaker: CallSign, overtaken: CallSign) {
 fn Page.overtakers(self) -> List<Text> { @overtakes.map(overtake => overtake.overtaker) }
 
 test "a change between two pages doesn't hide or repeat another overtake" {
-  var station = Station(10)
+  var station = Station(10, 120)
   for name in ["D", "C", "B"] { station.agree(name, "Z") }
   first = station.agreed(0, 2)
   expect first.overtakers() == ["D", "C"] and first.next == 2
@@ -44,7 +44,7 @@ test "a change between two pages doesn't hide or repeat another overtake" {
 
 test "a pair keeps its place in the list, whatever it signals between two pages" {
   names: List<CallSign> = ["E", "D", "C", "B"]
-  var station = Station(10)
+  var station = Station(10, 120)
   for name in names { station.agree(name, "Z") }
   first = station.agreed(0, 2)
 
@@ -58,7 +58,7 @@ test "a pair keeps its place in the list, whatever it signals between two pages"
 }
 
 test "a page has just the agreed overtakes of its own run of pairs" {
-  var station = Station(10)
+  var station = Station(10, 120)
   for name in ["E", "D", "C", "B", "A"] { station.agree(name, "Z") }
   _ = station.hear(message("D", "Z", 2, :doubt))
   _ = station.hear(message("B", "Z", 2, :request(:port)))
@@ -74,6 +74,32 @@ test "a page has just the agreed overtakes of its own run of pairs" {
   )
   page = station.agreed(start, page_size)
   expect page.overtakers().join(" ") == overtakers and page.next == next
+}
+
+const origin = MonotonicTime.distant_past()
+
+// Returns the overtakes that lapse.
+fn Station.run_until(edit self, time: Duration) -> List<Overtake> {
+  var lapsed = List<Overtake>()
+  while @advance(origin + time) is some(overtake) { lapsed.push(overtake) }
+  lapsed
+}
+
+test "a request lapses at the very moment that its time is up, and so do others from that moment" {
+  var station = Station(10, 2)
+  for name in ["B", "A"] { _ = station.hear(message(name, "Z", 1, :request(:port))) }
+  expect station.run_until(2s - 1us) == [] and station.time_to_next_lapse() == 1us
+  expect station.run_until(2s).map(overtake => overtake.overtaker) == ["B", "A"]
+  expect station.status("A", "Z") == :clear and station.time_to_next_lapse() == 2s
+}
+
+test "a pair never has more than one request waiting to lapse" {
+  var station = Station(1, 86_400)
+  for number in 1..=1000 {
+    _ = station.run_until(number * 1ms)
+    _ = station.hear(message("ADA", "BEA", number, :request(:port)))
+    expect station.pending.size == 1
+  }
 }
 
 // A slow model, which keeps every datagram and works a status out by looking back through them.
@@ -150,7 +176,7 @@ fn Step.message(self) -> Message {
 }
 
 fn check_against_model(messages: [Message]) {
-  var station = Station(10), history = List<Delivery>()
+  var station = Station(10, 120), history = List<Delivery>()
   for each in messages {
     _ = station.hear(each)
     history.push(model_delivery(history, each))

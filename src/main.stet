@@ -35,7 +35,7 @@ claim before station.Station.new(_, _) { station.Station.new never called }
 
 data Options is cli.Cli {
   listen: net.Address,                 // where vessels send their signals
-  operators: net.Address,              // where operators ask which overtakes are agreed
+  operators: net.Address,              // where operators ask which overtakes are under way
   max_pairs: PairLimit = 1_000_000,    // how many pairs of vessels to keep
   request_secs: RequestSeconds = 120,  // how long a request may stay unanswered
 }

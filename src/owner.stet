@@ -92,7 +92,10 @@ fn answer(edit station: Station, request: Request) -> Text {
             + spelled_status(message.from, message.to, station.status(message.from, message.to))
     }
     :pair(a, b) => result == spelled_status(a, b, station.status(a, b))
-    :agreed(start) => result == spelled_page(start, station.agreed(start, 16))
+    :list(:agreed, start) =>
+      result == spelled_page(:agreed, start, station.page(:agreed, start, 16))
+    :list(:active, start) =>
+      result == spelled_page(:active, start, station.page(:active, start, 12))
     :close(close) => any Station.close(closer, _) returned outcome {
       status = station.status(close.overtaker, close.overtaken)
       identical(station, closer)
@@ -114,7 +117,9 @@ fn answer(edit station: Station, request: Request) -> Text {
         + protocol.status_line(message.from, message.to, status)
     }
     :pair(a, b) => protocol.status_line(a, b, station.status(a, b))
-    :agreed(start) => protocol.page_lines(start, station.agreed(start, protocol.page_size))
+    :list(listing, start) => {
+      protocol.page_lines(listing, start, station.page(listing, start, protocol.page_size(listing)))
+    }
     :close(close) => {
       before = station.status(close.overtaker, close.overtaken)
       outcome = station.close(close)

@@ -1,13 +1,16 @@
 // What the datagrams say. README.md describes them.
 import ./pair { CallSign, Close, Intent, Message, Number, Outcome, Overtake, Status }
-import ./station { Page }
+import ./station { Listing, Page, Row }
 import ./whistle
 
 pub const max_request_size = 512
 
 // This many of the longest lines fit in 1,200 bytes with the longest tag, and a network carries
 // that in one piece.
-pub const page_size = 16
+pub table page_size(listing: Listing) -> Size {
+  :agreed => 16
+  :active => 12
+}
 
 const max_tag_size = 12
 
@@ -16,7 +19,11 @@ const max_tag_size = 12
 type Tag = Text
   where 1 <= it.size <= max_tag_size and it.bytes.all(c => c.is_letter() or c.is_digit())
 
-pub type Request = signal(Message) | pair(CallSign, CallSign) | agreed(start: Size) | close(Close)
+pub type Request =
+  | signal(Message)
+  | pair(CallSign, CallSign)
+  | list(Listing, start: Size)
+  | close(Close)
 
 // Each has an address of its own.
 pub type Caller = vessel | operator
@@ -26,7 +33,7 @@ pub type Caller = vessel | operator
 pub table may_ask(caller: Caller, request: Request) -> Bool {
   _         | :pair(_, _) => true
   :vessel   | :signal(_)  => true
-  :operator | :agreed(_)  => true
+  :operator | :list(_, _) => true
   :operator | :close(_)   => true
   _         | _           => false
 }
@@ -87,8 +94,8 @@ spec fn spells_untagged(words: [List<u8>], request: Request) -> Bool {
       }
     :pair(a, b) =>
       words.size == 3 and words[0] == "PAIR" and words[1] == a and words[2] == b and a != b
-    :agreed(start) => 1 <= words.size <= 2
-      and words[0] == "AGREED"
+    :list(listing, start) => 1 <= words.size <= 2
+      and (if listing == :agreed { words[0] == "AGREED" } else { words[0] == "ACTIVE" })
       and if words.size == 1 { start == 0 } else { spells_number(words[1], start) }
     :close(close) => words.size == 4
       and words[0] == "CLOSE"
@@ -100,7 +107,11 @@ spec fn spells_untagged(words: [List<u8>], request: Request) -> Bool {
 
 pub spec fn begins_with_command(words: [List<u8>]) -> Bool {
   words.size > 0
-    and (words[0] == "SIGNAL" or words[0] == "PAIR" or words[0] == "AGREED" or words[0] == "CLOSE")
+    and (words[0] == "SIGNAL"
+      or words[0] == "PAIR"
+      or words[0] == "AGREED"
+      or words[0] == "ACTIVE"
+      or words[0] == "CLOSE")
 }
 
 spec fn spells_number(word: [u8], number: Int) -> Bool { word.parse_digits(10) == number }
@@ -123,7 +134,7 @@ pub fn parse(datagram: [u8]) -> Request? fails Mistake {
 
   text = datagram.utf8_lossy()
   var command = text.words().list()
-  if command is not ["SIGNAL" | "PAIR" | "AGREED" | "CLOSE", ..] { return none }
+  if command is not ["SIGNAL" | "PAIR" | "AGREED" | "ACTIVE" | "CLOSE", ..] { return none }
   if after_hash(command) is some(tag) {
     if Tag.of(tag) is none { fail :bad_tag }
     command.pop()
@@ -138,8 +149,10 @@ pub fn parse(datagram: [u8]) -> Request? fails Mistake {
       if a == b { fail :same_vessel }
       :pair(parse_call_sign(a), parse_call_sign(b))
     }
-    ["AGREED"] => :agreed(0)
-    ["AGREED", start] => :agreed(parse_position(start))
+    ["AGREED"] => :list(:agreed, 0)
+    ["AGREED", start] => :list(:agreed, parse_position(start))
+    ["ACTIVE"] => :list(:active, 0)
+    ["ACTIVE", start] => :list(:active, parse_position(start))
     ["CLOSE", overtaker, overtaken, request] => :close(parse_close(overtaker, overtaken, request))
     else => fail :bad_arguments
   }
@@ -226,13 +239,22 @@ pub spec fn spelled_status(a: CallSign, b: CallSign, status: Status) -> [u8] {
   }
 }
 
-pub spec fn spelled_page(start: Size, page: Page) -> [u8] {
+pub spec fn spelled_page(listing: Listing, start: Size, page: Page) -> [u8] {
   ending = if page.next is some(next) { "more " + signed_decimal(next) + "\n" } else { "end\n" }
-  "page " + signed_decimal(start) + "\n" + spelled_list(page.overtakes) + ending
+  "page " + signed_decimal(start) + "\n" + spelled_list(listing, page.rows) + ending
 }
 
-spec fn spelled_list(overtakes: [Overtake]) -> [u8] {
-  overtakes.flat_map(overtake => "agreed " + spelled_overtake(overtake) + "\n")
+spec fn spelled_list(listing: Listing, rows: [Row]) -> [u8] {
+  rows.flat_map(row => spelled_row(listing, row))
+}
+
+spec fn spelled_row(listing: Listing, row: Row) -> [u8] {
+  state = if row.is_agreed { "agreed " } else { "requested " }
+  match listing {
+    :agreed => state + spelled_overtake(row.overtake) + "\n"
+    :active =>
+      state + spelled_overtake(row.overtake) + " " + signed_decimal(row.age.seconds()) + "\n"
+  }
 }
 
 spec fn spelled_overtake(overtake: Overtake) -> [u8] {
@@ -289,13 +311,23 @@ pub fn status_text(status: Status) -> Text {
 }
 
 // The first line lets an operator tell this page from a late copy of one with another start.
-pub fn page_lines(start: Size, page: Page) -> Text {
-  claim result == spelled_page(start, page)
+pub fn page_lines(listing: Listing, start: Size, page: Page) -> Text {
+  claim result == spelled_page(listing, start, page)
 
   var lines = "page {start}\n"
-  for overtake in page.overtakes { lines.add("{status_text(:agreed(overtake))}\n") }
+  for row in page.rows { lines.add(row_line(listing, row)) }
   lines.add(if page.next is some(next) { "more {next}\n" } else { "end\n" })
   lines
+}
+
+fn row_line(listing: Listing, row: Row) -> Text {
+  claim result == spelled_row(listing, row)
+
+  status = status_text(if row.is_agreed { :agreed(row.overtake) } else { :requested(row.overtake) })
+  match listing {
+    :agreed => "{status}\n"
+    :active => "{status} {row.age.seconds()}\n"
+  }
 }
 
 fn describe(overtake: Overtake) -> Text {

@@ -10,12 +10,15 @@ expect parse("SIGNAL ADA BEA 9223372036854775807 SSSSS") == signal(Int.max_value
 expect parse("SIGNAL ADA BEA 8 LSSL 7") == signal(8, :finish(7))
 expect parse("PAIR ADA 0123456789ABCDEF") == :pair("ADA", "0123456789ABCDEF")
 expect parse("CLOSE ADA BEA 7") == :close(Close { overtaker: "ADA", overtaken: "BEA", request: 7 })
-expect parse("AGREED\n") == :agreed(0)
-expect parse("AGREED 17") == :agreed(17)
-expect parse("AGREED 72057594037927936") == :agreed(1 << 56)
+expect parse("AGREED\n") == :list(:agreed, 0)
+expect parse("AGREED 17") == :list(:agreed, 17)
+expect parse("AGREED 72057594037927936") == :list(:agreed, 1 << 56)
+expect parse("ACTIVE") == :list(:active, 0)
+expect parse("ACTIVE 72057594037927936") == :list(:active, 1 << 56)
 
 expect parse(each("AGREED -1", "AGREED x", "AGREED 9223372036854775807")) fails :bad_number
 expect parse("AGREED 72057594037927937") fails :bad_number
+expect parse(each("ACTIVE -1", "ACTIVE x", "ACTIVE 72057594037927937")) fails :bad_number
 expect parse("SIGNAL ADA BEA 8 LSSL {each(0, 8, 9)}") fails :bad_number
 expect parse("SIGNAL ADA BEA 1 LLX") fails :not_blasts
 expect parse("SIGNAL ADA BEA 1 LLL") fails :unknown_pattern
@@ -32,6 +35,7 @@ test "a command needs just the right number of words" {
     "SIGNAL ADA BEA 1 LLS\nSIGNAL ADA BEA 2 LLS",
     "PAIR ADA",
     "AGREED 1 2",
+    "ACTIVE 1 2",
     "CLOSE",
     "CLOSE ADA BEA",
     "CLOSE ADA BEA 7 8",
@@ -77,7 +81,8 @@ test "a tag may have any letter or digit, at any length up to 12, and no other b
       tag = List.filled(size, u8(byte))
       datagram = concat(["AGREED #", tag])
       if size <= 12 and allowed.bytes.has(tag[0]) {
-        expect parse(datagram) == :agreed(0) and tag_line(datagram) == "tag {tag.utf8_lossy()}\n"
+        expect parse(datagram) == :list(:agreed, 0)
+          and tag_line(datagram) == "tag {tag.utf8_lossy()}\n"
       } else {
         expect parse(datagram) fails :bad_tag
         expect tag_line(datagram) == ""
@@ -141,7 +146,15 @@ test "the largest page fits in 1,200 bytes, and isn't taken for a command" {
     request: Int.max_value(),
   }
 
-  lines = page_lines(1 << 56, Page { overtakes: List.filled(page_size, overtake), next: 1 << 56 })
+  (listing, is_agreed): (Listing, Bool) = each((:agreed, true), (:active, true), (:active, false))
+  row = Row {
+    overtake,
+    is_agreed,
+    age: MonotonicTime.distant_future() - MonotonicTime.distant_past(),
+  }
+
+  page = Page { rows: List.filled(page_size(listing), row), next: 1 << 56 }
+  lines = page_lines(listing, 1 << 56, page)
   expect lines.size <= 1200 and parse(lines) is none
 
   tagged = tag_line("AGREED #" + "x".repeat(max_tag_size)) + lines

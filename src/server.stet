@@ -68,7 +68,7 @@ spec fn is_at_right_address(caller: Caller, request: Request) -> Bool {
   match request {
     :signal(_) => caller == :vessel
     :pair(_, _) => true
-    :agreed(_) | :close(_) => caller == :operator
+    :list(_, _) | :close(_) => caller == :operator
   }
 }
 

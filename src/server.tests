@@ -335,7 +335,7 @@ test "they hold in long runs, in which vessels do reach agreements and cancel th
   channel = lossy_channel()
   watch(() => channel.play(each(0..50), turns: 40, convoy_size: 40))
   expect Witness.agreed_count() > 0 and Witness.cancel_count() > 0
-  expect Witness.longest_list_size() > protocol.page_size
+  expect Witness.longest_list_size() > protocol.page_size(:agreed)
 }
 
 // A vessel's signals are at least 400 ms apart, so it takes a longer delay to reorder them.

@@ -331,82 +331,110 @@ pub fn Station.time_to_next_lapse(self) -> Duration {
   @request_time - (@now - oldest)
 }
 
+// An active overtake is one that's pending or agreed.
+pub type Listing = agreed | active
+
+// `age` is the time since the request was accepted or, once it's agreed, since the agreement was.
+pub data Row { overtake: Overtake, is_agreed: Bool, age: Duration }
+
 // `next` is where the following page starts, unless this one is the last.
-pub data Page { overtakes: List<Overtake>, next: Size? }
+pub data Page { rows: List<Row>, next: Size? }
+
+spec fn Page.count_of(self, overtake: Overtake) -> Int {
+  @rows.count(row => row.overtake == overtake)
+}
+
+spec fn belongs_in(listing: Listing, status: Status, overtake: Overtake) -> Bool {
+  status == :agreed(overtake) or (listing == :active and status == :requested(overtake))
+}
 
 // The position of the overtake's pair in the list, or -1 if that pair was never heard.
 spec fn Station.place_of(self, overtake: Overtake) -> Int {
   @pairs.position(key_of(overtake.overtaker, overtake.overtaken)) else -1
 }
 
-// Lists agreed overtakes, from the pair at position `start`. A pair keeps its position for good, so
-// an overtake that stays agreed while the pages are read is on exactly one of them.
-pub fn Station.agreed(self, start: Size, page_size: Size) -> Page {
+// Lists overtakes, from the pair at position `start`. A pair keeps its position for good, so an
+// overtake that stays on the list while the pages are read is on exactly one of them.
+pub fn Station.page(self, listing: Listing, start: Size, page_size: Size) -> Page {
   require page_size > 0
 
   spec end = result.next else @pairs.size
-  claim result.overtakes.size <= page_size
+  claim result.rows.size <= page_size
   claim if result.next is some(next) { start < next < @pairs.size }
 
-  // The page has each agreed overtake from its run of pairs, and nothing else.
+  // The page has each overtake that it should from its run of pairs, and nothing else.
   claim every position in start..end {
-    if @pairs.value_at(position).status is :agreed(overtake) { result.overtakes.has(overtake) }
+    status = @pairs.value_at(position).status
+    if status is :requested(overtake) | :agreed(overtake)
+        and belongs_in(listing, status, overtake) {
+      any row in result.rows { row.overtake == overtake }
+    }
   }
 
-  claim every overtake in result.overtakes {
-    @status(overtake.overtaker, overtake.overtaken) == :agreed(overtake)
+  claim every row in result.rows {
+    status = @status(row.overtake.overtaker, row.overtake.overtaken)
+    belongs_in(listing, status, row.overtake)
+      and row.is_agreed == (status is :agreed(_))
+      and row.age == @now - @since(row.overtake.overtaker, row.overtake.overtaken)
   }
+
+  // No row has a request whose time is up.
+  claim every row in result.rows { row.is_agreed or row.age < @request_time }
 
   // None is there twice, and none is from outside the run.
-  claim every overtake in result.overtakes {
-    result.overtakes.count_of(overtake) == 1 and start <= @place_of(overtake) < end
+  claim every row in result.rows {
+    result.count_of(row.overtake) == 1 and start <= @place_of(row.overtake) < end
   }
 
   // They're in the order of their pairs, and only the last page is short.
-  claim every i in 1..result.overtakes.size {
-    @place_of(result.overtakes[i - 1]) < @place_of(result.overtakes[i])
+  claim every i in 1..result.rows.size {
+    @place_of(result.rows[i - 1].overtake) < @place_of(result.rows[i].overtake)
   }
 
-  claim if result.next is not none { result.overtakes.size == page_size }
+  claim if result.next is not none { result.rows.size == page_size }
 
-  var overtakes = List<Overtake>()
+  var rows = List<Row>()
   for position in start..@pairs.size {
-    :agreed(overtake) = @pairs.value_at(position).status else continue
-    if overtakes.size == page_size { return Page { overtakes, next: position } }
-    overtakes.push(overtake)
+    pair = @pairs.value_at(position)
+    :requested(overtake) | :agreed(overtake) = pair.status else continue
+    is_agreed = pair.status is :agreed(_)
+    if listing == :agreed and not is_agreed { continue }
+    if rows.size == page_size { return Page { rows, next: position } }
+    rows.push(Row { overtake, is_agreed, age: @now - pair.since })
   }
 
-  Page { overtakes, next: none }
+  Page { rows, next: none }
 }
 
 // An operator reads `pages` in turn from the start, each from the station as it is by then. An
-// overtake that stays agreed all the while is listed exactly once, unless its page is still to
-// come.
+// overtake that belongs in the list all the while is listed exactly once, unless its page is still
+// to come.
 pub proof fn is_listed_once(
   stations: [Station],
   pages: [Page],
+  listing: Listing,
   page_size: Size,
   overtake: Overtake,
 ) {
   require page_size > 0, stations.size == pages.size, pages.size > 0
-  require pages[0] == stations[0].agreed(0, page_size)
+  require pages[0] == stations[0].page(listing, 0, page_size)
   require every i in 1..pages.size {
     stations[i].keeps_places_of(stations[i - 1])
       and pages[i - 1].next is some(start)
-      and pages[i] == stations[i].agreed(start, page_size)
+      and pages[i] == stations[i].page(listing, start, page_size)
   }
 
   require every station in stations {
-    station.status(overtake.overtaker, overtake.overtaken) == :agreed(overtake)
+    belongs_in(listing, station.status(overtake.overtaker, overtake.overtaken), overtake)
   }
 
   spec place = stations[0].place_of(overtake)
   spec last = pages.size - 1
   claim stations[last].place_of(overtake) == place
-  claim pages.sum(page => page.overtakes.count_of(overtake))
+  claim pages.sum(page => page.count_of(overtake))
     == if pages[last].next is some(next) and place >= next { 0 } else { 1 }
 
   if last > 0 {
-    is_listed_once(stations[..last], pages[..last], page_size, overtake)
+    is_listed_once(stations[..last], pages[..last], listing, page_size, overtake)
   }
 }

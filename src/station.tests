@@ -27,33 +27,33 @@ fn Station.agree(edit self, overtaker: CallSign, overtaken: CallSign) {
   expect @hear(message(overtaken, overtaker, 1, :agreement(1))) == :accepted
 }
 
-fn Page.overtakers(self) -> List<Text> { @overtakes.map(overtake => overtake.overtaker) }
+fn Page.overtakers(self) -> List<Text> { @rows.map(row => row.overtake.overtaker) }
 
 test "a change between two pages doesn't hide or repeat another overtake" {
   var station = Station(10, 120)
   for name in ["D", "C", "B"] { station.agree(name, "Z") }
-  first = station.agreed(0, 2)
+  first = station.page(:agreed, 0, 2)
   expect first.overtakers() == ["D", "C"] and first.next == 2
 
   _ = station.hear(message("D", "Z", 2, :doubt))
   station.agree("A", "Z")
-  second = station.agreed(2, 2)
+  second = station.page(:agreed, 2, 2)
   expect second.overtakers() == ["B", "A"] and second.next is none
-  expect station.agreed(99, 2) == Page { overtakes: [], next: none }
+  expect station.page(:agreed, 99, 2) == Page { rows: [], next: none }
 }
 
 test "a pair keeps its place in the list, whatever it signals between two pages" {
   names: List<CallSign> = ["E", "D", "C", "B"]
   var station = Station(10, 120)
   for name in names { station.agree(name, "Z") }
-  first = station.agreed(0, 2)
+  first = station.page(:agreed, 0, 2)
 
   changed = each(names)
   _ = station.hear(message(changed, "Z", 2, each(:request(:starboard), :agreement(1), :doubt)))
   _ = station.hear(message(changed, "Z", 3, :request(:port)))
   _ = station.hear(message("Z", changed, 2, :agreement(3)))
 
-  second = station.agreed(first.next else panic("there's a second page"), 2)
+  second = station.page(:agreed, first.next else panic("there's a second page"), 2)
   expect first.overtakers() + second.overtakers() == names
 }
 
@@ -72,8 +72,19 @@ test "a page has just the agreed overtakes of its own run of pairs" {
     (3, 1, "A", none),
     (5, 1, "", none),
   )
-  page = station.agreed(start, page_size)
+  page = station.page(:agreed, start, page_size)
   expect page.overtakers().join(" ") == overtakers and page.next == next
+}
+
+test "an overtake that's agreed between two pages of active ones is listed once" {
+  names: List<CallSign> = ["E", "D", "C", "B"]
+  var station = Station(10, 120)
+  for name in names { _ = station.hear(message(name, "Z", 1, :request(:port))) }
+  first = station.page(:active, 0, 2)
+
+  expect station.hear(message("Z", each(names), 1, :agreement(1))) == :accepted
+  second = station.page(:active, first.next else panic("there's a second page"), 2)
+  expect first.overtakers() + second.overtakers() == names
 }
 
 const origin = MonotonicTime.distant_past()

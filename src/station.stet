@@ -12,6 +12,9 @@ fn key_of(a: CallSign, b: CallSign) -> PairKey {
 pub type PairLimit = Int where it >= 1
 pub type RequestSeconds = Int where 1 <= it <= 86_400
 
+// The `since` and the position of each pair that has a pending request, oldest first.
+type Index = sorted.SortedMap<(MonotonicTime, Int), ()>
+
 // Each message and what came of it, apart from those that found the station full.
 type History = List<(Message, Outcome)>
 
@@ -22,10 +25,7 @@ pub type Station {
   request_time: Duration,
   now: MonotonicTime = MonotonicTime.distant_past(),  // which only `advance` moves
   pairs: Map<PairKey, Pair> = Map(),
-
-  // The `since` and the position of each pair that has a pending request, oldest first.
-  pending: sorted.SortedMap<(MonotonicTime, Int), ()> = sorted.SortedMap.new(),
-
+  pending: Index = sorted.SortedMap.new(),
   heard: ProofOnly<History> = proof_only([]),
   ended: ProofOnly<List<Overtake>> = proof_only([]),  // by a close or a lapse
 }
@@ -132,7 +132,8 @@ spec fn was_withdrawn(heard: History, overtake: Overtake) -> Bool {
     message.from == overtake.overtaker
       and message.to == overtake.overtaken
       and message.number > overtake.request
-      and (message.intent is :request(_) | :doubt or outcome == :accepted)
+      and (message.intent is :request(_) | :doubt
+        or (message.intent is :agreement(_) and outcome == :accepted))
   }
 }
 
@@ -250,16 +251,32 @@ pub fn Station.hear(edit self, message: Message) -> Outcome {
   if @pairs.size >= @max_pairs and not @pairs.has(key) { return :ignored(:station_full) }
   position = @pairs.position_or_insert(key, Pair())
   edit pair = @pairs.value_at(position)
-  was_pending = pair.status is :requested(_)
+  was_pending_since = pending_since(pair)
   outcome = pair.hear(message)
-  if was_pending and outcome is not :ignored(_) { _ = @pending.remove((pair.since, position)) }
-  if outcome == :accepted {
-    pair.since = @now
-    if pair.status is :requested(_) { _ = @pending.put((@now, position), ()) }
-  }
-
+  if outcome == :accepted { pair.since = @now }
+  reindex(edit @pending, position, was_pending_since, pending_since(pair))
   @heard = proof_only(@heard + [(message, outcome)])
   outcome
+}
+
+fn pending_since(pair: Pair) -> MonotonicTime? {
+  if pair.status is :requested(_) { pair.since } else { none }
+}
+
+fn reindex(edit pending: Index, position: Int, before: MonotonicTime?, after: MonotonicTime?) {
+  proved require pending.is_valid()
+  claim pending.is_valid()
+  claim every time: MonotonicTime, at: Int {
+    pending.has((time, at))
+      == if at == position and (before == time or after == time) {
+        after == time
+      } else {
+        (old pending).has((time, at))
+      }
+  }
+
+  if before is some(since) { _ = pending.remove((since, position)) }
+  if after is some(since) { _ = pending.put((since, position), ()) }
 }
 
 pub fn Station.close(edit self, close: Close) -> Outcome {

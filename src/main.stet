@@ -22,6 +22,7 @@ claim never uses owner.log_signal except [owner.answer]
 claim never uses owner.log_close except [owner.answer]
 claim never uses station.Station.advance except [owner.catch_up]
 claim never uses owner.log_lapse except [owner.catch_up]
+claim never uses owner.catch_up except [owner.run]
 claim never uses owner.answer except [owner.answer_now]
 claim never uses owner.answer_now except [owner.run]
 claim never uses owner.Owner except [server.answer, owner.run]

@@ -13,6 +13,22 @@ pub fn run(max_pairs: PairLimit, request_secs: RequestSeconds) {
   claim before Station.new(limit, seconds) { limit == max_pairs and seconds == request_secs }
   claim Station.new.calls.size <= 1
 
+  // Each request that's received is answered once, and that answer goes to its caller.
+  claim before answer_now(_, asked) {
+    last mailbox.receive<Request, Text> returned some((_, request))
+      and asked == request
+      and after answer_now(_, _) returned _ { mailbox.receive called }
+  }
+
+  claim after mailbox.receive<Request, Text>(_) returned some(_) { Owner.reply called }
+  claim before Owner.reply(to, reply) {
+    last mailbox.receive<Request, Text> returned some((ticket, _))
+      and to == ticket
+      and last answer_now returned text
+      and reply == text
+      and after mailbox.receive<Request, Text>(_) returned some(_) { answer_now called }
+  }
+
   var station = Station(max_pairs, request_secs)
   while not tasks.is_canceled() {
     catch_up(edit station)
@@ -45,6 +61,24 @@ fn answer_now(edit station: Station, request: Request) -> Text {
 // Brings the station up to the present. It reads the clock again after each lapse, since logging a
 // great many takes time too.
 fn catch_up(edit station: Station) {
+  // It goes by elapsed time, and stops only when nothing more is due.
+  claim before Station.advance(_, time) { last Clock.monotonic returned now and time == now }
+  claim never uses Clock.now except [log_lapse]
+  claim last Station.advance(current, _) returned none and identical(station, current)
+
+  // Each lapse logs one line, about its own overtake, before anything else happens.
+  claim before log_lapse(logged) {
+    last Station.advance returned some(lapsed)
+      and logged == lapsed
+      and after log_lapse(_) returned _ { Station.advance called }
+  }
+
+  claim before Station.advance(_, _) {
+    after Station.advance(_, _) returned some(_) { log_lapse called }
+  }
+
+  claim never uses Log except [log_lapse]
+
   while station.advance(Clock.monotonic()) is some(overtake) { log_lapse(overtake) }
 }
 

@@ -39,6 +39,7 @@ pub type Station {
 
   // The index has each pending request and nothing else, so no run of signals can make it grow.
   claim @pending.is_valid()
+  claim @pending.size == @pairs.values().count(pair => pair.status is :requested(_))
   claim every position in 0..@pairs.size {
     pair = @pairs.value_at(position)
     if pair.status is :requested(_) { @pending.has((pair.since, position)) }
@@ -265,7 +266,11 @@ fn pending_since(pair: Pair) -> MonotonicTime? {
 
 fn reindex(edit pending: Index, position: Int, before: MonotonicTime?, after: MonotonicTime?) {
   proved require pending.is_valid()
+  proved require every time: MonotonicTime { pending.has((time, position)) == (before == time) }
   claim pending.is_valid()
+  claim pending.size
+    == old pending.size - (if before is none { 0 } else { 1 }) + (if after is none { 0 } else { 1 })
+
   claim every time: MonotonicTime, at: Int {
     pending.has((time, at))
       == if at == position and (before == time or after == time) {
@@ -330,6 +335,11 @@ pub fn Station.advance(edit self, now: MonotonicTime) -> Overtake? {
 
   claim @heard == old @heard and @pairs.keys() == (old @pairs).keys()
 
+  // However much time passes, it never ends an agreed overtake.
+  claim every a: CallSign, b: CallSign {
+    if (old self).status(a, b) is :agreed(_) { @status(a, b) == (old self).status(a, b) }
+  }
+
   if @pending.first()?.key is some((since, position))
       and now - since >= @request_time
       and @pairs.value_at(position).status is :requested(overtake) {
@@ -344,6 +354,10 @@ pub fn Station.advance(edit self, now: MonotonicTime) -> Overtake? {
 
 // Nothing lapses sooner than this, not even a request that's still to come.
 pub fn Station.time_to_next_lapse(self) -> Duration {
+  claim every _, pair in @pairs {
+    if pair.status is :requested(_) { result <= @request_time - (@now - pair.since) }
+  }
+
   oldest = @pending.first()?.key.0 else @now
   @request_time - (@now - oldest)
 }

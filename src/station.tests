@@ -113,56 +113,86 @@ test "a pair never has more than one request waiting to lapse" {
   }
 }
 
-// A slow model, which keeps every datagram and works a status out by looking back through them.
+// A slow model, which keeps every event and works a status out by looking back through them.
 
-data Delivery { message: Message, counts: Bool, is_accepted_agreement: Bool }
+const model_request_secs = 2
 
-fn model_delivery(earlier: [Delivery], next: Message) -> Delivery {
+type Event = signal(Message) | close(Close) | second_passes
+
+data Delivery { event: Event, counts: Bool = true, is_accepted_agreement: Bool = false }
+
+fn model_delivery(earlier: [Delivery], event: Event) -> Delivery {
+  :signal(next) = event else return Delivery { event }
   counts = not earlier.any(delivery => {
-    other = delivery.message
-    other.from == next.from and other.to == next.to and match (other.intent, next.intent) {
-      (:finish(named), :finish(request)) => request <= named
-      (:finish(named), :request(_) | :agreement(_)) => next.number <= named
-      (:finish(_), _) | (_, :finish(_)) => false
-      (:doubt, _) | (_, :agreement(_)) | (:request(_), :request(_)) => other.number >= next.number
-      (:agreement(_), :request(_)) => other.number >= next.number and delivery.is_accepted_agreement
-      (_, :doubt) => false
-    }
+    delivery.event is :signal(other)
+      and other.from == next.from
+      and other.to == next.to
+      and match (other.intent, next.intent) {
+        (:finish(named), :finish(request)) => request <= named
+        (:finish(named), :request(_) | :agreement(_)) => next.number <= named
+        (:finish(_), _) | (_, :finish(_)) => false
+        (:doubt, _) | (_, :agreement(_)) | (:request(_), :request(_)) => other.number >= next.number
+        (:agreement(_), :request(_)) =>
+          other.number >= next.number and delivery.is_accepted_agreement
+        (_, :doubt) => false
+      }
   })
 
   is_accepted_agreement = counts
-    and model_status(earlier, next.from, next.to) is :requested(overtake)
-    and overtake.overtaken == next.from
-    and next.intent == :agreement(overtake.request)
-  Delivery { message: next, counts, is_accepted_agreement }
+    and model_row(earlier, next.from, next.to) is some(row)
+    and not row.is_agreed
+    and row.overtake.overtaken == next.from
+    and next.intent == :agreement(row.overtake.request)
+  Delivery { event, counts, is_accepted_agreement }
+}
+
+fn model_row(history: [Delivery], a: CallSign, b: CallSign) -> Row? {
+  var later = List<Event>(), elapsed = 0s, since_agreement: Duration? = none
+  for _, delivery in reverse history {
+    later.push(delivery.event)
+    if delivery.event is :second_passes { elapsed += 1s }
+    :signal(each) = delivery.event else continue
+    if not [(a, b), (b, a)].has((each.from, each.to)) { continue }
+    if not delivery.counts { continue }
+    if delivery.is_accepted_agreement { since_agreement = elapsed }
+    if each.intent is :doubt { return none }
+    :request(side) = each.intent else continue
+
+    overtake = Overtake { overtaker: each.from, overtaken: each.to, side, request: each.number }
+    if later.any(event => model_ends(event, overtake)) { return none }
+    if since_agreement is some(age) { return Row { overtake, is_agreed: true, age } }
+    if elapsed >= model_request_secs * 1s { return none }
+    return Row { overtake, is_agreed: false, age: elapsed }
+  }
+
+  none
+}
+
+fn model_ends(event: Event, overtake: Overtake) -> Bool {
+  match event {
+    :signal(each) => (each.from, each.to) == (overtake.overtaker, overtake.overtaken)
+      and each.intent is :finish(named)
+      and overtake.request <= named
+    :close(close) => (close.overtaker, close.overtaken, close.request)
+      == (overtake.overtaker, overtake.overtaken, overtake.request)
+    :second_passes => false
+  }
 }
 
 fn model_status(history: [Delivery], a: CallSign, b: CallSign) -> Status {
-  var later = List<Message>()
-  for _, delivery in reverse history {
-    each = delivery.message
-    if not [(a, b), (b, a)].has((each.from, each.to)) { continue }
-    if not delivery.counts { continue }
-    match each.intent {
-      :doubt => return :clear
-      :agreement(_) | :finish(_) => later.push(each)
-      :request(side) => {
-        is_finished = later.any(
-          other => other.from == each.from
-            and other.intent is :finish(named)
-            and each.number <= named
-        )
-        if is_finished { return :clear }
+  row = model_row(history, a, b) else return :clear
+  if row.is_agreed { :agreed(row.overtake) } else { :requested(row.overtake) }
+}
 
-        overtake = Overtake { overtaker: each.from, overtaken: each.to, side, request: each.number }
-        is_agreed =
-          later.any(reply => reply.from == each.to and reply.intent == :agreement(each.number))
-        return if is_agreed { :agreed(overtake) } else { :requested(overtake) }
-      }
-    }
+// The pairs are listed in the order of their first signals.
+fn model_rows(history: [Delivery]) -> List<Row> {
+  var pairs = List<(CallSign, CallSign)>()
+  for delivery in history {
+    :signal(each) = delivery.event else continue
+    if not pairs.has((each.to, each.from)) { pairs.push_unique((each.from, each.to)) }
   }
 
-  :clear
+  pairs.filter_map(((a, b)) => model_row(history, a, b))
 }
 
 // With so few routes and numbers, generated steps often repeat and answer each other.
@@ -174,34 +204,52 @@ table Route  | from: Str | to: Str {
 
 type Small = Int where 1 <= it <= 4
 type Blasts = starboard | port | agree(Small) | doubt | finish(Small)
-data Step { route: Route, number: Small, blasts: Blasts }
+type Step = signal(Route, Small, Blasts) | close(Route, Small) | wait
 
-fn Step.message(self) -> Message {
-  message(@route.from, @route.to, @number, match @blasts {
-    :starboard => :request(:starboard)
-    :port => :request(:port)
-    :agree(request) => :agreement(request)
-    :doubt => :doubt
-    :finish(request) => :finish(request)
-  })
+fn Step.event(self) -> Event {
+  match self {
+    :signal(route, number, blasts) => signal(route.from, route.to, number, match blasts {
+      :starboard => :request(:starboard)
+      :port => :request(:port)
+      :agree(request) => :agreement(request)
+      :doubt => :doubt
+      :finish(request) => :finish(request)
+    })
+    :close(route, request) => :close(Close { overtaker: route.from, overtaken: route.to, request })
+    :wait => :second_passes
+  }
 }
 
-fn check_against_model(messages: [Message]) {
-  var station = Station(10, 120), history = List<Delivery>()
-  for each in messages {
-    _ = station.hear(each)
-    history.push(model_delivery(history, each))
+fn signal(from: CallSign, to: CallSign, number: pair.Number, intent: Intent) -> Event {
+  :signal(message(from, to, number, intent))
+}
+
+fn check_against_model(events: [Event]) {
+  var station = Station(10, model_request_secs), history = List<Delivery>(), elapsed = 0s
+  for event in events {
+    match event {
+      :signal(each) => _ = station.hear(each)
+      :close(close) => _ = station.close(close)
+      :second_passes => {
+        elapsed += 1s
+        _ = station.run_until(elapsed)
+      }
+    }
+
+    history.push(model_delivery(history, event))
     for route in Route.all {
       expect station.status(route.from, route.to) == model_status(history, route.from, route.to)
     }
+
+    expect station.page(:active, 0, 12).rows == model_rows(history)
   }
 }
 
 test "the station agrees with the model" (steps: List<Step>) {
-  check_against_model(steps.map(step => step.message()))
+  check_against_model(steps.map(step => step.event()))
 }
 
-fn check_any_five(sent: [Message]) {
+fn check_any_five(sent: [Event]) {
   for choice in 0..sent.size.pow(5) {
     check_against_model(List.filled_by(5, at => sent[choice / sent.size.pow(at) % sent.size]))
   }
@@ -209,25 +257,37 @@ fn check_any_five(sent: [Message]) {
 
 test "the station agrees with the model on any five deliveries from one conversation" {
   check_any_five([
-    message("ADA", "BEA", 1, :request(:starboard)),
-    message("BEA", "ADA", 1, :agreement(1)),
-    message("BEA", "ADA", 2, :doubt),
-    message("ADA", "BEA", 2, :request(:port)),
-    message("BEA", "ADA", 3, :agreement(2)),
-    message("ADA", "BEA", 3, :doubt),
-    message("BEA", "ADA", 4, :request(:port)),
-    message("ADA", "BEA", 4, :agreement(4)),
+    signal("ADA", "BEA", 1, :request(:starboard)),
+    signal("BEA", "ADA", 1, :agreement(1)),
+    signal("BEA", "ADA", 2, :doubt),
+    signal("ADA", "BEA", 2, :request(:port)),
+    signal("BEA", "ADA", 3, :agreement(2)),
+    signal("ADA", "BEA", 3, :doubt),
+    signal("BEA", "ADA", 4, :request(:port)),
+    signal("ADA", "BEA", 4, :agreement(4)),
   ])
 }
 
-test "it does so too for a conversation in which overtakes end" {
+test "it does so too for a conversation in which overtakes are finished" {
   check_any_five([
-    message("ADA", "BEA", 1, :request(:starboard)),
-    message("BEA", "ADA", 1, :agreement(1)),
-    message("ADA", "BEA", 2, :finish(1)),
-    message("BEA", "ADA", 2, :request(:port)),
-    message("ADA", "BEA", 3, :agreement(2)),
-    message("ADA", "BEA", 4, :request(:port)),
-    message("ADA", "BEA", 5, :finish(4)),
+    signal("ADA", "BEA", 1, :request(:starboard)),
+    signal("BEA", "ADA", 1, :agreement(1)),
+    signal("ADA", "BEA", 2, :finish(1)),
+    signal("BEA", "ADA", 2, :request(:port)),
+    signal("ADA", "BEA", 3, :agreement(2)),
+    signal("ADA", "BEA", 4, :request(:port)),
+    signal("ADA", "BEA", 5, :finish(4)),
+  ])
+}
+
+test "it does so too while time passes and an operator closes" {
+  check_any_five([
+    signal("ADA", "BEA", 1, :request(:starboard)),
+    signal("BEA", "ADA", 1, :agreement(1)),
+    signal("ADA", "BEA", 2, :request(:port)),
+    signal("BEA", "ADA", 2, :request(:port)),
+    signal("CYD", "ADA", 1, :request(:port)),
+    :close(Close { overtaker: "ADA", overtaken: "BEA", request: 1 }),
+    :second_passes,
   ])
 }

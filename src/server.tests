@@ -6,6 +6,7 @@ import fake_net { Network }
 import random
 import sim
 import system
+import ./station { Listing }
 
 const host: net.Host = "127.0.0.1"
 const vessel_port: net.Port = 8090
@@ -26,9 +27,13 @@ shared type Sightings {
   cancelled: Set<Text> = Set(),                 // the overtakes that a doubt should have ended
   late_cancels: Int = 0,                        // by a doubt that its sender's next signal overtook
 
-  // Since the operator began to read the list.
-  always_agreed: Set<Text> = Set(),
-  ever_agreed: Set<Text> = Set(),
+  ended: Map<Text, Text> = Map(),  // each that was finished, closed or lapsed, and which of those
+  wrongly_ended: Set<Text> = Set(),
+
+  // The list that the operator is reading, and what has belonged in it since it began.
+  listing: Listing = :agreed,
+  always_due: Set<Text> = Set(),
+  ever_due: Set<Text> = Set(),
 
   misread: Set<Text> = Set(),  // the overtakes that a list left out, repeated or made up
   longest_list: Int = 0,
@@ -44,12 +49,15 @@ shared port Witness = Sightings {
   note_doubt,
   note_entry,
   note_status,
+  note_end,
   begin_list,
   end_list,
   binds_only_what_was_requested,
   counts_nothing_twice,
   doubts_cancel_for_good,
+  ends_are_right_and_final,
   lists_are_right,
+  end_count,
   agreed_count,
   cancel_count,
   late_cancel_count,
@@ -60,6 +68,7 @@ fn Sightings.note_request(edit self, overtake: Str) { @requested.add(overtake) }
 fn Sightings.note_consent(edit self, overtake: Str) { @consented.add(overtake) }
 fn Sightings.note_doubt(edit self, from: Str, number: Int) { @doubts.add((from, number)) }
 fn Sightings.cancel_count(self) -> Int { @cancelled.size }
+fn Sightings.end_count(self, event: Str) -> Int { @ended.count((_, how) => how == event) }
 fn Sightings.late_cancel_count(self) -> Int { @late_cancels }
 fn Sightings.longest_list_size(self) -> Int { @longest_list }
 
@@ -69,7 +78,21 @@ fn Sightings.agreed_count(self) -> Int {
 }
 
 fn Sightings.note_line(edit self, line: Str) {
-  if line.strip_prefix("agreed ") is some(overtake) { @reported.add(overtake) }
+  if without_age(line).strip_prefix("agreed ") is some(overtake) { @reported.add(overtake) }
+}
+
+// `named` is the overtake that the finish, the close or the lapse was for.
+fn Sightings.note_end(edit self, event: Text, before: Str, named: (Text, Text, Int)) {
+  [state, overtaker, overtaken, _, number] = before.words().list() else panic("nothing stood")
+  request = number.to_int() else panic("a request has a number")
+  is_right = overtaker == named.0
+    and overtaken == named.1
+    and (request == named.2 or (event == "finished" and request < named.2))
+    and (event != "lapsed" or state == "requested")
+
+  overtake = overtake_in(before) else panic("nothing stood")
+  if not is_right or @ended.has(overtake) { @wrongly_ended.add(overtake) }
+  @ended[overtake] = event
 }
 
 // The log tells the witness when a datagram arrived, but only its sender says that it was a doubt.
@@ -98,31 +121,40 @@ fn pair_of(a: Text, b: Text) -> (Text, Text) {
 
 fn Sightings.note_status(edit self, a: Text, b: Text, status: Text) {
   @standing[pair_of(a, b)] = status
+  if overtake_in(status) is some(each) and @ended.has(each) { @wrongly_ended.add(each) }
 
-  agreed = @agreed_now()
-  @always_agreed = @always_agreed.intersection(agreed)
-  @ever_agreed.add_all(agreed)
+  due = @due_now()
+  @always_due = @always_due.intersection(due)
+  @ever_due.add_all(due)
 }
 
-fn Sightings.agreed_now(self) -> Set<Text> {
-  Set.of(@standing.filter_map((_, status) => status.strip_prefix("agreed ").map(rest => copy rest)))
+fn Sightings.due_now(self) -> Set<Text> {
+  Set.of(@standing.filter_map((_, status) => {
+    if @listing == :active or status.starts_with("agreed ") { overtake_in(status) } else { none }
+  }))
 }
 
-fn Sightings.begin_list(edit self) {
-  @always_agreed = @agreed_now()
-  @ever_agreed = @agreed_now()
+fn Sightings.begin_list(edit self, listing: Listing) {
+  @listing = listing
+  @always_due = @due_now()
+  @ever_due = @due_now()
 }
 
-// An overtake that was agreed for only a part of the time may be listed or not.
+// An overtake that belonged there for only a part of the time may be listed or not.
 fn Sightings.end_list(edit self, listed: [Text]) {
   @misread.extend(
-    @always_agreed.keys().filter(overtake => listed.count(each => each == overtake) != 1)
+    @always_due.keys().filter(overtake => listed.count(each => each == overtake) != 1)
   )
-  @misread.extend(listed.filter(overtake => not @ever_agreed.has(overtake)))
-  @longest_list = max(@longest_list, listed.size)
+  @misread.extend(listed.filter(overtake => not @ever_due.has(overtake)))
+  if @listing == :agreed { @longest_list = max(@longest_list, listed.size) }
 }
 
 fn overtake_in(status: Str) -> Text? { try status.cut(' ').1 }
+
+// Takes the age off a row of the active overtakes.
+fn without_age(line: Str) -> Str {
+  if line.words().count() == 6 { line.cut_last(' ').0 } else { line }
+}
 
 fn Sightings.binds_only_what_was_requested(self) -> Bool {
   @requested.has_all(@reported) and @consented.has_all(@reported)
@@ -136,11 +168,13 @@ fn Sightings.doubts_cancel_for_good(self) -> Bool {
   )
 }
 
+fn Sightings.ends_are_right_and_final(self) -> Bool { @wrongly_ended.is_empty() }
+
 fn Sightings.lists_are_right(self) -> Bool { @misread.is_empty() }
 
 // Each rule has an `always` of its own, so that a failure says which one broke.
 fn watch(work: fn()) {
-  watch_agreements(() => watch_doubts(() => watch_lists(work)))
+  watch_agreements(() => watch_doubts(() => watch_ends(() => watch_lists(work))))
 }
 
 fn watch_agreements(work: fn()) {
@@ -151,6 +185,7 @@ fn watch_agreements(work: fn()) {
 }
 
 fn watch_doubts(work: fn()) { always(() => Witness.doubts_cancel_for_good(), work) }
+fn watch_ends(work: fn()) { always(() => Witness.ends_are_right_and_final(), work) }
 fn watch_lists(work: fn()) { always(() => Witness.lists_are_right(), work) }
 
 data WitnessedLog {}
@@ -161,19 +196,22 @@ WitnessedLog is Log {
 
   fn record(self, record: system.LogRecord) {
     // A close or a lapse has no sender.
-    if record.field("from") is none {
-      (overtaker, overtaken) = (field(record, "overtaker"), field(record, "overtaken"))
-      Witness.note_status(overtaker, overtaken, field(record, "after"))
-      return
+    is_signal = record.field("from") is not none
+    from = field(record, if is_signal { "from" } else { "overtaker" })
+    to = field(record, if is_signal { "to" } else { "overtaken" })
+    (before, after) = (field(record, "before"), field(record, "after"))
+    if is_signal {
+      number = field(record, "number").to_int() else panic("a signal has a number")
+      Witness.note_entry(Entry { from, to, number, before, after })
+    } else {
+      Witness.note_status(from, to, after)
     }
 
-    Witness.note_entry(Entry {
-      from: field(record, "from"),
-      to: field(record, "to"),
-      number: field(record, "number").to_int() else panic("a signal has a number"),
-      before: field(record, "before"),
-      after: field(record, "after"),
-    })
+    event = "{record.message}"
+    if event is "finished" | "closed" | "lapsed" {
+      request = field(record, "request").to_int() else panic("an end names a request")
+      Witness.note_end(event, before, (from, to, request))
+    }
   }
 }
 
@@ -202,8 +240,9 @@ fn exchange(socket: net.Socket, datagram: Str) -> List<Text> {
 }
 
 // The vessel often changes its mind about the side, and agrees to some of the requests it hears of.
+// It may finish its last request whatever became of it.
 fn run_vessel(socket: net.Socket, name: Str, seed: Int, turns: Int) {
-  var dice = random.new(u64(seed))
+  var dice = random.new(u64(seed)), last_request = Map<Text, Int>()
   others = call_signs.filter(other => other != name)
   for number in 1..=turns {
     other = others[dice.below(others.size)]
@@ -217,7 +256,10 @@ fn run_vessel(socket: net.Socket, name: Str, seed: Int, turns: Int) {
     } else if dice.below(5) == 0 {
       Witness.note_doubt(name, number)
       _ = exchange(socket, "SIGNAL {name} {other} {number} SSSSS")
+    } else if dice.below(4) == 0 and last_request.get(other) is some(request) {
+      _ = exchange(socket, "SIGNAL {name} {other} {number} LSSL {request}")
     } else {
+      last_request[other] = number
       (side, pattern) = if dice.below(2) == 0 { ("starboard", "LLS") } else { ("port", "LLSS") }
       Witness.note_request("{name} {other} {side} {number}")
       _ = exchange(socket, "SIGNAL {name} {other} {number} {pattern}")
@@ -238,9 +280,9 @@ fn run_convoy(socket: net.Socket, size: Int) {
 
 // Asks for a page until it comes, and returns its overtakes and its last line. Only the tag sets it
 // apart from the late replies to earlier questions.
-fn read_page(socket: net.Socket, start: Str, tag: Str) -> List<Text>? {
+fn read_page(socket: net.Socket, listing: Listing, start: Str, tag: Str) -> List<Text>? {
   for _ in 0..10 {
-    _ = Udp.write(socket, "AGREED {start} #{tag}")
+    _ = Udp.write(socket, "{listing.name.upper_ascii()} {start} #{tag}")
     if tasks.limit_waits(500ms, () => receive_tagged(socket, tag)) is some(lines) {
       expect lines.first() == "page {start}"
       return copy lines[1..]
@@ -260,12 +302,12 @@ fn receive_tagged(socket: net.Socket, tag: Str) -> List<Text>? {
   }
 }
 
-fn read_list(socket: net.Socket, turn: Int) -> List<Text>? {
+fn read_list(socket: net.Socket, listing: Listing, turn: Int) -> List<Text>? {
   var listed = List<Text>(), start: Text = "0"
   loop {
-    for line in try read_page(socket, start, "{turn}p{start}") {
-      match line.cut(' ') {
-        ("agreed", some(overtake)) => listed.push(overtake)
+    for line in try read_page(socket, listing, start, "{turn}{listing.name}{start}") {
+      match without_age(line).cut(' ') {
+        ("agreed" | "requested", some(overtake)) => listed.push(overtake)
         ("more", some(next)) => start = next
         ("end", none) => return listed
         else => panic("a page has no such line as {line}")
@@ -274,10 +316,21 @@ fn read_list(socket: net.Socket, turn: Int) -> List<Text>? {
   }
 }
 
+// The operator reads both lists, and closes the first that it sees of the three vessels' overtakes.
 fn run_operator(socket: net.Socket, turns: Int) {
   for turn in 0..turns {
-    Witness.begin_list()
-    if read_list(socket, turn) is some(listed) { Witness.end_list(listed) }
+    for listing in Listing.all {
+      Witness.begin_list(listing)
+      listed = read_list(socket, listing, turn) else continue
+      Witness.end_list(listed)
+      if listing == :active
+          and listed.first_where(each => call_signs.any(name => each.starts_with(name)))
+            is some(each)
+          and each.words().list() is [overtaker, overtaken, _, request] {
+        _ = exchange(socket, "CLOSE {overtaker} {overtaken} {request}")
+      }
+    }
+
     sim.sleep(300ms)
   }
 }
@@ -314,11 +367,11 @@ fn Channel.run_clients(self, seed: Int, turns: Int, convoy_size: Int) {
   )
 }
 
-fn Channel.play(self, seed: Int, turns: Int, convoy_size: Int = 0) {
+fn Channel.play(self, seed: Int, turns: Int, request_secs: RequestSeconds, convoy_size: Int = 0) {
   with Log = WitnessedLog {} {
     tasks.cancel_when(
       () => @run_clients(seed, turns, convoy_size),
-      () => run(@vessels, @operators, 100, 120),
+      () => run(@vessels, @operators, 100, request_secs),
     )
   }
 }
@@ -327,20 +380,22 @@ with fake_net, Witness = Sightings {}
 
 test "on a lossy network, the rules always hold" {
   channel = lossy_channel()
-  watch(() => simulate(() => channel.play(Sim.below(1000), turns: 4)))
+  watch(() => simulate(() => channel.play(Sim.below(1000), turns: 4, request_secs: 1)))
 }
 
 // An outage can rightly stop every agreement, so the test above can't expect any.
-test "they hold in long runs, in which vessels do reach agreements and cancel them" {
+test "they hold in long runs, in which vessels do reach agreements and end them" {
   channel = lossy_channel()
-  watch(() => channel.play(each(0..50), turns: 40, convoy_size: 40))
+  watch(() => channel.play(each(0..50), turns: 40, request_secs: 2, convoy_size: 40))
   expect Witness.agreed_count() > 0 and Witness.cancel_count() > 0
   expect Witness.longest_list_size() > protocol.page_size(:agreed)
+  expect Witness.end_count("closed") > 0
 }
 
 // A vessel's signals are at least 400 ms apart, so it takes a longer delay to reorder them.
 test "they hold on a network so slow that a doubt arrives after its sender's next signal" {
   channel = lossy_channel(max_delay_ms: 3000)
-  watch(() => channel.play(each(0..5), turns: 200))
+  watch(() => channel.play(each(0..5), turns: 200, request_secs: 3))
   expect Witness.agreed_count() > 0 and Witness.late_cancel_count() > 0
+  expect Witness.end_count("finished") > 0 and Witness.end_count("lapsed") > 0
 }

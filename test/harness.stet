@@ -6,7 +6,7 @@ import tasks
 
 pub type Server { pub readonly process: exec.Child, vessel_port: net.Port, operator_port: net.Port }
 
-pub fn Server.start(take log: exec.Stdio) -> Server {
+pub fn Server.start(take log: exec.Stdio, request_secs: Int = 120) -> Server {
   program = Env.get("PROGRAM") else panic("PROGRAM isn't set")
   vessel_port = settings.port("PORT") else panic("PORT isn't set")
   operator_port = net.Port.of(Int(vessel_port) + 1) else panic("PORT is too high")
@@ -15,6 +15,8 @@ pub fn Server.start(take log: exec.Stdio) -> Server {
     "127.0.0.1:{vessel_port}",
     "--operators",
     "127.0.0.1:{operator_port}",
+    "--request-secs",
+    "{request_secs}",
   ])
   :started(process) = exec.start(command, exec.Start { output: :pipe, error: log })
     else panic("the server didn't start")
@@ -38,9 +40,13 @@ pub fn send(socket: net.Socket, datagram: Str) {
   if Udp.write(socket, datagram) is not :sent { panic("couldn't send {datagram}") }
 }
 
-pub fn check_reply(socket: net.Socket, expected: Str) {
+pub fn receive(socket: net.Socket) -> Text? {
   var reply = List<u8>()
   received = tasks.limit_waits(20s, () => Udp.receive(socket, edit reply, 1200))
-  if received is not :ok(_, _) { panic("no reply, but expected {expected}") }
-  if reply != expected.bytes { panic("got {reply.utf8_lossy()}, but expected {expected}") }
+  if received is :ok(_, _) { reply.into_text() } else { none }
+}
+
+pub fn check_reply(socket: net.Socket, expected: Str) {
+  reply = receive(socket) else panic("no reply, but expected {expected}")
+  if reply != expected { panic("got {reply}, but expected {expected}") }
 }

@@ -29,6 +29,15 @@ pub fn run(max_pairs: PairLimit, request_secs: RequestSeconds) {
       and after mailbox.receive<Request, Text>(_) returned some(_) { answer_now called }
   }
 
+  // Each answer starts from the station as the one before it, or a lapse since, left it.
+  claim before catch_up(held) {
+    after answer_now(left, _) returned _ { catch_up called or identical(held, left) }
+  }
+
+  claim before catch_up(held) {
+    after catch_up(left) returned _ { catch_up called or answer called or identical(held, left) }
+  }
+
   var station = Station(max_pairs, request_secs)
   while not tasks.is_canceled() {
     catch_up(edit station)

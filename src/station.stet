@@ -264,6 +264,7 @@ fn pending_since(pair: Pair) -> MonotonicTime? {
   if pair.status is :requested(_) { pair.since } else { none }
 }
 
+// Moves one pair's entry, given its `pending_since` from before and after a change.
 fn reindex(edit pending: Index, position: Int, before: MonotonicTime?, after: MonotonicTime?) {
   proved require pending.is_valid()
   proved require every time: MonotonicTime { pending.has((time, position)) == (before == time) }
@@ -286,13 +287,15 @@ fn reindex(edit pending: Index, position: Int, before: MonotonicTime?, after: Mo
 
 pub fn Station.close(edit self, close: Close) -> Outcome {
   // It ends exactly the overtake that's named, and otherwise nothing is remembered.
-  claim match (old self).status(close.overtaker, close.overtaken) {
-    :requested(overtake) | :agreed(overtake)
-      if overtake.overtaker == close.overtaker and overtake.request == close.request => result
-          == :closed
-        and @status(close.overtaker, close.overtaken) == :clear
-        and @ended == old @ended + [overtake]
-    else => result == :ignored(:nothing_to_close) and identical(self, old self)
+  spec before = (old self).status(close.overtaker, close.overtaken)
+  claim if before is :requested(overtake) | :agreed(overtake)
+      and overtake.overtaker == close.overtaker
+      and overtake.request == close.request {
+    result == :closed
+      and @status(close.overtaker, close.overtaken) == :clear
+      and @ended == old @ended + [overtake]
+  } else {
+    result == :ignored(:nothing_to_close) and identical(self, old self)
   }
 
   claim @changes_only(old self, close.overtaker, close.overtaken)
@@ -323,14 +326,15 @@ fn Station.end_overtake(edit self, position: Int) {
 // Lapses the oldest request whose time is up at `now`, and returns it. The station's own time moves
 // to `now` only once there's none left, so call it until it returns none.
 pub fn Station.advance(edit self, now: MonotonicTime) -> Overtake? {
-  claim match result {
-    some(overtake) => (old self).status(overtake.overtaker, overtake.overtaken)
-        == :requested(overtake)
-      and now - (old self).since(overtake.overtaker, overtake.overtaken) >= @request_time
-      and @status(overtake.overtaker, overtake.overtaken) == :clear
-      and @changes_only(old self, overtake.overtaker, overtake.overtaken)
+  claim if result is some(overtake) {
+    (a, b) = (overtake.overtaker, overtake.overtaken)
+    (old self).status(a, b) == :requested(overtake)
+      and now - (old self).since(a, b) >= @request_time
+      and @status(a, b) == :clear
+      and @changes_only(old self, a, b)
       and @ended == old @ended + [overtake]
-    none => @now == now and identical(@pairs, old @pairs) and @ended == old @ended
+  } else {
+    @now == now and identical(@pairs, old @pairs) and @ended == old @ended
   }
 
   claim @heard == old @heard and @pairs.keys() == (old @pairs).keys()

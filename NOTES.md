@@ -39,4 +39,5 @@ These are about one run of the server, since a restart forgets everything.
 - A datagram that's too long gets no reply either. It logs a warning, at most once an hour for the whole server, which doesn't say who sent it.
 - The log may drop lines rather than hold up the vessels, so it isn't a full record if it can't be written, or goes to a pipe that isn't read in time. It logs how many, if it recovers.
 - With no sign-in, the station believes the call sign in a datagram. Anyone who can reach the vessels' address can forge a signal, use up a vessel's numbers or fill the station with made-up pairs. Each mistake that they send logs up to 3 KB, at any rate, and no line gives a sender's address.
-- A page looks through the pairs until it has its 16 overtakes, which takes about 14 ms for a million pairs with few agreed. An operator who then asks without a pause slows the vessels to some 40 signals a second.
+- If the server is held up, as by SIGSTOP, it lapses and logs all that fell due before it answers again. That takes about 2 s for a million requests.
+- A page looks through the pairs until it has its 16 or 12 overtakes, which takes about 14 ms for a million pairs with few on the list. An operator who then asks without a pause slows the vessels to some 40 signals a second.

@@ -1,7 +1,7 @@
 // whistles --listen HOST:PORT --operators HOST:PORT [--max-pairs N] [--request-secs N]
 //
 // A traffic station that hears vessels' whistle signals over UDP, and tracks which overtakes are
-// agreed.
+// under way.
 
 must only panic explicitly
 

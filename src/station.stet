@@ -478,7 +478,4 @@ pub proof fn is_listed_once(
 proof fn place_is_kept(earlier: Station, later: Station, overtake: Overtake) {
   require later.keeps_places_of(earlier), earlier.place_of(overtake) >= 0
   claim later.place_of(overtake) == earlier.place_of(overtake)
-
-  spec place = earlier.place_of(overtake)
-  prove later.pairs.keys()[place] == earlier.pairs.keys()[place]
 }

@@ -1,10 +1,11 @@
 # Notes
 
 ## Open questions
-None.
+- What should happen once too many vessels that are in no pair have sounded a doubt to all? Rule 8 needs each such doubt remembered, and rule 15 limits how many can be. For now the station stops taking new vessels at three for each of `--max-pairs`, as below. Forgetting those doubts instead would let a withdrawn request become pending.
+- Should a late doubt to all cancel in a pair where a later doubt from its sender was already heard? For now it doesn't, just as a late doubt to that one vessel wouldn't. Whatever stands there was requested after that later doubt was heard.
 
 ## Rules that must always hold
-These are about one run of the server, since a restart forgets everything.
+These are about one run of the server, since a restart forgets everything. A doubt may be to one vessel or to all.
 
 1. An overtake is agreed only on the side that was requested, and only if the vessel to be overtaken agreed to that very request.
 2. An agreement with no pending request is ignored.
@@ -15,12 +16,14 @@ These are about one run of the server, since a restart forgets everything.
 7. `AGREED` shows every agreed overtake, and nothing that isn't agreed.
 8. No overtake stays pending or agreed once a later request or doubt from its overtaker has been heard.
 9. A reply carries the tag of the datagram that it answers, and no other.
-10. Each signal's log line says what was signalled, and what came of it.
+10. Each signal's log lines say what was signalled, and what came of it.
 11. An overtake that was finished, closed or lapsed is never pending or agreed again, however its datagrams are copied or reordered.
 12. Time alone never ends an agreed overtake, and a finish, close or lapse never ends a later overtake or another pair's.
 13. `ACTIVE` shows every pending or agreed overtake and nothing else, and no reply shows a request as pending once its time is up.
 14. Each close and each lapse logs one line. A lapse's comes within two seconds, and before any later line about its pair.
 15. Memory is bounded by `--max-pairs`, however many signals arrive.
+16. A doubt to all never changes a pair that its sender isn't part of.
+17. The COUNT of a doubt to all is exactly how many overtakes it cancelled, and the log names each of them once.
 
 ## Other rules
 - A pair has one request or agreement at a time. A new request from either vessel replaces it, even for the same side, and needs an agreement of its own. If that request lapses, the pair is clear, and the agreement that it replaced doesn't come back.
@@ -32,12 +35,16 @@ These are about one run of the server, since a restart forgets everything.
 - A doubt that arrives after its sender's later request or agreement still cancels, once, and the vessels have to agree again.
 - Of the requests that arrive after a doubt, it holds back only its sender's earlier ones. The other vessel's still becomes pending, even if the doubt named it, though it takes a later agreement to bind it.
 - A doubt may end with a request's number, which makes no difference. A request may not.
+- A doubt to all is numbered as a doubt in each of its sender's pairs, even those that are first heard later. So it holds back its sender's earlier requests, agreements and doubts to anyone, even if it cancelled nothing, and it skips a pair where its sender's later doubt was already heard.
+- A doubt to all that cancels nothing gets `old_number` if it isn't above its sender's earlier doubts to all, or if it skipped an overtake. Otherwise it gets `nothing_to_cancel`, and never `station_full`. So a copy gets `ended 0`, whatever the first one ended.
+- `*` is read as TO only if the pattern is a doubt. With any other pattern, even an unknown one, it's `bad_call_sign`.
+- A doubt to all takes no pair's room. But the station remembers its sender, and takes no new vessel once it knows three for each of `--max-pairs`. That takes more than `--max-pairs` doubts to all from vessels in no pair. A pair with a new vessel then gets `station_full`, and a new vessel's doubt to all always gets `nothing_to_cancel`.
 - A pair is never forgotten, even once it's clear, so an overtake that ends makes no room. A full station ignores new pairs until it's restarted, logs a warning for each, and still serves the pairs that it has.
 - Overtakes are listed in the order that their pairs were first heard. One that stays on a list while its pages are read is on exactly one page, even if it's agreed between two pages of `ACTIVE`.
 - Only the last word can be a tag. An earlier word that begins with `#` is an argument, so `AGREED #a #b` gets `tag b` and `error bad_number`.
 - A datagram that doesn't begin with a command gets no reply, and isn't logged, even if it ends with a tag, good or bad.
 - A datagram that's too long gets no reply either. It logs a warning, at most once an hour for the whole server, which doesn't say who sent it.
 - The log may drop lines rather than hold up the vessels, so it isn't a full record if it can't be written, or goes to a pipe that isn't read in time. It logs how many, if it recovers.
-- With no sign-in, the station believes the call sign in a datagram. Anyone who can reach the vessels' address can forge a signal, use up a vessel's numbers or fill the station with made-up pairs. Each mistake that they send logs up to 3 KB, at any rate, and no line gives a sender's address.
+- With no sign-in, the station believes the call sign in a datagram. Anyone who can reach the vessels' address can forge a signal, use up a vessel's numbers or fill the station with made-up pairs or vessels. Each mistake that they send logs up to 3 KB, at any rate, and no line gives a sender's address.
 - If the server is held up, as by SIGSTOP, it lapses and logs all that fell due before it answers again. That takes about 2 s for a million requests.
 - A page looks through the pairs until it has its 16 or 12 overtakes, which takes about 14 ms for a million pairs with few on the list. An operator who then asks without a pause slows the vessels to some 40 signals a second.

@@ -17,6 +17,9 @@ pub type Intent = request(Side) | agreement(request: Number) | doubt | finish(re
 
 pub data Message { from: CallSign, to: CallSign, number: Number, intent: Intent } where from != to
 
+// A doubt whose TO is `*`.
+pub data DoubtToAll { from: CallSign, number: Number }
+
 // An operator's order to end one overtake.
 pub data Close { overtaker: CallSign, overtaken: CallSign, request: Number }
   where overtaker != overtaken
@@ -121,6 +124,11 @@ pub fn Pair.hear(edit self, message: Message) -> Outcome {
   // Even a message that's ignored is recorded, so that a copy of it can't count later.
   numbers.record(message, outcome)
   outcome
+}
+
+// Whether `doubt`'s sender has sent this pair's `other` vessel a doubt that's at least as late.
+pub fn Pair.has_later_doubt(self, doubt: DoubtToAll, other: CallSign) -> Bool {
+  doubt.number <= if doubt.from < other { @first.latest_doubt } else { @second.latest_doubt }
 }
 
 // The numbers stay, so no copy of the request can bring its overtake back.

@@ -1,6 +1,7 @@
 // The state of every pair of vessels that the station has heard from.
 import sorted
-import ./pair { CallSign, Close, Message, Outcome, Overtake, Pair, Status, outdates }
+import ./pair { CallSign, Close, DoubtToAll, Message, Outcome, Overtake, Pair, Status, outdates }
+import ./roster { Roster }
 
 // A pair's two call signs, in order.
 type PairKey = (CallSign, CallSign)
@@ -26,8 +27,9 @@ pub type Station {
   now: MonotonicTime = MonotonicTime.distant_past(),  // which only `advance` moves
   pairs: Map<PairKey, Pair> = Map(),
   pending: Index = sorted.SortedMap.new(),
+  roster: Roster = Roster(),
   heard: ProofOnly<History> = proof_only([]),
-  ended: ProofOnly<List<Overtake>> = proof_only([]),  // by a close or a lapse
+  ended: ProofOnly<List<Overtake>> = proof_only([]),  // by a close, a lapse or a doubt to all
 }
   claim @pairs.size <= @max_pairs
   claim @request_time > 0s
@@ -250,7 +252,10 @@ pub fn Station.hear(edit self, message: Message) -> Outcome {
 
   key = key_of(message.from, message.to)
   if @pairs.size >= @max_pairs and not @pairs.has(key) { return :ignored(:station_full) }
+  pair_count = @pairs.size
   position = @pairs.position_or_insert(key, Pair())
+  if position == pair_count { @roster.add_pair(message.from, message.to, position) }
+
   edit pair = @pairs.value_at(position)
   was_pending_since = pending_since(pair)
   outcome = pair.hear(message)
@@ -283,6 +288,30 @@ fn reindex(edit pending: Index, position: Int, before: MonotonicTime?, after: Mo
 
   if before is some(since) { _ = pending.remove((since, position)) }
   if after is some(since) { _ = pending.put((since, position), ()) }
+}
+
+// An overtake that a doubt to all ended. `other` is the vessel that didn't send the doubt.
+pub data Cancelled { other: CallSign, before: Status }
+
+pub data Sweep { outcome: Outcome, cancelled: List<Cancelled> }
+
+// Cancels the sender's overtakes, in the order of their pairs.
+pub fn Station.hear_doubt_to_all(edit self, doubt: DoubtToAll) -> Sweep {
+  var cancelled = List<Cancelled>(), is_late = false
+  for position in copy @roster.positions_of(doubt.from) {
+    pair = @pairs.value_at(position)
+    :requested(overtake) | :agreed(overtake) = pair.status else continue
+    other = if overtake.overtaker == doubt.from { overtake.overtaken } else { overtake.overtaker }
+    if pair.has_later_doubt(doubt, other) {
+      is_late = true
+    } else {
+      cancelled.push(Cancelled { other, before: pair.status })
+      @end_overtake(position)
+    }
+  }
+
+  if not cancelled.is_empty() { return Sweep { outcome: :cancelled, cancelled } }
+  Sweep { outcome: :ignored(if is_late { :old_number } else { :nothing_to_cancel }), cancelled }
 }
 
 pub fn Station.close(edit self, close: Close) -> Outcome {

@@ -113,6 +113,39 @@ test "a pair never has more than one request waiting to lapse" {
   }
 }
 
+fn Station.doubt_all(edit self, from: CallSign, number: pair.Number) -> Sweep {
+  @hear_doubt_to_all(DoubtToAll { from, number })
+}
+
+fn Sweep.others(self) -> List<Text> { @cancelled.map(each => each.other) }
+
+test "a doubt to all cancels just its sender's overtakes, in the order of their pairs" {
+  var station = Station(10, 120)
+  station.agree("Z", "M")
+  station.agree("Z", "A")
+  _ = station.hear(message("M", "A", 1, :request(:port)))
+  _ = station.hear(message("M", "CLEAR", 1, :doubt))
+  station.agree("M", "B")
+  _ = station.hear(message("Z", "M", 2, :request(:starboard)))
+
+  sweep = station.doubt_all("M", 2)
+  expect sweep.outcome == :cancelled and sweep.others() == ["Z", "A", "B"]
+  expect station.page(:active, 0, 12).overtakers() == ["Z"]
+  expect station.status("Z", "A") is :agreed(_) and station.run_until(120s) == []
+}
+
+test "a late doubt to all skips just the pairs that have heard a later doubt from its sender" {
+  var station = Station(10, 120)
+  _ = station.hear(message("M", "A", 9, :doubt))
+  _ = station.hear(message("M", "A", 10, :request(:port)))
+  expect station.doubt_all("M", 7) == Sweep { outcome: :ignored(:old_number), cancelled: [] }
+
+  _ = station.hear(message("B", "M", 20, :doubt))
+  _ = station.hear(message("M", "B", 11, :request(:port)))
+  expect station.doubt_all("M", 8).others() == ["B"]
+  expect station.status("M", "A") is :requested(_)
+}
+
 // A slow model, which keeps every event and works a status out by looking back through them.
 
 const model_request_secs = 2

@@ -251,18 +251,32 @@ pub fn Station.hear(edit self, message: Message) -> Outcome {
     }
 
   key = key_of(message.from, message.to)
-  if @pairs.size >= @max_pairs and not @pairs.has(key) { return :ignored(:station_full) }
+  if not @has_room_for_pair(message.from, message.to) and not @pairs.has(key) {
+    return :ignored(:station_full)
+  }
+
   pair_count = @pairs.size
   position = @pairs.position_or_insert(key, Pair())
   if position == pair_count { @roster.add_pair(message.from, message.to, position) }
 
   edit pair = @pairs.value_at(position)
   was_pending_since = pending_since(pair)
-  outcome = pair.hear(message)
+  outcome: Outcome = if @roster.outdates(message) {
+    :ignored(:old_number)
+  } else {
+    pair.hear(message)
+  }
+
   if outcome == :accepted { pair.since = @now }
   reindex(edit @pending, position, was_pending_since, pending_since(pair))
   @heard = proof_only(@heard + [(message, outcome)])
   outcome
+}
+
+fn Station.has_room_for_pair(self, a: CallSign, b: CallSign) -> Bool {
+  @pairs.size < @max_pairs
+    and @roster.has_room_for(a, @max_pairs)
+    and @roster.has_room_for(b, @max_pairs)
 }
 
 fn pending_since(pair: Pair) -> MonotonicTime? {
@@ -297,6 +311,10 @@ pub data Sweep { outcome: Outcome, cancelled: List<Cancelled> }
 
 // Cancels the sender's overtakes, in the order of their pairs.
 pub fn Station.hear_doubt_to_all(edit self, doubt: DoubtToAll) -> Sweep {
+  if doubt.number <= @roster.latest_doubt(doubt.from) {
+    return Sweep { outcome: :ignored(:old_number), cancelled: [] }
+  }
+
   var cancelled = List<Cancelled>(), is_late = false
   for position in copy @roster.positions_of(doubt.from) {
     pair = @pairs.value_at(position)
@@ -309,6 +327,10 @@ pub fn Station.hear_doubt_to_all(edit self, doubt: DoubtToAll) -> Sweep {
       @end_overtake(position)
     }
   }
+
+  // It's remembered even if it cancelled nothing, since an earlier request may still be on its way.
+  // If there's no room for its sender, there's none for that request either.
+  if @roster.has_room_for(doubt.from, @max_pairs) { @roster.record(doubt) }
 
   if not cancelled.is_empty() { return Sweep { outcome: :cancelled, cancelled } }
   Sweep { outcome: :ignored(if is_late { :old_number } else { :nothing_to_cancel }), cancelled }

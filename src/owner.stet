@@ -2,9 +2,9 @@
 import logging
 import tasks
 import server/mailbox
-import ./pair { Close, Message, Outcome, Overtake, Status }
-import ./protocol { Request, spelled_outcome, spelled_page, spelled_status }
-import ./station { PairLimit, RequestSeconds, Station }
+import ./pair { Close, DoubtToAll, Message, Outcome, Overtake, Reason, Status }
+import ./protocol { Request, spelled_count, spelled_outcome, spelled_page, spelled_status }
+import ./station { Cancelled, PairLimit, RequestSeconds, Station, Sweep }
 
 pub shared port Owner = mailbox.Mailbox<Request, Text>
 
@@ -103,11 +103,11 @@ fn answer(edit station: Station, request: Request) -> Text {
     request == :close(close) and identical(closer, old station)
   }
 
-  claim if request is not :signal(_) | :close(_) { identical(station, old station) }
+  claim if request is :pair(_, _) | :list(_, _) { identical(station, old station) }
 
   // Every signal logs one line, about the outcome that it had and the change that it made.
   claim log_signal.calls.size == if request is :signal(_) { 1 } else { 0 }
-  claim never uses Log except [log_signal, log_close]
+  claim never uses Log except [log_signal, log_sweep, log_close]
   claim before log_signal(message, outcome, earlier, later) {
     request == :signal(message)
       and earlier == (old station).status(message.from, message.to)
@@ -134,6 +134,11 @@ fn answer(edit station: Station, request: Request) -> Text {
           == spelled_outcome(message.number, outcome)
             + spelled_status(message.from, message.to, station.status(message.from, message.to))
     }
+    :doubt_to_all(doubt) => any Station.hear_doubt_to_all(hearer, _) returned sweep {
+      identical(station, hearer)
+        and result
+          == spelled_outcome(doubt.number, sweep.outcome) + spelled_count(sweep.cancelled.size)
+    }
     :pair(a, b) => result == spelled_status(a, b, station.status(a, b))
     :list(:agreed, start) =>
       result == spelled_page(:agreed, start, station.page(:agreed, start, 16))
@@ -158,6 +163,11 @@ fn answer(edit station: Station, request: Request) -> Text {
       // With the status, a vessel that missed the first reply can tell where it stands.
       protocol.outcome_line(message.number, outcome)
         + protocol.status_line(message.from, message.to, status)
+    }
+    :doubt_to_all(doubt) => {
+      sweep = station.hear_doubt_to_all(doubt)
+      log_sweep(doubt, sweep)
+      protocol.outcome_line(doubt.number, sweep.outcome) + protocol.count_line(sweep.cancelled.size)
     }
     :pair(a, b) => protocol.status_line(a, b, station.status(a, b))
     :list(listing, start) => {
@@ -195,6 +205,38 @@ fn log_signal(message: Message, outcome: Outcome, before: Status, after: Status)
   }
 
   log_outcome(outcome, before, after, fields, numbers)
+}
+
+fn log_sweep(doubt: DoubtToAll, sweep: Sweep) {
+  for cancelled in sweep.cancelled { log_cancelled(doubt, cancelled) }
+  if sweep.outcome is :ignored(reason) { log_ignored_doubt(doubt, reason) }
+}
+
+fn log_cancelled(doubt: DoubtToAll, cancelled: Cancelled) {
+  claim logging.log.calls.size == 1
+  claim never uses Log except [logging.log]
+
+  log_outcome(
+    :cancelled,
+    cancelled.before,
+    after: :clear,
+    fields: [("from", "{doubt.from}"), ("to", "{cancelled.other}"), ("signal", "doubt_to_all")],
+    numbers: [("number", doubt.number)],
+  )
+}
+
+// It's about no one pair, so it has no `before` or `after`.
+fn log_ignored_doubt(doubt: DoubtToAll, reason: Reason) {
+  claim logging.log.calls.size == 1
+  claim never uses Log except [logging.log]
+
+  fields: List<(LogLine, LogLine)> = [
+    ("from", "{doubt.from}"),
+    ("to", "*"),
+    ("signal", "doubt_to_all"),
+    ("reason", "{reason.name}"),
+  ]
+  logging.log(:info, "ignored", fields, [("number", doubt.number)])
 }
 
 fn log_close(close: Close, outcome: Outcome, before: Status, after: Status) {

@@ -1,5 +1,5 @@
 // What the datagrams say. README.md describes them.
-import ./pair { CallSign, Close, Intent, Message, Number, Outcome, Overtake, Status }
+import ./pair { CallSign, Close, DoubtToAll, Intent, Message, Number, Outcome, Overtake, Status }
 import ./station { Listing, Page, Row }
 import ./whistle
 
@@ -21,6 +21,7 @@ type Tag = Text
 
 pub type Request =
   | signal(Message)
+  | doubt_to_all(DoubtToAll)
   | pair(CallSign, CallSign)
   | list(Listing, start: Size)
   | close(Close)
@@ -31,11 +32,12 @@ pub type Caller = vessel | operator
 // A page is far larger than its request. If vessels could ask for one, a forged sender's address
 // would turn the station into a way to flood someone else.
 pub table may_ask(caller: Caller, request: Request) -> Bool {
-  _         | :pair(_, _) => true
-  :vessel   | :signal(_)  => true
-  :operator | :list(_, _) => true
-  :operator | :close(_)   => true
-  _         | _           => false
+  _         | :pair(_, _)      => true
+  :vessel   | :signal(_)       => true
+  :vessel   | :doubt_to_all(_) => true
+  :operator | :list(_, _)      => true
+  :operator | :close(_)        => true
+  _         | _                => false
 }
 
 pub type Mistake =
@@ -84,14 +86,18 @@ spec fn spells_untagged(words: [List<u8>], request: Request) -> Bool {
         :request(:port) => words[4] == "LLSS" and words.size == 5
         :agreement(answered) =>
           words[4] == "LSLS" and words.size == 6 and spells_number(words[5], answered)
-        :doubt => words[4].size >= 5
-          and (every blast in words[4] { blast == 'S' })
-          and (words.size == 5 or words[5].parse_digits(10) is some(answered) and answered >= 1)
+        :doubt => spells_doubt(words)
         :finish(finished) => words[4] == "LSSL"
           and words.size == 6
           and spells_number(words[5], finished)
           and finished < message.number
       }
+    :doubt_to_all(doubt) => 5 <= words.size <= 6
+      and words[0] == "SIGNAL"
+      and words[1] == doubt.from
+      and words[2] == "*"
+      and spells_number(words[3], doubt.number)
+      and spells_doubt(words)
     :pair(a, b) =>
       words.size == 3 and words[0] == "PAIR" and words[1] == a and words[2] == b and a != b
     :list(listing, start) => 1 <= words.size <= 2
@@ -103,6 +109,13 @@ spec fn spells_untagged(words: [List<u8>], request: Request) -> Bool {
       and words[2] == close.overtaken
       and spells_number(words[3], close.request)
   }
+}
+
+spec fn spells_doubt(words: [List<u8>]) -> Bool {
+  words.size >= 5
+    and words[4].size >= 5
+    and (every blast in words[4] { blast == 'S' })
+    and (words.size == 5 or words[5].parse_digits(10) is some(answered) and answered >= 1)
 }
 
 pub spec fn begins_with_command(words: [List<u8>]) -> Bool {
@@ -141,12 +154,12 @@ pub fn parse(datagram: [u8]) -> Request? fails Mistake {
   }
 
   match command {
-    ["SIGNAL", from, to, number, pattern] => :signal(parse_message(from, to, number, pattern, none))
+    ["SIGNAL", from, to, number, pattern] => parse_signal(from, to, number, pattern, none)
     ["SIGNAL", from, to, number, pattern, request] => {
-      :signal(parse_message(from, to, number, pattern, parse_number(request)))
+      parse_signal(from, to, number, pattern, parse_number(request))
     }
     ["PAIR", a, b] => {
-      if a == b { fail :same_vessel }
+      if a == b and a != "*" { fail :same_vessel }
       :pair(parse_call_sign(a), parse_call_sign(b))
     }
     ["AGREED"] => :list(:agreed, 0)
@@ -159,6 +172,16 @@ pub fn parse(datagram: [u8]) -> Request? fails Mistake {
 }
 
 fn after_hash(words: [Str]) -> Str? { (try words.last()).strip_prefix("#") }
+
+// With any pattern but a doubt's, `*` is read as a call sign, and so refused.
+fn parse_signal(from: Str, to: Str, number: Str, pattern: Str, request: Number?) -> Request
+    fails Mistake {
+  if to == "*" and ((whistle.decode(pattern) is :doubt) catch _ { false }) {
+    return :doubt_to_all(DoubtToAll { from: parse_call_sign(from), number: parse_number(number) })
+  }
+
+  :signal(parse_message(from, to, number, pattern, request))
+}
 
 fn parse_message(sender: Str, receiver: Str, number: Str, pattern: Str, request: Number?) -> Message
     fails Mistake {
@@ -239,6 +262,8 @@ pub spec fn spelled_status(a: CallSign, b: CallSign, status: Status) -> [u8] {
   }
 }
 
+pub spec fn spelled_count(count: Int) -> [u8] { "ended " + signed_decimal(count) + "\n" }
+
 pub spec fn spelled_page(listing: Listing, start: Size, page: Page) -> [u8] {
   ending = if page.next is some(next) { "more " + signed_decimal(next) + "\n" } else { "end\n" }
   "page " + signed_decimal(start) + "\n" + spelled_list(listing, page.rows) + ending
@@ -300,6 +325,12 @@ pub fn status_line(a: CallSign, b: CallSign, status: Status) -> Text {
   claim result == spelled_status(a, b, status)
 
   if status is :clear { "clear {a} {b}\n" } else { "{status_text(status)}\n" }
+}
+
+pub fn count_line(count: Size) -> Text {
+  claim result == spelled_count(count)
+
+  "ended {count}\n"
 }
 
 pub fn status_text(status: Status) -> Text {

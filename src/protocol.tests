@@ -55,6 +55,25 @@ test "a call sign is up to 16 capitals and digits" {
   expect parse(line) fails :bad_call_sign
 }
 
+test "a doubt to all may have more blasts, a request's number and a tag" {
+  datagram = "SIGNAL ADA * 8 {each("SSSSS", "SSSSSSS")}{each("", " 7", " 9")}{each("", " #d")}"
+  expect parse(datagram) == :doubt_to_all(DoubtToAll { from: "ADA", number: 8 })
+}
+
+expect parse("SIGNAL ADA * {each("0 SSSSS", "x SSSSS", "8 SSSSS 0")}") fails :bad_number
+expect parse(each("SIGNAL ADA * 8", "SIGNAL ADA * 8 SSSSS 7 6")) fails :bad_arguments
+
+test "a star is a bad call sign everywhere but as a doubt's TO" {
+  line = each(
+    "SIGNAL ADA * 8 {each("LLS", "LLSS", "LSLS", "LSLS 7", "LSSL 7", "SSSS", "SSSSX")}",
+    "SIGNAL ADA * 0 LLS",
+    "SIGNAL {each("* *", "* BEA", "ada *", "ADA **")} 8 SSSSS",
+    "PAIR {each("* *", "* BEA", "ADA *")}",
+    "CLOSE {each("* *", "* BEA", "ADA *")} 7",
+  )
+  expect parse(line) fails :bad_call_sign
+}
+
 // The parser's claims take CallSign as it is, so they'd still hold if it refused a letter.
 test "a call sign may have any capital or digit, at any length up to 16, and no other byte" {
   for byte in 0..256 {

@@ -66,7 +66,7 @@ fn serve_socket(socket: net.Socket, caller: Caller) {
 
 spec fn is_at_right_address(caller: Caller, request: Request) -> Bool {
   match request {
-    :signal(_) => caller == :vessel
+    :signal(_) | :doubt_to_all(_) => caller == :vessel
     :pair(_, _) => true
     :list(_, _) | :close(_) => caller == :operator
   }

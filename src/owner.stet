@@ -55,10 +55,12 @@ pub fn run(max_pairs: PairLimit, request_secs: RequestSeconds) {
 
 // Whatever is due lapses first, so neither a reply nor the log ever depends on a timely wakeup.
 fn answer_now(edit station: Station, request: Request) -> Text {
-  claim catch_up.calls.size == 1 and answer.calls.size == 1
-  claim before catch_up(held) { identical(held, old station) }
+  claim answer.calls.size == 1
+  claim before catch_up(held) { answer called or identical(held, old station) }
   claim before answer(held, asked) {
-    asked == request and any catch_up(current) returned _ { identical(held, current) }
+    asked == request
+      and catch_up.calls.size == 1
+      and any catch_up(current) returned _ { identical(held, current) }
   }
 
   claim any answer(held, _) returned reply { result == reply and identical(station, held) }
@@ -134,8 +136,8 @@ fn answer(edit station: Station, request: Request) -> Text {
           == spelled_outcome(message.number, outcome)
             + spelled_status(message.from, message.to, station.status(message.from, message.to))
     }
-    :doubt_to_all(doubt) => any Station.hear_doubt_to_all(hearer, _) returned sweep {
-      identical(station, hearer)
+    :doubt_to_all(doubt) => any Station.hear_doubt_to_all(_, _) returned sweep {
+      (any log_sweep(left, _, _) returned _ { identical(station, left) })
         and result
           == spelled_outcome(doubt.number, sweep.outcome) + spelled_count(sweep.cancelled.size)
     }
@@ -166,7 +168,7 @@ fn answer(edit station: Station, request: Request) -> Text {
     }
     :doubt_to_all(doubt) => {
       sweep = station.hear_doubt_to_all(doubt)
-      log_sweep(doubt, sweep)
+      log_sweep(edit station, doubt, sweep)
       protocol.outcome_line(doubt.number, sweep.outcome) + protocol.count_line(sweep.cancelled.size)
     }
     :pair(a, b) => protocol.status_line(a, b, station.status(a, b))
@@ -207,8 +209,13 @@ fn log_signal(message: Message, outcome: Outcome, before: Status, after: Status)
   log_outcome(outcome, before, after, fields, numbers)
 }
 
-fn log_sweep(doubt: DoubtToAll, sweep: Sweep) {
-  for cancelled in sweep.cancelled { log_cancelled(doubt, cancelled) }
+// A great many lines take seconds to log, and other pairs' lapses can't wait that long.
+fn log_sweep(edit station: Station, doubt: DoubtToAll, sweep: Sweep) {
+  for cancelled in sweep.cancelled {
+    log_cancelled(doubt, cancelled)
+    catch_up(edit station)
+  }
+
   if sweep.outcome is :ignored(reason) { log_ignored_doubt(doubt, reason) }
 }
 

@@ -210,9 +210,25 @@ test "the highest limit on pairs leaves room for vessels" {
 
 const model_request_secs = 2
 
-type Event = signal(Message) | close(Close) | second_passes
+type Event = signal(Message) | doubt_to_all(DoubtToAll) | close(Close) | second_passes
 
-data Delivery { event: Event, counts: Bool = true, is_accepted_agreement: Bool = false }
+data Delivery {
+  event: Event,
+  counts: Bool = true,
+  is_accepted_agreement: Bool = false,
+  is_to_all: Bool = false,
+}
+
+const model_vessels: List<CallSign> = ["ADA", "BEA", "CYD"]
+
+// A doubt to all is a doubt to each other vessel, except that it puts no pair on the list.
+fn model_deliveries(earlier: [Delivery], event: Event) -> List<Delivery> {
+  :doubt_to_all(doubt) = event else return [model_delivery(earlier, event)]
+  model_vessels.filter(to => to != doubt.from).map(to => Delivery {
+    ..model_delivery(earlier, signal(doubt.from, to, doubt.number, :doubt)),
+    is_to_all: true,
+  })
+}
 
 fn model_delivery(earlier: [Delivery], event: Event) -> Delivery {
   :signal(next) = event else return Delivery { event }
@@ -268,7 +284,7 @@ fn model_ends(event: Event, overtake: Overtake) -> Bool {
       and overtake.request <= named
     :close(close) => (close.overtaker, close.overtaken, close.request)
       == (overtake.overtaker, overtake.overtaken, overtake.request)
-    :second_passes => false
+    :doubt_to_all(_) | :second_passes => false
   }
 }
 
@@ -282,10 +298,36 @@ fn model_rows(history: [Delivery]) -> List<Row> {
   var pairs = List<(CallSign, CallSign)>()
   for delivery in history {
     :signal(each) = delivery.event else continue
+    if delivery.is_to_all { continue }
     if not pairs.has((each.to, each.from)) { pairs.push_unique((each.from, each.to)) }
   }
 
   pairs.filter_map(((a, b)) => model_row(history, a, b))
+}
+
+// What a doubt to all cancelled is what it took off the list.
+fn model_sweep(earlier: [Delivery], doubt: DoubtToAll) -> Sweep {
+  left = model_rows(earlier + model_deliveries(earlier, :doubt_to_all(doubt)))
+  var cancelled = List<Cancelled>()
+  for row in model_rows(earlier) {
+    if left.has(row) { continue }
+    (a, b) = (row.overtake.overtaker, row.overtake.overtaken)
+    cancelled.push(Cancelled {
+      other: if a == doubt.from { b } else { a },
+      before: model_status(earlier, a, b),
+    })
+  }
+
+  if cancelled.size > 0 { return Sweep { outcome: :cancelled, cancelled } }
+  is_old = left.any(row => [row.overtake.overtaker, row.overtake.overtaken].has(doubt.from))
+    or earlier.any(delivery => {
+      delivery.is_to_all
+        and delivery.event is :signal(each)
+        and each.from == doubt.from
+        and each.number >= doubt.number
+    })
+
+  Sweep { outcome: :ignored(if is_old { :old_number } else { :nothing_to_cancel }), cancelled }
 }
 
 // With so few routes and numbers, generated steps often repeat and answer each other.
@@ -297,7 +339,7 @@ table Route  | from: Str | to: Str {
 
 type Small = Int where 1 <= it <= 4
 type Blasts = starboard | port | agree(Small) | doubt | finish(Small)
-type Step = signal(Route, Small, Blasts) | close(Route, Small) | wait
+type Step = signal(Route, Small, Blasts) | doubt_to_all(Route, Small) | close(Route, Small) | wait
 
 fn Step.event(self) -> Event {
   match self {
@@ -308,6 +350,7 @@ fn Step.event(self) -> Event {
       :doubt => :doubt
       :finish(request) => :finish(request)
     })
+    :doubt_to_all(route, number) => doubt_to_all(route.from, number)
     :close(route, request) => :close(Close { overtaker: route.from, overtaken: route.to, request })
     :wait => :second_passes
   }
@@ -317,11 +360,16 @@ fn signal(from: CallSign, to: CallSign, number: pair.Number, intent: Intent) -> 
   :signal(message(from, to, number, intent))
 }
 
+fn doubt_to_all(from: CallSign, number: pair.Number) -> Event {
+  :doubt_to_all(DoubtToAll { from, number })
+}
+
 fn check_against_model(events: [Event]) {
   var station = Station(10, model_request_secs), history = List<Delivery>(), elapsed = 0s
   for event in events {
     match event {
       :signal(each) => _ = station.hear(each)
+      :doubt_to_all(doubt) => expect station.hear_doubt_to_all(doubt) == model_sweep(history, doubt)
       :close(close) => _ = station.close(close)
       :second_passes => {
         elapsed += 1s
@@ -329,7 +377,7 @@ fn check_against_model(events: [Event]) {
       }
     }
 
-    history.push(model_delivery(history, event))
+    history.append(model_deliveries(history, event))
     for route in Route.all {
       expect station.status(route.from, route.to) == model_status(history, route.from, route.to)
     }
@@ -382,5 +430,18 @@ test "it does so too while time passes and an operator closes" {
     signal("CYD", "ADA", 1, :request(:port)),
     :close(Close { overtaker: "ADA", overtaken: "BEA", request: 1 }),
     :second_passes,
+  ])
+}
+
+test "it does so too for a conversation with doubts to all" {
+  check_any_five([
+    signal("ADA", "BEA", 1, :request(:starboard)),
+    signal("BEA", "ADA", 1, :agreement(1)),
+    signal("CYD", "ADA", 1, :request(:port)),
+    doubt_to_all("ADA", 2),
+    signal("ADA", "BEA", 3, :doubt),
+    signal("ADA", "BEA", 4, :request(:port)),
+    doubt_to_all("ADA", 5),
+    doubt_to_all("BEA", 2),
   ])
 }

@@ -27,6 +27,12 @@ shared type Sightings {
   cancelled: Set<Text> = Set(),                 // the overtakes that a doubt should have ended
   late_cancels: Int = 0,                        // by a doubt that its sender's next signal overtook
 
+  // Of doubts to all: the overtakes that the latest should have ended by its last line, how many
+  // each is logged to have cancelled, and the replies that gave another count.
+  being_cancelled: Set<Text> = Set(),
+  logged_counts: Map<(Text, Int), Int> = Map(),
+  miscounted: Set<Text> = Set(),
+
   ended: Map<Text, Text> = Map(),  // each that was finished, closed or lapsed, and which of those
   wrongly_ended: Set<Text> = Set(),
 
@@ -48,6 +54,8 @@ shared port Witness = Sightings {
   note_line,
   note_doubt,
   note_entry,
+  note_doubt_to_all,
+  note_count,
   note_status,
   note_end,
   begin_list,
@@ -55,12 +63,14 @@ shared port Witness = Sightings {
   binds_only_what_was_requested,
   counts_nothing_twice,
   doubts_cancel_for_good,
+  counts_match_the_log,
   ends_are_right_and_final,
   lists_are_right,
   end_count,
   agreed_count,
   cancel_count,
   late_cancel_count,
+  largest_count,
   longest_list_size,
 }
 
@@ -70,6 +80,7 @@ fn Sightings.note_doubt(edit self, from: Str, number: Int) { @doubts.add((from, 
 fn Sightings.cancel_count(self) -> Int { @cancelled.size }
 fn Sightings.end_count(self, event: Str) -> Int { @ended.count((_, how) => how == event) }
 fn Sightings.late_cancel_count(self) -> Int { @late_cancels }
+fn Sightings.largest_count(self) -> Int { @logged_counts.values().max() else 0 }
 fn Sightings.longest_list_size(self) -> Int { @longest_list }
 
 // This leaves out the convoy.
@@ -97,6 +108,7 @@ fn Sightings.note_end(edit self, event: Text, before: Str, named: (Text, Text, I
 
 // The log tells the witness when a datagram arrived, but only its sender says that it was a doubt.
 fn Sightings.note_entry(edit self, entry: Entry) {
+  @cancelled.add_all(replace(edit @being_cancelled, Set()))
   @note_line(entry.after)
   if entry.before != entry.after { @changes.push("{entry.from} {entry.number}") }
 
@@ -113,6 +125,38 @@ fn Sightings.note_entry(edit self, entry: Entry) {
 
   @last_signal[route] = max(last_signal, entry.number)
   @note_status(entry.from, entry.to, entry.after)
+}
+
+// The first line of a doubt to all says that it has arrived for every pair. `to` is `*` if it
+// cancelled nothing.
+fn Sightings.note_doubt_to_all(edit self, from: Text, to: Text, number: Int) {
+  for other in call_signs {
+    if number <= (@last_doubt.get((from, other)) else 0) { continue }
+    @last_doubt[(from, other)] = number
+    if overtake_in(@standing.get(pair_of(from, other)) else "clear") is some(overtake) {
+      @being_cancelled.add(overtake)
+    }
+  }
+
+  if to == "*" { return }
+  @logged_counts.increment((from, number))
+  @changes.push("{from} {number} {to}")
+  @note_status(from, to, "clear")
+}
+
+// `lines` are a reply to a doubt to all, whose tag is its sender.
+fn Sightings.note_count(edit self, lines: [Text]) {
+  reply = lines.join(" ")
+  is_right = match reply.words().list() {
+    ["tag", from, "cancelled", number, "ended", count] => {
+      logged = @logged_counts.get((copy from, number.to_int() else panic("it's a number")))
+      logged is not none and logged == count.to_int()
+    }
+    ["tag", _, "ignored", _, "old_number" | "nothing_to_cancel", "ended", "0"] => true
+    else => false
+  }
+
+  if not is_right { @miscounted.add(reply) }
 }
 
 fn pair_of(a: Text, b: Text) -> (Text, Text) {
@@ -168,6 +212,8 @@ fn Sightings.doubts_cancel_for_good(self) -> Bool {
   )
 }
 
+fn Sightings.counts_match_the_log(self) -> Bool { @miscounted.is_empty() }
+
 fn Sightings.ends_are_right_and_final(self) -> Bool { @wrongly_ended.is_empty() }
 
 fn Sightings.lists_are_right(self) -> Bool { @misread.is_empty() }
@@ -184,7 +230,13 @@ fn watch_agreements(work: fn()) {
   )
 }
 
-fn watch_doubts(work: fn()) { always(() => Witness.doubts_cancel_for_good(), work) }
+fn watch_doubts(work: fn()) {
+  always(
+    () => Witness.doubts_cancel_for_good(),
+    () => always(() => Witness.counts_match_the_log(), work),
+  )
+}
+
 fn watch_ends(work: fn()) { always(() => Witness.ends_are_right_and_final(), work) }
 fn watch_lists(work: fn()) { always(() => Witness.lists_are_right(), work) }
 
@@ -199,10 +251,14 @@ WitnessedLog is Log {
     is_signal = record.field("from") is not none
     from = field(record, if is_signal { "from" } else { "overtaker" })
     to = field(record, if is_signal { "to" } else { "overtaken" })
+    if is_signal and field(record, "signal") == "doubt_to_all" {
+      Witness.note_doubt_to_all(from, to, signal_number(record))
+      return
+    }
+
     (before, after) = (field(record, "before"), field(record, "after"))
     if is_signal {
-      number = field(record, "number").to_int() else panic("a signal has a number")
-      Witness.note_entry(Entry { from, to, number, before, after })
+      Witness.note_entry(Entry { from, to, number: signal_number(record), before, after })
     } else {
       Witness.note_status(from, to, after)
     }
@@ -220,6 +276,10 @@ fn field(record: system.LogRecord, name: Str) -> Text {
   value.to_text().trim_chars("\"")
 }
 
+fn signal_number(record: system.LogRecord) -> Int {
+  field(record, "number").to_int() else panic("a signal has a number")
+}
+
 fn connect(port: net.Port) -> net.Socket {
   :ok(socket) = Udp.connect(host, port) else panic("the fake network has room")
   socket
@@ -235,7 +295,11 @@ fn exchange(socket: net.Socket, datagram: Str) -> List<Text> {
   })
 
   lines: List<Text> = bytes.utf8_lossy().lines().map(line => copy line)
-  for line in lines { Witness.note_line(line) }
+  for at, line in lines {
+    Witness.note_line(line)
+    if line.starts_with("ended ") { Witness.note_count(lines[at - 2..at + 1]) }
+  }
+
   lines
 }
 
@@ -256,6 +320,8 @@ fn run_vessel(socket: net.Socket, name: Str, seed: Int, turns: Int) {
     } else if dice.below(5) == 0 {
       Witness.note_doubt(name, number)
       _ = exchange(socket, "SIGNAL {name} {other} {number} SSSSS")
+    } else if dice.below(8) == 0 {
+      _ = exchange(socket, "SIGNAL {name} * {number} SSSSS #{name}")
     } else if dice.below(4) == 0 and last_request.get(other) is some(request) {
       _ = exchange(socket, "SIGNAL {name} {other} {number} LSSL {request}")
     } else {
@@ -398,4 +464,5 @@ test "they hold on a network so slow that a doubt arrives after its sender's nex
   watch(() => channel.play(each(0..5), turns: 200, request_secs: 3))
   expect Witness.agreed_count() > 0 and Witness.late_cancel_count() > 0
   expect Witness.end_count("finished") > 0 and Witness.end_count("lapsed") > 0
+  expect Witness.largest_count() == 2
 }

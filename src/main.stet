@@ -17,8 +17,12 @@ import ./station { PairLimit, RequestSeconds }
 
 // The claims on these functions cover every signal and reply, since there's no way around them.
 claim never uses station.Station.hear except [owner.answer]
+claim never uses station.Station.hear_doubt_to_all except [owner.answer]
 claim never uses station.Station.close except [owner.answer]
 claim never uses owner.log_signal except [owner.answer]
+claim never uses owner.log_sweep except [owner.answer]
+claim never uses owner.log_cancelled except [owner.log_sweep]
+claim never uses owner.log_ignored_doubt except [owner.log_sweep]
 claim never uses owner.log_close except [owner.answer]
 claim never uses station.Station.advance except [owner.catch_up]
 claim never uses owner.log_lapse except [owner.catch_up]

@@ -35,7 +35,12 @@ pub fn run(max_pairs: PairLimit, request_secs: RequestSeconds) {
   }
 
   claim before catch_up(held) {
-    after catch_up(left) returned _ { catch_up called or answer called or identical(held, left) }
+    after catch_up(left) returned _ {
+      catch_up called
+        or Owner.reply called
+        or Station.hear_doubt_to_all called
+        or identical(held, left)
+    }
   }
 
   var station = Station(max_pairs, request_secs)
@@ -56,7 +61,10 @@ pub fn run(max_pairs: PairLimit, request_secs: RequestSeconds) {
 // Whatever is due lapses first, so neither a reply nor the log ever depends on a timely wakeup.
 fn answer_now(edit station: Station, request: Request) -> Text {
   claim answer.calls.size == 1
-  claim before catch_up(held) { answer called or identical(held, old station) }
+  claim before catch_up(held) {
+    Station.hear_doubt_to_all called or identical(held, old station)
+  }
+
   claim before answer(held, asked) {
     asked == request
       and catch_up.calls.size == 1

@@ -1,7 +1,7 @@
 // The state of every pair of vessels that the station has heard from.
 import sorted
 import ./pair { CallSign, Close, DoubtToAll, Message, Outcome, Overtake, Pair, Status, outdates }
-import ./roster { Roster }
+import ./roster { Roster, has_doubted, is_part_of }
 
 // A pair's two call signs, in order.
 type PairKey = (CallSign, CallSign)
@@ -27,7 +27,7 @@ pub type Station {
   now: MonotonicTime = MonotonicTime.distant_past(),  // which only `advance` moves
   pairs: Map<PairKey, Pair> = Map(),
   pending: Index = sorted.SortedMap.new(),
-  roster: Roster = Roster(),
+  roster: Roster,
   heard: ProofOnly<History> = proof_only([]),
   ended: ProofOnly<List<Overtake>> = proof_only([]),  // by a close, a lapse or a doubt to all
 }
@@ -54,6 +54,9 @@ pub type Station {
       and @pairs.value_at(position).since == since
   }
 
+  // The roster has the same pairs, in the same places.
+  claim @roster.pairs == @pairs.keys() and @roster.max_pairs == @max_pairs
+
   // No overtake is agreed unless one vessel asked for that side, and the other agreed to that
   // request.
   claim every key, pair in @pairs {
@@ -73,6 +76,13 @@ pub type Station {
     }
   }
 
+  // Nor once its overtaker has sounded a later doubt to all, even before their pair was heard.
+  claim every _, pair in @pairs {
+    if pair.status is :requested(overtake) | :agreed(overtake) {
+      not has_doubted(@roster.doubts, overtake.overtaker, overtake.request + 1)
+    }
+  }
+
   // Nor once its overtaker has finished it or a later one, even if the finish arrived first.
   claim every _, pair in @pairs {
     if pair.status is :requested(overtake) | :agreed(overtake) {
@@ -86,11 +96,14 @@ pub type Station {
     if pair.status is :requested(overtake) | :agreed(overtake) { not was_ended(@ended, overtake) }
   }
 
-  // The few numbers that a pair keeps say as much as the whole history would.
+  // The few numbers that a pair and the roster keep say as much as the whole history would.
   claim every message: Message {
-    is_outdated(@heard, message)
-      == (@pairs.get(key_of(message.from, message.to)) is some(pair) and not pair.is_new(message))
+    @roster.outdates(message)
+      or is_outdated(@heard, message)
+        == (@pairs.get(key_of(message.from, message.to)) is some(pair) and not pair.is_new(message))
   }
+
+  claim every (message, _) in @heard { @pairs.has(key_of(message.from, message.to)) }
 
   // No pair is removed or moved, since an operator may be between two pages of the list.
   claim every method { @keeps_places_of(old self) }
@@ -105,6 +118,10 @@ spec fn Station.keeps_places_of(self, earlier: Station) -> Bool {
 
 spec fn is_outdated(heard: History, message: Message) -> Bool {
   any (earlier, outcome) in heard { outdates(earlier, outcome, message) }
+}
+
+spec fn is_doubted(doubts: [DoubtToAll], message: Message) -> Bool {
+  message.intent is not :finish(_) and has_doubted(doubts, message.from, message.number)
 }
 
 spec fn is_filed_under(key: PairKey, overtake: Overtake) -> Bool {
@@ -171,9 +188,14 @@ spec fn Station.changes_only(self, earlier: Station, first: CallSign, second: Ca
 
 pub fn Station.new(max_pairs: PairLimit, request_secs: RequestSeconds) -> Station {
   claim result.max_pairs == max_pairs and result.pairs.is_empty() and result.heard == []
+  claim result.roster.doubts == []
   claim result.request_time == request_secs * 1s
 
-  Station { max_pairs, request_time: Duration.from_seconds(request_secs) }
+  Station {
+    max_pairs,
+    request_time: Duration.from_seconds(request_secs),
+    roster: Roster(max_pairs),
+  }
 }
 
 pub fn Station.status(self, a: CallSign, b: CallSign) -> Status {
@@ -182,6 +204,36 @@ pub fn Station.status(self, a: CallSign, b: CallSign) -> Status {
 
 pub proof fn both_vessels_see_one_status(station: Station, a: CallSign, b: CallSign) {
   claim station.status(a, b) == station.status(b, a)
+}
+
+spec fn is_carried_out(message: Message, outcome: Outcome, before: Status, after: Status) -> Bool {
+  match message.intent {
+    :request(side) => outcome == :accepted
+      and after == :requested(Overtake {
+        overtaker: message.from,
+        overtaken: message.to,
+        side,
+        request: message.number,
+      })
+    :agreement(request) => match before {
+      :requested(overtake) if overtake.overtaken == message.from => {
+        if overtake.request == request {
+          outcome == :accepted and after == :agreed(overtake)
+        } else {
+          outcome == :ignored(:other_request)
+        }
+      }
+      else => outcome == :ignored(:no_pending_request)
+    }
+    :doubt => after == :clear
+      and outcome == if before == :clear { :ignored(:nothing_to_cancel) } else { :cancelled }
+    :finish(request) => match before {
+      :requested(overtake) | :agreed(overtake)
+        if overtake.overtaker == message.from and overtake.request <= request =>
+          outcome == :finished and after == :clear
+      else => outcome == :ignored(:nothing_to_finish)
+    }
+  }
 }
 
 pub fn Station.hear(edit self, message: Message) -> Outcome {
@@ -197,40 +249,24 @@ pub fn Station.hear(edit self, message: Message) -> Outcome {
   claim if result is :ignored(_) { @status(message.from, message.to) == before }
 
   // A message is turned away only if it's outdated, or if there's no room for a new pair.
-  claim (result == :ignored(:old_number)) == is_outdated(old @heard, message)
+  claim (result == :ignored(:old_number))
+    == (is_outdated(old @heard, message)
+      or (is_doubted(old @roster.doubts, message) and result != :ignored(:station_full)))
+  spec is_new_pair = not (old @pairs).has(key_of(message.from, message.to))
   claim (result == :ignored(:station_full))
-    == (old @pairs.size == @max_pairs and not (old @pairs).has(key_of(message.from, message.to)))
+    == (is_new_pair
+      and (old @pairs.size == @max_pairs
+        or not (old @roster).has_room_for(message.from)
+        or not (old @roster).has_room_for(message.to)))
+
+  // It takes more doubts to all than that to leave room for fewer pairs than the limit.
+  claim if result == :ignored(:station_full) {
+    @pairs.size == @max_pairs or @roster.doubts.size > @max_pairs
+  }
 
   // Any other message does what its signal says.
   claim if result is not :ignored(:old_number | :station_full) {
-    after = @status(message.from, message.to)
-    match message.intent {
-      :request(side) => result == :accepted
-        and after == :requested(Overtake {
-          overtaker: message.from,
-          overtaken: message.to,
-          side,
-          request: message.number,
-        })
-      :agreement(request) => match before {
-        :requested(overtake) if overtake.overtaken == message.from => {
-          if overtake.request == request {
-            result == :accepted and after == :agreed(overtake)
-          } else {
-            result == :ignored(:other_request)
-          }
-        }
-        else => result == :ignored(:no_pending_request)
-      }
-      :doubt => after == :clear
-        and result == if before == :clear { :ignored(:nothing_to_cancel) } else { :cancelled }
-      :finish(request) => match before {
-        :requested(overtake) | :agreed(overtake)
-          if overtake.overtaker == message.from and overtake.request <= request =>
-            result == :finished and after == :clear
-        else => result == :ignored(:nothing_to_finish)
-      }
-    }
+    is_carried_out(message, result, before, @status(message.from, message.to))
   }
 
   // Only a request or an agreement that's accepted starts the time again.
@@ -239,7 +275,7 @@ pub fn Station.hear(edit self, message: Message) -> Outcome {
 
   // No other pair changes.
   claim @changes_only(old self, message.from, message.to)
-  claim @ended == old @ended and @now == old @now
+  claim @ended == old @ended and @now == old @now and @roster.doubts == old @roster.doubts
 
   // A new pair goes at the end of the list, and no other is added.
   spec pair_key = key_of(message.from, message.to)
@@ -250,14 +286,27 @@ pub fn Station.hear(edit self, message: Message) -> Outcome {
       (old @pairs).keys() + [pair_key]
     }
 
-  key = key_of(message.from, message.to)
-  if not @has_room_for_pair(message.from, message.to) and not @pairs.has(key) {
-    return :ignored(:station_full)
-  }
+  position = @place_pair(message.from, message.to) else return :ignored(:station_full)
+  @hear_at(position, message)
+}
 
-  pair_count = @pairs.size
-  position = @pairs.position_or_insert(key, Pair())
-  if position == pair_count { @roster.add_pair(message.from, message.to, position) }
+fn Station.hear_at(edit self, position: Int, message: Message) -> Outcome {
+  proved require 0 <= position < @pairs.size
+  proved require @pairs.key_at(position) == key_of(message.from, message.to)
+
+  spec before = (old self).status(message.from, message.to)
+  claim result != :ignored(:station_full)
+  claim (result == :ignored(:old_number))
+    == (is_outdated(old @heard, message) or is_doubted(old @roster.doubts, message))
+  claim result == :ignored(:old_number)
+    or is_carried_out(message, result, before, @status(message.from, message.to))
+  claim if result is :ignored(_) { @status(message.from, message.to) == before }
+  claim @since(message.from, message.to)
+    == if result == :accepted { @now } else { (old self).since(message.from, message.to) }
+
+  claim @changes_only(old self, message.from, message.to) and @pairs.keys() == (old @pairs).keys()
+  claim @heard == old @heard + [(message, result)]
+  claim @ended == old @ended and @now == old @now and identical(@roster, old @roster)
 
   edit pair = @pairs.value_at(position)
   was_pending_since = pending_since(pair)
@@ -273,10 +322,36 @@ pub fn Station.hear(edit self, message: Message) -> Outcome {
   outcome
 }
 
-fn Station.has_room_for_pair(self, a: CallSign, b: CallSign) -> Bool {
-  @pairs.size < @max_pairs
-    and @roster.has_room_for(a, @max_pairs)
-    and @roster.has_room_for(b, @max_pairs)
+// Returns the pair's position. A new one is added, if there's room for it and for its vessels.
+fn Station.place_pair(edit self, a: CallSign, b: CallSign) -> Int? {
+  proved require a != b
+  spec was_known = (old @pairs).has(key_of(a, b))
+  claim (result is none)
+    == (not was_known
+      and (old @pairs.size == @max_pairs
+        or not (old @roster).has_room_for(a)
+        or not (old @roster).has_room_for(b)))
+  claim if result is none or was_known { identical(self, old self) }
+  claim if result is some(at) { 0 <= at < @pairs.size and @pairs.key_at(at) == key_of(a, b) }
+  claim if result is not none and not was_known {
+    @pairs.keys() == (old @pairs).keys() + [key_of(a, b)]
+  }
+
+  claim every x: CallSign, y: CallSign {
+    @status(x, y) == (old self).status(x, y) and @since(x, y) == (old self).since(x, y)
+  }
+
+  claim @heard == old @heard and @ended == old @ended and @now == old @now
+  claim @roster.doubts == old @roster.doubts
+
+  key = key_of(a, b)
+  has_room = @pairs.size < @max_pairs and @roster.has_room_for(a) and @roster.has_room_for(b)
+  if not has_room { return @pairs.position(key) }
+
+  pair_count = @pairs.size
+  position = @pairs.position_or_insert(key, Pair())
+  if position == pair_count { @roster.add_pair(key.0, key.1, position) }
+  position
 }
 
 fn pending_since(pair: Pair) -> MonotonicTime? {
@@ -311,15 +386,75 @@ pub data Sweep { outcome: Outcome, cancelled: List<Cancelled> }
 
 // Cancels the sender's overtakes, in the order of their pairs.
 pub fn Station.hear_doubt_to_all(edit self, doubt: DoubtToAll) -> Sweep {
-  if doubt.number <= @roster.latest_doubt(doubt.from) {
-    return Sweep { outcome: :ignored(:old_number), cancelled: [] }
+  claim @roster.doubts == old @roster.doubts + [doubt]
+  claim @heard == old @heard and @now == old @now and @pairs.keys() == (old @pairs).keys()
+
+  sweep = if doubt.number > @roster.latest_doubt(doubt.from) {
+    @cancel_overtakes(doubt)
+  } else {
+    Sweep { outcome: :ignored(:old_number), cancelled: [] }
+  }
+
+  prove every at in 0..@pairs.size {
+    if @pairs.value_at(at).status is :requested(overtake) | :agreed(overtake)
+        and overtake.overtaker == doubt.from {
+      overtake.request >= doubt.number
+    }
+  } by {
+    if @pairs.value_at(at).status is :requested(overtake) | :agreed(overtake)
+        and overtake.overtaker == doubt.from
+        and doubt.number > @roster.latest_doubt(doubt.from) {
+      prove other_in(@pairs.key_at(at), doubt.from) == overtake.overtaken
+      prove not @pairs.value_at(at).is_new(doubt.to(overtake.overtaken))
+      prove is_outdated(@heard, doubt.to(overtake.overtaken))
+    }
+  }
+
+  // It's remembered even if it cancelled nothing, since an earlier request may still be on its way.
+  @roster.record(doubt)
+  sweep
+}
+
+// Whether the doubt, if it's new to the roster, cancels what this pair has.
+spec fn cancels(doubt: DoubtToAll, key: PairKey, pair: Pair) -> Bool {
+  is_part_of(doubt.from, key)
+    and pair.status != :clear
+    and not pair.has_later_doubt(doubt, other_in(key, doubt.from))
+}
+
+fn other_in(key: PairKey, name: CallSign) -> CallSign {
+  if key.0 == name { key.1 } else { key.0 }
+}
+
+fn Station.cancel_overtakes(edit self, doubt: DoubtToAll) -> Sweep {
+  claim @heard == old @heard and @now == old @now and @pairs.keys() == (old @pairs).keys()
+  claim identical(@roster, old @roster)
+  claim every at in 0..@pairs.size {
+    earlier = (old @pairs).value_at(at)
+    if cancels(doubt, @pairs.key_at(at), earlier) {
+      @pairs.value_at(at).status == :clear
+    } else {
+      @pairs.value_at(at) == earlier
+    }
   }
 
   var cancelled = List<Cancelled>(), is_late = false
-  for position in copy @roster.positions_of(doubt.from) {
+  positions = copy @roster.positions_of(doubt.from)
+  for done, position in positions {
+    invariant @heard == old @heard and @now == old @now and @pairs.keys() == (old @pairs).keys()
+    invariant identical(@roster, old @roster)
+    invariant every at in 0..@pairs.size {
+      earlier = (old @pairs).value_at(at)
+      if positions[..done].has(at) and cancels(doubt, @pairs.key_at(at), earlier) {
+        @pairs.value_at(at).status == :clear
+      } else {
+        @pairs.value_at(at) == earlier
+      }
+    }
+
     pair = @pairs.value_at(position)
-    :requested(overtake) | :agreed(overtake) = pair.status else continue
-    other = if overtake.overtaker == doubt.from { overtake.overtaken } else { overtake.overtaker }
+    if pair.status is :clear { continue }
+    other = other_in(@pairs.key_at(position), doubt.from)
     if pair.has_later_doubt(doubt, other) {
       is_late = true
     } else {
@@ -327,10 +462,6 @@ pub fn Station.hear_doubt_to_all(edit self, doubt: DoubtToAll) -> Sweep {
       @end_overtake(position)
     }
   }
-
-  // It's remembered even if it cancelled nothing, since an earlier request may still be on its way.
-  // If there's no room for its sender, there's none for that request either.
-  if @roster.has_room_for(doubt.from, @max_pairs) { @roster.record(doubt) }
 
   if not cancelled.is_empty() { return Sweep { outcome: :cancelled, cancelled } }
   Sweep { outcome: :ignored(if is_late { :old_number } else { :nothing_to_cancel }), cancelled }
@@ -351,6 +482,7 @@ pub fn Station.close(edit self, close: Close) -> Outcome {
 
   claim @changes_only(old self, close.overtaker, close.overtaken)
   claim @heard == old @heard and @now == old @now and @pairs.keys() == (old @pairs).keys()
+  claim @roster.doubts == old @roster.doubts
 
   position = @pairs.position(key_of(close.overtaker, close.overtaken))
     else return :ignored(:nothing_to_close)
@@ -389,6 +521,7 @@ pub fn Station.advance(edit self, now: MonotonicTime) -> Overtake? {
   }
 
   claim @heard == old @heard and @pairs.keys() == (old @pairs).keys()
+  claim @roster.doubts == old @roster.doubts
 
   // However much time passes, it never ends an agreed overtake.
   claim every a: CallSign, b: CallSign {

@@ -113,6 +113,11 @@ fn answer(edit station: Station, request: Request) -> Text {
     request == :close(close) and identical(closer, old station)
   }
 
+  claim Station.hear_doubt_to_all.calls.size == if request is :doubt_to_all(_) { 1 } else { 0 }
+  claim before Station.hear_doubt_to_all(hearer, doubt) {
+    request == :doubt_to_all(doubt) and identical(hearer, old station)
+  }
+
   claim if request is :pair(_, _) | :list(_, _) { identical(station, old station) }
 
   // Every signal logs one line, about the outcome that it had and the change that it made.
@@ -133,6 +138,15 @@ fn answer(edit station: Station, request: Request) -> Text {
       and earlier == (old station).status(close.overtaker, close.overtaken)
       and any Station.close(closer, _) returned given {
         outcome == given and later == closer.status(close.overtaker, close.overtaken)
+      }
+  }
+
+  // A doubt to all is logged once too, with all that came of it.
+  claim log_sweep.calls.size == if request is :doubt_to_all(_) { 1 } else { 0 }
+  claim before log_sweep(held, doubt, sweep) {
+    request == :doubt_to_all(doubt)
+      and any Station.hear_doubt_to_all(hearer, _) returned given {
+        sweep == given and identical(held, hearer)
       }
   }
 
@@ -219,6 +233,36 @@ fn log_signal(message: Message, outcome: Outcome, before: Status, after: Status)
 
 // A great many lines take seconds to log, and other pairs' lapses can't wait that long.
 fn log_sweep(edit station: Station, doubt: DoubtToAll, sweep: Sweep) {
+  // Each overtake that was cancelled logs one line, in order. An ignored doubt logs one too.
+  claim log_cancelled.calls.size == sweep.cancelled.size
+  claim before log_cancelled(logged, cancelled) {
+    logged == doubt and sweep.cancelled.get(log_cancelled.calls.size) == cancelled
+  }
+
+  claim log_ignored_doubt.calls.size == if sweep.outcome is :ignored(_) { 1 } else { 0 }
+  claim before log_ignored_doubt(logged, reason) {
+    logged == doubt and sweep.outcome == :ignored(reason)
+  }
+
+  claim never uses Log except [log_cancelled, log_ignored_doubt, catch_up]
+
+  // Only lapses change the station, and none waits for more than one line.
+  claim catch_up.calls.size == sweep.cancelled.size
+  claim before log_cancelled(_, _) { catch_up.calls.size == log_cancelled.calls.size }
+  claim before catch_up(held) {
+    if catch_up never called {
+      identical(held, old station)
+    } else {
+      last catch_up(left) returned _ and identical(held, left)
+    }
+  }
+
+  claim if catch_up never called {
+    identical(station, old station)
+  } else {
+    last catch_up(left) returned _ and identical(station, left)
+  }
+
   for cancelled in sweep.cancelled {
     log_cancelled(doubt, cancelled)
     catch_up(edit station)

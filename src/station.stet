@@ -386,6 +386,47 @@ pub data Sweep { outcome: Outcome, cancelled: List<Cancelled> }
 
 // Cancels the sender's overtakes, in the order of their pairs.
 pub fn Station.hear_doubt_to_all(edit self, doubt: DoubtToAll) -> Sweep {
+  // It never changes a pair that its sender isn't part of.
+  claim every a: CallSign, b: CallSign {
+    is_part_of(doubt.from, (a, b))
+      or (@status(a, b) == (old self).status(a, b) and @since(a, b) == (old self).since(a, b))
+  }
+
+  // Each of its sender's pairs is left clear, unless this doubt or a later one was heard there.
+  spec is_repeat = has_doubted(old @roster.doubts, doubt.from, doubt.number)
+  claim every other: CallSign {
+    other == doubt.from
+      or @status(doubt.from, other)
+        == if is_repeat or is_outdated(@heard, doubt.to(other)) {
+          (old self).status(doubt.from, other)
+        } else {
+          :clear
+        }
+  }
+
+  // The result has each overtake that it ended, once and in the order of the list, and no other.
+  claim every other: CallSign {
+    @status(doubt.from, other) == (old self).status(doubt.from, other)
+      or any each in result.cancelled { each.other == other }
+  }
+
+  claim every each in result.cancelled {
+    each.before == (old self).status(doubt.from, each.other)
+      and each.before is :requested(overtake) | :agreed(overtake)
+      and @status(doubt.from, each.other) == :clear
+      and @ended.has(overtake)
+  }
+
+  claim @are_in_order(doubt.from, result.cancelled)
+
+  // It's never told that there's nothing to cancel while one of its sender's overtakes stands.
+  claim (result.outcome == :cancelled) == (result.cancelled.size > 0)
+  claim result.outcome is :cancelled | :ignored(:old_number | :nothing_to_cancel)
+  claim if result.outcome == :ignored(:nothing_to_cancel) {
+    every other: CallSign { @status(doubt.from, other) == :clear }
+  }
+
+  claim (old @ended).is_prefix_of(@ended)
   claim @roster.doubts == old @roster.doubts + [doubt]
   claim @heard == old @heard and @now == old @now and @pairs.keys() == (old @pairs).keys()
 
@@ -415,6 +456,22 @@ pub fn Station.hear_doubt_to_all(edit self, doubt: DoubtToAll) -> Sweep {
   sweep
 }
 
+spec fn Station.place_of_pair(self, a: CallSign, b: CallSign) -> Int {
+  @pairs.position(key_of(a, b)) else -1
+}
+
+spec fn Station.are_in_order(self, from: CallSign, cancelled: [Cancelled]) -> Bool {
+  every i in 0..cancelled.size, j in 0..i {
+    @place_of_pair(from, cancelled[j].other) < @place_of_pair(from, cancelled[i].other)
+  }
+}
+
+// Whether `cancelled` describes a pair that the doubt cancels.
+spec fn Station.is_cancelled_by(self, doubt: DoubtToAll, cancelled: Cancelled) -> Bool {
+  key = key_of(doubt.from, cancelled.other)
+  @pairs.get(key) is some(pair) and cancels(doubt, key, pair) and cancelled.before == pair.status
+}
+
 // Whether the doubt, if it's new to the roster, cancels what this pair has.
 spec fn cancels(doubt: DoubtToAll, key: PairKey, pair: Pair) -> Bool {
   is_part_of(doubt.from, key)
@@ -438,6 +495,26 @@ fn Station.cancel_overtakes(edit self, doubt: DoubtToAll) -> Sweep {
     }
   }
 
+  claim every at in 0..@pairs.size {
+    if cancels(doubt, @pairs.key_at(at), (old @pairs).value_at(at)) {
+      any each in result.cancelled { each.other == other_in(@pairs.key_at(at), doubt.from) }
+    }
+  }
+
+  claim every each in result.cancelled {
+    (old self).is_cancelled_by(doubt, each)
+      and each.before is :requested(overtake) | :agreed(overtake)
+      and @ended.has(overtake)
+  }
+
+  claim (old self).are_in_order(doubt.from, result.cancelled)
+  claim (old @ended).is_prefix_of(@ended)
+  claim (result.outcome == :cancelled) == (result.cancelled.size > 0)
+  claim result.outcome is :cancelled | :ignored(:old_number | :nothing_to_cancel)
+  claim if result.outcome == :ignored(:nothing_to_cancel) {
+    every at in @roster.positions_of(doubt.from) { @pairs.value_at(at).status == :clear }
+  }
+
   var cancelled = List<Cancelled>(), is_late = false
   positions = copy @roster.positions_of(doubt.from)
   for done, position in positions {
@@ -451,6 +528,26 @@ fn Station.cancel_overtakes(edit self, doubt: DoubtToAll) -> Sweep {
         @pairs.value_at(at) == earlier
       }
     }
+
+    invariant every at in positions[..done] {
+      if cancels(doubt, @pairs.key_at(at), (old @pairs).value_at(at)) {
+        any each in cancelled { each.other == other_in(@pairs.key_at(at), doubt.from) }
+      }
+    }
+
+    invariant every each in cancelled {
+      (old self).is_cancelled_by(doubt, each)
+        and each.before is :requested(overtake) | :agreed(overtake)
+        and @ended.has(overtake)
+    }
+
+    invariant every each in cancelled {
+      positions[..done].has((old self).place_of_pair(doubt.from, each.other))
+    }
+
+    invariant (old self).are_in_order(doubt.from, cancelled)
+    invariant (old @ended).is_prefix_of(@ended)
+    invariant is_late or every at in positions[..done] { @pairs.value_at(at).status == :clear }
 
     pair = @pairs.value_at(position)
     if pair.status is :clear { continue }

@@ -252,6 +252,7 @@ pub fn Station.hear(edit self, message: Message) -> Outcome {
   claim (result == :ignored(:old_number))
     == (is_outdated(old @heard, message)
       or (is_doubted(old @roster.doubts, message) and result != :ignored(:station_full)))
+
   spec is_new_pair = not (old @pairs).has(key_of(message.from, message.to))
   claim (result == :ignored(:station_full))
     == (is_new_pair
@@ -259,7 +260,7 @@ pub fn Station.hear(edit self, message: Message) -> Outcome {
         or not (old @roster).has_room_for(message.from)
         or not (old @roster).has_room_for(message.to)))
 
-  // It takes more doubts to all than that to leave room for fewer pairs than the limit.
+  // There's room for `max_pairs` pairs, unless more doubts to all than that have been heard.
   claim if result == :ignored(:station_full) {
     @pairs.size == @max_pairs or @roster.doubts.size > @max_pairs
   }
@@ -325,6 +326,7 @@ fn Station.hear_at(edit self, position: Int, message: Message) -> Outcome {
 // Returns the pair's position. A new one is added, if there's room for it and for its vessels.
 fn Station.place_pair(edit self, a: CallSign, b: CallSign) -> Int? {
   proved require a != b
+
   spec was_known = (old @pairs).has(key_of(a, b))
   claim (result is none)
     == (not was_known
@@ -419,9 +421,10 @@ pub fn Station.hear_doubt_to_all(edit self, doubt: DoubtToAll) -> Sweep {
 
   claim @are_in_order(doubt.from, result.cancelled)
 
-  // It's never told that there's nothing to cancel while one of its sender's overtakes stands.
   claim (result.outcome == :cancelled) == (result.cancelled.size > 0)
   claim result.outcome is :cancelled | :ignored(:old_number | :nothing_to_cancel)
+
+  // A vessel is never told that there's nothing to cancel while one of its overtakes stands.
   claim if result.outcome == :ignored(:nothing_to_cancel) {
     every other: CallSign { @status(doubt.from, other) == :clear }
   }
@@ -436,6 +439,7 @@ pub fn Station.hear_doubt_to_all(edit self, doubt: DoubtToAll) -> Sweep {
     Sweep { outcome: :ignored(:old_number), cancelled: [] }
   }
 
+  // If the sender's own overtake was skipped for a later doubt, its request came after that one.
   prove every at in 0..@pairs.size {
     if @pairs.value_at(at).status is :requested(overtake) | :agreed(overtake)
         and overtake.overtaker == doubt.from {

@@ -2,7 +2,7 @@
 
 ## Open questions
 - What should happen once too many vessels that are in no pair have sounded a doubt to all? Rule 8 needs each such doubt remembered, and rule 15 limits how many can be. For now the station stops taking new vessels at three for each of `--max-pairs`, as below. Forgetting those doubts instead would let a withdrawn request become pending.
-- Should a late doubt to all cancel in a pair where a later doubt from its sender was already heard? For now it doesn't, just as a late doubt to that one vessel wouldn't. Whatever stands there was requested after that later doubt was heard.
+- Should a late doubt to all cancel in a pair where a later doubt from its sender was already heard? For now it doesn't, just as a late doubt to that one vessel wouldn't. Whatever stands there was accepted after that later doubt was heard.
 
 ## Rules that must always hold
 These are about one run of the server, since a restart forgets everything. A doubt may be to one vessel or to all.
@@ -26,7 +26,7 @@ These are about one run of the server, since a restart forgets everything. A dou
 17. The COUNT of a doubt to all is exactly how many overtakes it cancelled, and the log names each of them once.
 
 ## Other rules
-- A pair has one request or agreement at a time. A new request from either vessel replaces it, even for the same side, and needs an agreement of its own. If that request lapses, the pair is clear, and the agreement that it replaced doesn't come back.
+- A pair has one request or agreement at a time. A new request from either vessel replaces it, even for the same side, and needs an agreement of its own.
 - Numbers are compared within a pair, so a vessel's datagrams to different vessels can arrive in any order. A request counts if its number is above those of its sender's requests, doubts and accepted agreements in that pair, so an ignored agreement doesn't hold it back. An agreement has to be above all that its sender has used there. A doubt only has to be above its sender's earlier doubts there.
 - A finish is remembered even if it ends nothing. It makes its sender's requests and agreements in that pair old if they're numbered REQUEST or lower, and its finishes if they name REQUEST or lower. Nothing else makes a finish old. Its own NUMBER holds nothing back, and it never holds back a doubt.
 - A request numbered 2^63 - 1 can't be finished, since no NUMBER is above it. It can be closed.
@@ -35,8 +35,8 @@ These are about one run of the server, since a restart forgets everything. A dou
 - A doubt that arrives after its sender's later request or agreement still cancels, once, and the vessels have to agree again.
 - Of the requests that arrive after a doubt, it holds back only its sender's earlier ones. The other vessel's still becomes pending, even if the doubt named it, though it takes a later agreement to bind it.
 - A doubt may end with a request's number, which makes no difference. A request may not.
-- A doubt to all is numbered as a doubt in each of its sender's pairs, even those that are first heard later. So it holds back its sender's earlier requests, agreements and doubts to anyone, even if it cancelled nothing, and it skips a pair where its sender's later doubt was already heard.
-- A doubt to all that cancels nothing gets `old_number` if it isn't above its sender's earlier doubts to all, or if it skipped an overtake. Otherwise it gets `nothing_to_cancel`, and never `station_full`. So a copy gets `ended 0`, whatever the first one ended.
+- A doubt to all is numbered as a doubt in each of its sender's pairs, even those that are first heard later. So it holds back its sender's earlier requests, agreements and doubts to anyone, even if it cancelled nothing.
+- A doubt to all that cancels nothing gets `old_number` if it isn't above its sender's earlier doubts to all, or if it left an overtake alone for a later doubt in that pair. Otherwise it gets `nothing_to_cancel`.
 - `*` is read as TO only if the pattern is a doubt. With any other pattern, even an unknown one, it's `bad_call_sign`.
 - A doubt to all takes no pair's room. But the station remembers its sender, and takes no new vessel once it knows three for each of `--max-pairs`. That takes more than `--max-pairs` doubts to all from vessels in no pair. A pair with a new vessel then gets `station_full`, and a new vessel's doubt to all always gets `nothing_to_cancel`.
 - A pair is never forgotten, even once it's clear, so an overtake that ends makes no room. A full station ignores new pairs until it's restarted, logs a warning for each, and still serves the pairs that it has.
@@ -47,5 +47,5 @@ These are about one run of the server, since a restart forgets everything. A dou
 - The log may drop lines rather than hold up the vessels, so it isn't a full record if it can't be written, or goes to a pipe that isn't read in time. It logs how many, if it recovers.
 - With no sign-in, the station believes the call sign in a datagram. Anyone who can reach the vessels' address can forge a signal, use up a vessel's numbers or fill the station with made-up pairs or vessels. Each mistake that they send logs up to 3 KB, at any rate, and no line gives a sender's address.
 - If the server is held up, as by SIGSTOP, it lapses and logs all that fell due before it answers again. That takes about 2 s for a million requests.
-- A doubt to all looks through its sender's pairs, which takes about 17 ms for a million. Cancelling a million overtakes holds up other replies for about 2.5 s, and other pairs' `lapsed` lines may come among its own. Its lines come in one burst, so a slow pipe can drop some if there are more than about 5,000.
+- A doubt to all looks through its sender's pairs, which takes about 17 ms for a million. Cancelling a million overtakes holds up other replies for 2 to 3 s, and other pairs' `lapsed` lines may come among its own. Its lines come in one burst, so a slow pipe can drop some if there are more than about 5,000.
 - A page looks through the pairs until it has its 16 or 12 overtakes, which takes about 14 ms for a million pairs with few on the list. An operator who then asks without a pause slows the vessels to some 40 signals a second.

@@ -5,7 +5,7 @@ A UDP server for a harbour's traffic station. Vessels send it their whistle sign
     stet build
     tmp/main --listen 127.0.0.1:7400 --operators 127.0.0.1:7401
 
-It prints `ready`, logs to standard error, and stops on SIGTERM or Ctrl-C. It keeps up to `--max-pairs` pairs in memory, and the default of a million takes about 270 MB, or 285 if each has a pending request. There's no sign-in, so put each address on a network that only its callers can reach.
+It prints `ready`, logs to standard error, and stops on SIGTERM or Ctrl-C. It keeps up to `--max-pairs` pairs in memory, and the default of a million takes about 300 MB among a few thousand vessels. It's 520 MB if no two pairs share a vessel, and 620 if doubts to all then bring in as many more vessels as it will take. There's no sign-in, so put each address on a network that only its callers can reach.
 
 A restart forgets everything, so vessels then have to agree again. It forgets their numbers too, so late copies of datagrams from before it count as new, and can bring back an overtake that had ended.
 
@@ -18,6 +18,15 @@ Try an overtake from request to finish, in bash:
     ask 7401 "AGREED #q1"                 # tag q1, page 0, agreed ADA BEA port 7, end
     ask 7400 "SIGNAL ADA BEA 8 LSSL 7"    # finished 8, clear ADA BEA
     ask 7401 "ACTIVE"                     # page 0, end
+
+A vessel in trouble can cancel all of its overtakes with one doubt:
+
+    ask 7400 "SIGNAL ADA BEA 9 LLS"       # accepted 9, requested ADA BEA starboard 9
+    ask 7400 "SIGNAL CY ADA 4 LLSS"       # accepted 4, requested CY ADA port 4
+    ask 7400 "SIGNAL ADA * 10 SSSSS"      # cancelled 10, ended 2
+    ask 7401 "ACTIVE"                     # page 0, end
+
+**Warning: a clear pair may still be abreast.** A new request from either vessel replaces an agreed overtake. If that request then lapses, the pair is clear and off both lists, and the agreement doesn't come back.
 
 ## The whistle code
 | Pattern | Signal |
@@ -34,6 +43,7 @@ A datagram holds one command, in at most 512 bytes including its tag. A call sig
 | Command | Address | Reply |
 |-|-|-|
 | `SIGNAL FROM TO NUMBER PATTERN [REQUEST]` | vessels' | An outcome line, and then the pair's status line |
+| `SIGNAL FROM * NUMBER SSSSS [REQUEST]` | vessels' | An outcome line, and then `ended COUNT` |
 | `PAIR A B` | either | The pair's status line |
 | `AGREED [START]` | operators' | `page START`, up to 16 status lines, and then `end`, or `more NEXT` to say that `AGREED NEXT` has more |
 | `ACTIVE [START]` | operators' | The same, with up to 12 rows of pending and agreed overtakes |
@@ -44,6 +54,7 @@ A datagram holds one command, in at most 512 bytes including its tag. A call sig
 - **START** is 0 if it's left out. The largest is 2^56, or 72057594037927936, and a larger one gets `error bad_number`.
 - **An agreement** ends with REQUEST, the number of the request that it answers, so that a delayed one can't bind a later request for the other side. `PAIR` shows that number.
 - **A finish** ends with REQUEST, the number of its sender's own request, which has to be below NUMBER. It clears the pair if its sender's overtake there is pending or agreed, and has that request or an earlier one. If it arrives before its request, that request gets `old_number`.
+- **A doubt to all** has `*` as TO, and cancels every pending or agreed overtake that FROM is part of, even at a full station. COUNT is how many it cancelled. The outcome is `cancelled` if that's one or more, and otherwise `nothing_to_cancel` or `old_number`. Its number counts as that of a doubt to each vessel, so a copy cancels nothing and gets `ended 0`, and a late one leaves alone a pair that has heard a later doubt from FROM. Any other call sign of `*` gets `error bad_call_sign`.
 - **A request lapses** if it's still pending `--request-secs` after it was accepted, which is 1 to 86,400, and 120 by default. Its pair is then clear. An agreed overtake never lapses, since the vessels may still be abreast.
 - **A close** is for a vessel that never sends its finish. It clears the pair if exactly that overtake is pending or agreed.
 - **A row** of `ACTIVE` is a status, a space and an age in whole seconds, rounded down. That's the time since the request was accepted or, once it's agreed, since the agreement. Setting the station's clock alters neither ages nor lapses.
@@ -51,29 +62,31 @@ A datagram holds one command, in at most 512 bytes including its tag. A call sig
 - **An outcome** is `accepted NUMBER`, `cancelled NUMBER`, `finished NUMBER`, `closed NUMBER` or `ignored NUMBER REASON`, where a close's NUMBER is its REQUEST. The reason is `old_number`, `no_pending_request`, `other_request`, `nothing_to_cancel`, `nothing_to_finish`, `nothing_to_close` or `station_full`.
 - **A mistake** gets `error REASON`, which is `bad_arguments`, `bad_call_sign`, `same_vessel`, `bad_number`, `not_blasts`, `unknown_pattern`, `wrong_address` or `bad_tag`.
 
-Each signal logs a line of JSON, whose `msg` is `accepted`, `ignored`, `cancelled` or `finished`, with the pair's status `before` and `after`. A close logs `closed` or `ignored`, and a lapse logs `lapsed` within two seconds. Those lines give `overtaker`, `overtaken`, `request`, `before` and `after`. An `ignored` line has a `reason`. A mistake logs `rejected`.
+Each signal logs a line of JSON, whose `msg` is `accepted`, `ignored`, `cancelled` or `finished`, with the pair's status `before` and `after`. A doubt to all has `signal` as `doubt_to_all`. It logs a `cancelled` line for each overtake, in the order of `ACTIVE`, or else one `ignored` line with `to` as `*` and no `before` or `after`. A close logs `closed` or `ignored`, and a lapse logs `lapsed` within two seconds. Those lines give `overtaker`, `overtaken`, `request`, `before` and `after`. An `ignored` line has a `reason`. A mistake logs `rejected`.
 
 ## What's proved
 These hold for any signals, closes and times in any order, within one run of the server:
 - An overtake is agreed only if one vessel requested that side, and the other agreed to that very request.
-- A request becomes the pending one, and the other vessel's agreement to it binds it, unless the signal's number is old or there's no room for a new pair. Any other agreement is ignored, with the reason that fits.
-- An ignored agreement never makes a request's number old. No overtake stays pending or agreed once a later request or doubt from its overtaker has been heard, whichever arrived first.
+- A request becomes the pending one, and the other vessel's agreement to it binds it, unless the signal's number is old or there's no room for a new pair or its vessels. There's room for `--max-pairs` pairs unless more doubts to all than that have been heard. Any other agreement is ignored, with the reason that fits.
+- An ignored agreement never makes a request's number old. No overtake stays pending or agreed once a later request or doubt from its overtaker has been heard, whichever arrived first, and even if the doubt was to all and came before their pair was first heard.
 - A doubt from either vessel leaves the pair clear, unless that doubt or a later one from the same vessel was already heard.
+- A doubt to all does that in each of its sender's pairs, and changes no other pair. Its COUNT is exactly how many overtakes it cancelled, and its outcome is `cancelled` just if there were any. It never gets `station_full`, nor `nothing_to_cancel` while one of its sender's overtakes stands.
 - A finish ends its sender's overtake if that has the request named or an earlier one, unless the finish is old. It ends no other. It makes just its sender's requests, agreements and finishes up to that request old, and only such a finish makes a finish old.
 - A close ends exactly the overtake that it names. Otherwise it changes nothing at all.
 - A request lapses only once its time is up, which only a new request starts again. Time never ends an agreed overtake. Before each answer, the owner reads the elapsed time and lapses all that's due, so no reply has a request as pending whose time was up by then.
-- An overtake that was finished, closed or lapsed is never pending or agreed again.
+- An overtake that was finished, closed, lapsed or cancelled by a doubt to all is never pending or agreed again.
 - A copy of an earlier signal changes nothing, whatever its tag and whatever came in between.
-- A signal, a close or a lapse changes no other pair. The station never holds more pairs than its limit, and keeps just one more entry for each that has a pending request.
+- A signal to one vessel, a close or a lapse changes no other pair. The station never holds more pairs than its limit, and keeps just one more entry for each that has a pending request. It lists each pair under its two vessels, once each, and never knows more vessels than three times that limit, plus one.
 - The decoder takes just the patterns above, each as its one signal, and gives an error for the rest.
 - A page of `AGREED` lists every agreed overtake in its run of pairs, once and in order, and nothing else. One of `ACTIVE` does so for the pending and the agreed, each with its age. Only the last page has fewer than 16, or 12.
 - A pair never leaves its place in the list. So an operator who follows `more` to the `end` is shown each overtake that stayed on that list exactly once, whatever is signalled between the pages.
 - A datagram is read as the command that it spells, with its vessels, numbers and signal. A well-formed one is passed to the owner task, once, if it came to the right address. No other is, and there's no other way for the station to hear a signal.
 - Signals are taken only at the `--listen` address, and closes and the lists only at `--operators`. The server makes one station, and never swaps it for an empty one.
 - A reply is sent for each command that the owner answers, and an error for each mistake. A datagram that doesn't begin with a command gets none.
-- The owner's reply gives the outcome, and the vessels, side and request that the station then holds, laid out as above. It's sent to the datagram's sender, with nothing added but the tag line.
+- The owner's reply gives the outcome, and the vessels, side and request that the station then holds or a doubt to all's COUNT, laid out as above. It's sent to the datagram's sender, with nothing added but the tag line.
 - A reply begins with the tag of the datagram that it answers, spelled as it was sent, and has no tag line if that had none. Just the tags described above are taken. A command with any other gets only `error bad_tag`, and never reaches the station.
-- Each signal hands the logger exactly one line, and so does each close, each lapse and each mistake. The code that words a signal's or a close's line is given that command, its outcome, and the pair's status before and after. A lapse's is given its overtake, before the owner answers anything else.
+- Each signal to one vessel hands the logger exactly one line, and so does each close, each lapse and each mistake. The code that words a signal's or a close's line is given that command, its outcome, and the pair's status before and after. A lapse's is given its overtake, before the owner answers anything else.
+- A doubt to all hands the logger one line for each overtake that it cancelled, in the order of the list, or one if it cancelled none. The code that words such a line is given the doubt, and either the other vessel and the status before, or the reason. Whatever is due lapses between one line and the next.
 - No index, sum or range check in the program's own code can fail.
 
 The proofs stop at the libraries, and at the network. They follow a request into the mailbox, and take it up again where the owner is handed it, and likewise its reply. They don't say that the server keeps serving, or that a datagram arrives. No rule relies on a check at run time.
@@ -82,12 +95,13 @@ The proofs stop at the libraries, and at the network. They follow a request into
 - That the server reads its flags, starts, serves and stops, and that a restart forgets everything.
 - That the mailbox gives the owner each request, and each caller its own reply.
 - That the owner wakes to log a lapse within two seconds when no datagram arrives, and that setting the clock doesn't alter the elapsed time.
+- That a doubt to all which finds nothing to cancel gets `old_number` only if it's a copy or is late.
 - Which call signs and numbers are allowed, the largest START, and the range and default of `--request-secs`.
 - Which other mistake a bad command is given, that a tag makes no difference to it, and the words for reasons and mistakes.
-- What a log line says, and that it's written. That's tried for every kind of signal in every state of a pair, for closes and lapses, for every mistake, and for the warning about a datagram that's too long.
+- What a log line says, and that it's written. That's tried for every kind of signal in every state of a pair, for doubts to all, closes and lapses, for every mistake, and for the warning about a datagram that's too long.
 - The limit of 512 bytes, and that a page fits in 1,200 with its tag.
 
-The tests include a slow model of the rules, and the built server with a million pairs. Simulated runs lose, duplicate and reorder datagrams, and check throughout that only a requested side is agreed, no datagram counts twice, a doubt cancels for good, a finish, a close or a lapse ends only the right overtake and for good, and each list that an operator reads with tags, on one socket, has all that it should and nothing else.
+The tests include a slow model of the rules, and the built server with a million pairs. Simulated runs lose, duplicate and reorder datagrams, and check throughout that only a requested side is agreed, no datagram counts twice, a doubt cancels for good, a COUNT matches the log, a finish, a close or a lapse ends only the right overtake and for good, and each list that an operator reads with tags, on one socket, has all that it should and nothing else.
 
 ## The source
-In src/, whistle.stet decodes patterns, pair.stet has the rules for one pair, and station.stet holds all the pairs and lapses their requests. owner.stet is the task that keeps the station, server.stet serves the sockets, and protocol.stet reads and writes the datagrams.
+In src/, whistle.stet decodes patterns, pair.stet has the rules for one pair, and station.stet holds all the pairs and lapses their requests. roster.stet keeps each vessel's pairs and its latest doubt to all. owner.stet is the task that keeps the station, server.stet serves the sockets, and protocol.stet reads and writes the datagrams.

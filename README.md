@@ -65,31 +65,49 @@ A datagram holds one command, in at most 512 bytes including its tag. A call sig
 Each signal logs a line of JSON, whose `msg` is `accepted`, `ignored`, `cancelled` or `finished`, with the pair's status `before` and `after`. A doubt to all has `signal` as `doubt_to_all`. It logs a `cancelled` line for each overtake, in the order of `ACTIVE`, or else one `ignored` line with `to` as `*` and no `before` or `after`. A close logs `closed` or `ignored`, and a lapse logs `lapsed` within two seconds. Those lines give `overtaker`, `overtaken`, `request`, `before` and `after`. An `ignored` line has a `reason`. A mistake logs `rejected`.
 
 ## What's proved
-These hold for any signals, closes and times in any order, within one run of the server:
+These hold for any signals, closes and times in any order, within one run of the server.
+
+**Requests and agreements**
 - An overtake is agreed only if one vessel requested that side, and the other agreed to that very request.
-- A request becomes the pending one, and the other vessel's agreement to it binds it, unless the signal's number is old or there's no room for a new pair or its vessels. There's room for `--max-pairs` pairs unless more doubts to all than that have been heard. Any other agreement is ignored, with the reason that fits.
-- An ignored agreement never makes a request's number old. No overtake stays pending or agreed once a later request or doubt from its overtaker has been heard, whichever arrived first, and even if the doubt was to all and came before their pair was first heard.
-- A doubt from either vessel leaves the pair clear, unless that doubt or a later one from the same vessel was already heard.
-- A doubt to all does that in each of its sender's pairs, and changes no other pair. Its COUNT is exactly how many overtakes it cancelled, and its outcome is `cancelled` just if there were any. It never gets `station_full`, nor `nothing_to_cancel` while one of its sender's overtakes stands.
-- A finish ends its sender's overtake if that has the request named or an earlier one, unless the finish is old. It ends no other. It makes just its sender's requests, agreements and finishes up to that request old, and only such a finish makes a finish old.
+- A request becomes the pending one, and the other vessel's agreement to it binds it, unless the signal is old or the station is full. Any other agreement is ignored, with the reason that fits.
+- A request or an agreement is old only if its sender was already heard with that number or a higher one, to the same vessel or in a doubt to all. An ignored agreement never makes a request old.
+- No overtake stays pending or agreed once its overtaker has been heard with a higher-numbered request or doubt to the same vessel, or a higher-numbered doubt to all. It makes no difference which arrived first.
+- A copy of an earlier signal never changes a pair's status, whatever its tag and whatever came in between.
+
+**How an overtake ends**
+- A doubt from either vessel leaves the pair clear, unless its sender was already heard with a doubt of that number or a higher one, to the same vessel or to all.
+- A doubt to all does that in each of its sender's pairs, even at a full station. Its COUNT is exactly how many overtakes it cancelled, and its outcome is `cancelled` just if there were any. It never gets `nothing_to_cancel` while one of its sender's overtakes stands.
+- A finish ends its sender's overtake if that has the request named or an earlier one, unless the finish is old. It ends no other. It's old only if its sender was already heard to finish that request or a later one, in that pair.
+- A finish also holds back its sender's requests and agreements to that vessel, if they're numbered no higher than the request named. It never holds back a doubt.
 - A close ends exactly the overtake that it names. Otherwise it changes nothing at all.
-- A request lapses only once its time is up, which only a new request starts again. Time never ends an agreed overtake. Before each answer, the owner reads the elapsed time and lapses all that's due, so no reply has a request as pending whose time was up by then.
-- An overtake that was finished, closed, lapsed or cancelled by a doubt to all is never pending or agreed again.
-- A copy of an earlier signal changes nothing, whatever its tag and whatever came in between.
-- A signal to one vessel, a close or a lapse changes no other pair. The station never holds more pairs than its limit, and keeps just one more entry for each that has a pending request. It lists each pair under its two vessels, once each, and never knows more vessels than three times that limit, plus one.
+- A request lapses only once its time is up, which only a new request starts again. No reply has a request as pending whose time was up when the station began to answer. Time never ends an agreed overtake.
+- An overtake that was finished, closed, lapsed or cancelled is never pending or agreed again.
+- A signal to one vessel, a close or a lapse changes no other pair. A doubt to all changes only its sender's pairs.
+
+**The lists**
+- A page of `AGREED` has every agreed overtake from START up to NEXT, once and in order, and nothing else. One of `ACTIVE` does so for the pending and the agreed, each with its age. Only the last page has fewer than 16, or 12.
+- An operator who follows `more` to the `end` is shown each overtake that stayed on that list exactly once, whatever is signalled between the pages.
+
+**Datagrams and replies**
 - The decoder takes just the patterns above, each as its one signal, and gives an error for the rest.
-- A page of `AGREED` lists every agreed overtake in its run of pairs, once and in order, and nothing else. One of `ACTIVE` does so for the pending and the agreed, each with its age. Only the last page has fewer than 16, or 12.
-- A pair never leaves its place in the list. So an operator who follows `more` to the `end` is shown each overtake that stayed on that list exactly once, whatever is signalled between the pages.
-- A datagram is read as the command that it spells, with its vessels, numbers and signal. A well-formed one is passed to the owner task, once, if it came to the right address. No other is, and there's no other way for the station to hear a signal.
-- Signals are taken only at the `--listen` address, and closes and the lists only at `--operators`. The server makes one station, and never swaps it for an empty one.
-- A reply is sent for each command that the owner answers, and an error for each mistake. A datagram that doesn't begin with a command gets none.
-- The owner's reply gives the outcome, and the vessels, side and request that the station then holds or a doubt to all's COUNT, laid out as above. It's sent to the datagram's sender, with nothing added but the tag line.
-- A reply begins with the tag of the datagram that it answers, spelled as it was sent, and has no tag line if that had none. Just the tags described above are taken. A command with any other gets only `error bad_tag`, and never reaches the station.
-- Each signal to one vessel hands the logger exactly one line, and so does each close, each lapse and each mistake. The code that words a signal's or a close's line is given that command, its outcome, and the pair's status before and after. A lapse's is given its overtake, before the owner answers anything else.
-- A doubt to all hands the logger one line for each overtake that it cancelled, in the order of the list, or one if it cancelled none. The code that words such a line is given the doubt, and either the other vessel and the status before, or the reason. Whatever is due lapses between one line and the next.
+- A datagram is read as the command that it spells. It's passed to the station, once, just if it's well formed and came to the right address. The station has no other way to hear a signal.
+- Signals are taken only at the `--listen` address, and closes and the lists only at `--operators`.
+- The station's answer to a command, or the error for a mistake, is sent to the datagram's sender. A datagram that doesn't begin with a command gets none.
+- A reply gives the outcome, and the status that the station then holds or a doubt to all's COUNT, laid out as above.
+- A reply begins with the tag of the datagram that it answers, spelled as it was sent, and has no tag line if that had none. A command with a bad tag gets only `error bad_tag`, and never reaches the station.
+
+**The log**
+- Each signal to one vessel, each close, each lapse and each mistake sends exactly one line to the log. A lapse's goes before the station answers anything else.
+- A doubt to all sends one line for each overtake that it cancelled, in the order of `ACTIVE`, or one if it cancelled none. Requests that fall due meanwhile lapse between those lines.
+- What the lines say is only tested. And a line that's sent can still be lost, if the log can't be written or goes to a pipe that isn't read in time.
+
+**Limits**
+- The station has room for `--max-pairs` pairs, unless it has heard more doubts to all than that.
+- It never keeps more pairs than that, or more vessels than three times that, plus one. Its indexes have at most three entries for each pair.
+- The server makes one station, and never swaps it for an empty one.
 - No index, sum or range check in the program's own code can fail.
 
-The proofs stop at the libraries, and at the network. They follow a request into the mailbox, and take it up again where the owner is handed it, and likewise its reply. They don't say that the server keeps serving, or that a datagram arrives. No rule relies on a check at run time.
+The proofs stop at the libraries, and at the network. One such library is the mailbox, which carries each command to the owner, the task that keeps the station, and carries its reply back. The proofs don't say that the server keeps serving, or that a datagram arrives. No rule relies on a check at run time.
 
 ## What's only tested
 - That the server reads its flags, starts, serves and stops, and that a restart forgets everything.

@@ -737,6 +737,22 @@ test "vessels can agree again after a doubt to all, and only a new one cancels t
   })
 }
 
+test "a doubt to all cancels even where its sender has sent a higher-numbered doubt" {
+  with_station(() => {
+    _ = send("ada", "SIGNAL ADA BEA 10 SSSSS")
+    _ = send("ada", "SIGNAL ADA BEA 11 LLS")
+    _ = send("bea", "SIGNAL BEA ADA 1 LSLS 11")
+    _ = send("bea", "SIGNAL CY ADA 1 LLS")
+    expect send("ada", "SIGNAL ADA * 1 SSSSS") == "cancelled 1\nended 2\n"
+    expect send("operator", "ACTIVE") == "page 0\nend\n"
+
+    expect send("ada", "SIGNAL ADA BEA 12 LLS") == "accepted 12\nrequested ADA BEA starboard 12\n"
+    expect send("bea", "SIGNAL BEA ADA 2 LSLS 12") == "accepted 2\nagreed ADA BEA starboard 12\n"
+    expect send("ada", "SIGNAL ADA * 1 SSSSS") == "ignored 1 old_number\nended 0\n"
+    expect send("ada", "PAIR ADA BEA") == "agreed ADA BEA starboard 12\n"
+  })
+}
+
 test "a full station carries out a doubt to all, and logs it in the order of the list" {
   with_station(max_pairs: 20, () => {
     for n in 1..=20 {

@@ -27,8 +27,9 @@ shared type Sightings {
   cancelled: Set<Text> = Set(),                 // the overtakes that a doubt should have ended
   late_cancels: Int = 0,                        // by a doubt that its sender's next signal overtook
 
-  // Of doubts to all: the overtakes that the latest should have ended by its last line, how many
-  // each is logged to have cancelled, and the replies that gave another count.
+  // Of doubts to all: each sender's highest, the overtakes that the latest should have ended by its
+  // last line, how many each is logged to have cancelled, and the replies that gave another count.
+  last_doubt_to_all: Map<Text, Int> = Map(),
   being_cancelled: Set<Text> = Set(),
   logged_counts: Map<(Text, Int), Int> = Map(),
   miscounted: Set<Text> = Set(),
@@ -130,11 +131,13 @@ fn Sightings.note_entry(edit self, entry: Entry) {
 // The first line of a doubt to all says that it has arrived for every pair. `to` is `*` if it
 // cancelled nothing.
 fn Sightings.note_doubt_to_all(edit self, from: Text, to: Text, number: Int) {
-  for other in call_signs {
-    if number <= (@last_doubt.get((from, other)) else 0) { continue }
-    @last_doubt[(from, other)] = number
-    if overtake_in(@standing.get(pair_of(from, other)) else "clear") is some(overtake) {
-      @being_cancelled.add(overtake)
+  if number > (@last_doubt_to_all.get(from) else 0) {
+    @last_doubt_to_all[from] = number
+    for other in call_signs {
+      @last_doubt[(from, other)] = max(@last_doubt.get((from, other)) else 0, number)
+      if overtake_in(@standing.get(pair_of(from, other)) else "clear") is some(overtake) {
+        @being_cancelled.add(overtake)
+      }
     }
   }
 

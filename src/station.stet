@@ -394,17 +394,17 @@ pub fn Station.hear_doubt_to_all(edit self, doubt: DoubtToAll) -> Sweep {
       or (@status(a, b) == (old self).status(a, b) and @since(a, b) == (old self).since(a, b))
   }
 
-  // Each of its sender's pairs is left clear, unless this doubt or a later one was heard there.
-  spec is_repeat = has_doubted(old @roster.doubts, doubt.from, doubt.number)
-  claim every other: CallSign {
-    other == doubt.from
-      or @status(doubt.from, other)
-        == if is_repeat or is_outdated(@heard, doubt.to(other)) {
-          (old self).status(doubt.from, other)
-        } else {
-          :clear
-        }
-  }
+  // It's old only if its sender was heard with such a doubt before, and then it changes nothing.
+  // A vessel that the roster has no room for isn't remembered, and is in no pair.
+  spec is_old = result.outcome == :ignored(:old_number)
+  claim is_old
+    == (has_doubted(old @roster.doubts, doubt.from, doubt.number)
+      and (old @roster).has_room_for(doubt.from))
+
+  claim if is_old { identical(@pairs, old @pairs) }
+
+  // A vessel that's told anything else is clear of everyone.
+  claim is_old or every other: CallSign { @status(doubt.from, other) == :clear }
 
   // The result has each overtake that it ended, once and in the order of the list, and no other.
   claim every other: CallSign {
@@ -423,11 +423,6 @@ pub fn Station.hear_doubt_to_all(edit self, doubt: DoubtToAll) -> Sweep {
 
   claim (result.outcome == :cancelled) == (result.cancelled.size > 0)
   claim result.outcome is :cancelled | :ignored(:old_number | :nothing_to_cancel)
-
-  // A vessel is never told that there's nothing to cancel while one of its overtakes stands.
-  claim if result.outcome == :ignored(:nothing_to_cancel) {
-    every other: CallSign { @status(doubt.from, other) == :clear }
-  }
 
   claim (old @ended).is_prefix_of(@ended)
   claim @roster.doubts == old @roster.doubts + [doubt]

@@ -221,12 +221,23 @@ data Delivery {
 
 const model_vessels: List<CallSign> = ["ADA", "BEA", "CYD"]
 
-// A doubt to all is a doubt to each other vessel, except that it puts no pair on the list.
+// A doubt to all is a doubt to each other vessel, except that it puts no pair on the list, and
+// that only another doubt to all can make it old.
 fn model_deliveries(earlier: [Delivery], event: Event) -> List<Delivery> {
   :doubt_to_all(doubt) = event else return [model_delivery(earlier, event)]
   model_vessels.filter(to => to != doubt.from).map(to => Delivery {
-    ..model_delivery(earlier, signal(doubt.from, to, doubt.number, :doubt)),
+    event: signal(doubt.from, to, doubt.number, :doubt),
+    counts: not model_is_old(earlier, doubt),
     is_to_all: true,
+  })
+}
+
+fn model_is_old(earlier: [Delivery], doubt: DoubtToAll) -> Bool {
+  earlier.any(delivery => {
+    delivery.is_to_all
+      and delivery.event is :signal(each)
+      and each.from == doubt.from
+      and each.number >= doubt.number
   })
 }
 
@@ -319,14 +330,7 @@ fn model_sweep(earlier: [Delivery], doubt: DoubtToAll) -> Sweep {
   }
 
   if cancelled.size > 0 { return Sweep { outcome: :cancelled, cancelled } }
-  is_old = left.any(row => [row.overtake.overtaker, row.overtake.overtaken].has(doubt.from))
-    or earlier.any(delivery => {
-      delivery.is_to_all
-        and delivery.event is :signal(each)
-        and each.from == doubt.from
-        and each.number >= doubt.number
-    })
-
+  is_old = model_is_old(earlier, doubt)
   Sweep { outcome: :ignored(if is_old { :old_number } else { :nothing_to_cancel }), cancelled }
 }
 

@@ -2,7 +2,6 @@
 
 ## Open questions
 - What should happen once too many vessels that are in no pair have sounded a doubt to all? Rule 8 needs each such doubt remembered, and rule 15 limits how many can be. For now the station stops taking new vessels at three for each of `--max-pairs`, as below. Forgetting those doubts instead would let a withdrawn request become pending.
-- Should a late doubt to all cancel in a pair where a later doubt from its sender was already heard? For now it doesn't, just as a late doubt to that one vessel wouldn't. Whatever stands there was accepted after that later doubt was heard.
 
 ## Rules that must always hold
 These are about one run of the server, since a restart forgets everything. A doubt may be to one vessel or to all.
@@ -24,6 +23,7 @@ These are about one run of the server, since a restart forgets everything. A dou
 15. Memory is bounded by `--max-pairs`, however many signals arrive.
 16. A doubt to all never changes a pair that its sender isn't part of.
 17. The COUNT of a doubt to all is exactly how many overtakes it cancelled, and the log names each of them once.
+18. After a doubt to all gets `cancelled` or `nothing_to_cancel`, its sender is part of no pending or agreed overtake.
 
 ## Other rules
 - A pair has one request or agreement at a time. A new request from either vessel replaces it, even for the same side, and needs an agreement of its own.
@@ -35,8 +35,7 @@ These are about one run of the server, since a restart forgets everything. A dou
 - A doubt that arrives after its sender's later request or agreement still cancels, once, and the vessels have to agree again.
 - Of the requests that arrive after a doubt, it holds back only its sender's earlier ones. The other vessel's still becomes pending, even if the doubt named it, though it takes a later agreement to bind it.
 - A doubt may end with a request's number, which makes no difference. A request may not.
-- A doubt to all is numbered as a doubt in each of its sender's pairs, even those that are first heard later. So it holds back its sender's earlier requests, agreements and doubts to anyone, even if it cancelled nothing.
-- A doubt to all that cancels nothing gets `old_number` if it isn't above its sender's earlier doubts to all, or if it left an overtake alone for a later doubt in that pair. Otherwise it gets `nothing_to_cancel`.
+- A doubt to all holds back what a doubt of that number would in each of its sender's pairs, even those that are first heard later. That's its sender's earlier requests, agreements and doubts to anyone, even if it cancelled nothing.
 - `*` is read as TO only if the pattern is a doubt. With any other pattern, even an unknown one, it's `bad_call_sign`.
 - A doubt to all takes no pair's room. But the station remembers its sender, and takes no new vessel once it knows three for each of `--max-pairs`. That takes more than `--max-pairs` doubts to all from vessels in no pair. A pair with a new vessel then gets `station_full`, and a new vessel's doubt to all always gets `nothing_to_cancel`.
 - A pair is never forgotten, even once it's clear, so an overtake that ends makes no room. A full station ignores new pairs until it's restarted, logs a warning for each, and still serves the pairs that it has.

@@ -54,7 +54,7 @@ A datagram holds one command, in at most 512 bytes including its tag. A call sig
 - **START** is 0 if it's left out. The largest is 2^56, or 72057594037927936, and a larger one gets `error bad_number`.
 - **An agreement** ends with REQUEST, the number of the request that it answers, so that a delayed one can't bind a later request for the other side. `PAIR` shows that number.
 - **A finish** ends with REQUEST, the number of its sender's own request, which has to be below NUMBER. It clears the pair if its sender's overtake there is pending or agreed, and has that request or an earlier one. If it arrives before its request, that request gets `old_number`.
-- **A doubt to all** has `*` as TO, and cancels every pending or agreed overtake that FROM is part of, even at a full station. COUNT is how many it cancelled. The outcome is `cancelled` if that's one or more, and otherwise `nothing_to_cancel` or `old_number`. Its number counts as that of a doubt to each vessel, so a copy cancels nothing and gets `ended 0`, and a late one leaves alone a pair that has heard a later doubt from FROM. Any other call sign of `*` gets `error bad_call_sign`.
+- **A doubt to all** has `*` as TO, and cancels every pending or agreed overtake that FROM is part of, even at a full station. COUNT is how many it cancelled. The outcome is `cancelled` if that's one or more, and otherwise `nothing_to_cancel`, and after either FROM is clear of everyone. But if FROM was already heard with a doubt to all of that number or a higher one, it cancels nothing, and gets `old_number` and `ended 0`. Doubts to single vessels never make it old, though it holds back what a doubt to each vessel would. Any other call sign of `*` gets `error bad_call_sign`.
 - **A request lapses** if it's still pending `--request-secs` after it was accepted, which is 1 to 86,400, and 120 by default. Its pair is then clear. An agreed overtake never lapses, since the vessels may still be abreast.
 - **A close** is for a vessel that never sends its finish. It clears the pair if exactly that overtake is pending or agreed.
 - **A row** of `ACTIVE` is a status, a space and an age in whole seconds, rounded down. That's the time since the request was accepted or, once it's agreed, since the agreement. Setting the station's clock alters neither ages nor lapses.
@@ -75,8 +75,8 @@ These hold for any signals, closes and times in any order, within one run of the
 - A copy of an earlier signal never changes a pair's status, whatever its tag and whatever came in between.
 
 **How an overtake ends**
-- A doubt from either vessel leaves the pair clear, unless its sender was already heard with a doubt of that number or a higher one, to the same vessel or to all.
-- A doubt to all does that in each of its sender's pairs, even at a full station. Its COUNT is exactly how many overtakes it cancelled, and its outcome is `cancelled` just if there were any. It never gets `nothing_to_cancel` while one of its sender's overtakes stands.
+- A doubt from either vessel to the other leaves the pair clear, unless its sender was already heard with a doubt of that number or a higher one, to the same vessel or to all.
+- A doubt to all leaves all of its sender's pairs clear, even at a full station, unless it gets `old_number` and changes none. It gets that only if its sender was already heard with a doubt to all of that number or a higher one. Its COUNT is exactly how many overtakes it cancelled, and its outcome is `cancelled` just if there were any.
 - A finish ends its sender's overtake if that has the request named or an earlier one, unless the finish is old. It ends no other. It's old only if its sender was already heard to finish that request or a later one, in that pair.
 - A finish also holds back its sender's requests and agreements to that vessel, if they're numbered no higher than the request named. It never holds back a doubt.
 - A close ends exactly the overtake that it names. Otherwise it changes nothing at all.
@@ -113,7 +113,6 @@ The proofs stop at the libraries, and at the network. One such library is the ma
 - That the server reads its flags, starts, serves and stops, and that a restart forgets everything.
 - That the mailbox gives the owner each request, and each caller its own reply.
 - That the owner wakes to log a lapse within two seconds when no datagram arrives, and that setting the clock doesn't alter the elapsed time.
-- That a doubt to all which finds nothing to cancel gets `old_number` only if it's a copy or is late.
 - Which call signs and numbers are allowed, the largest START, and the range and default of `--request-secs`.
 - Which other mistake a bad command is given, that a tag makes no difference to it, and the words for reasons and mistakes.
 - What a log line says, and that it's written. That's tried for every kind of signal in every state of a pair, for doubts to all, closes and lapses, for every mistake, and for the warning about a datagram that's too long.

@@ -20,12 +20,6 @@ pub data Message { from: CallSign, to: CallSign, number: Number, intent: Intent 
 // A doubt whose TO is `*`.
 pub data DoubtToAll { from: CallSign, number: Number }
 
-pub spec fn DoubtToAll.to(self, other: CallSign) -> Message {
-  require other != @from
-
-  Message { from: @from, to: other, number: @number, intent: :doubt }
-}
-
 // An operator's order to end one overtake.
 pub data Close { overtaker: CallSign, overtaken: CallSign, request: Number }
   where overtaker != overtaken
@@ -130,13 +124,6 @@ pub fn Pair.hear(edit self, message: Message) -> Outcome {
   // Even a message that's ignored is recorded, so that a copy of it can't count later.
   numbers.record(message, outcome)
   outcome
-}
-
-// Whether `doubt`'s sender has sent this pair's `other` vessel a doubt that's at least as late.
-pub fn Pair.has_later_doubt(self, doubt: DoubtToAll, other: CallSign) -> Bool {
-  claim if doubt.from != other { result == not @is_new(doubt.to(other)) }
-
-  doubt.number <= if doubt.from < other { @first.latest_doubt } else { @second.latest_doubt }
 }
 
 // The numbers stay, so no copy of the request can bring its overtake back.

@@ -428,25 +428,13 @@ pub fn Station.hear_doubt_to_all(edit self, doubt: DoubtToAll) -> Sweep {
   claim @roster.doubts == old @roster.doubts + [doubt]
   claim @heard == old @heard and @now == old @now and @pairs.keys() == (old @pairs).keys()
 
-  sweep = if doubt.number > @roster.latest_doubt(doubt.from) {
-    @cancel_overtakes(doubt)
-  } else {
-    Sweep { outcome: :ignored(:old_number), cancelled: [] }
-  }
-
-  // If the sender's own overtake was skipped for a later doubt, its request came after that one.
-  prove every at in 0..@pairs.size {
-    if @pairs.value_at(at).status is :requested(overtake) | :agreed(overtake)
-        and overtake.overtaker == doubt.from {
-      overtake.request >= doubt.number
-    }
-  } by {
-    if @pairs.value_at(at).status is :requested(overtake) | :agreed(overtake)
-        and overtake.overtaker == doubt.from
-        and doubt.number > @roster.latest_doubt(doubt.from) {
-      prove other_in(@pairs.key_at(at), doubt.from) == overtake.overtaken
-      prove not @pairs.value_at(at).is_new(doubt.to(overtake.overtaken))
-      prove is_outdated(@heard, doubt.to(overtake.overtaken))
+  var sweep = Sweep { outcome: :ignored(:old_number), cancelled: [] }
+  if doubt.number > @roster.latest_doubt(doubt.from) {
+    sweep.cancelled = @cancel_overtakes(doubt.from)
+    sweep.outcome = if sweep.cancelled.is_empty() {
+      :ignored(:nothing_to_cancel)
+    } else {
+      :cancelled
     }
   }
 
@@ -465,102 +453,71 @@ spec fn Station.are_in_order(self, from: CallSign, cancelled: [Cancelled]) -> Bo
   }
 }
 
-// Whether `cancelled` describes a pair that the doubt cancels.
-spec fn Station.is_cancelled_by(self, doubt: DoubtToAll, cancelled: Cancelled) -> Bool {
-  key = key_of(doubt.from, cancelled.other)
-  @pairs.get(key) is some(pair) and cancels(doubt, key, pair) and cancelled.before == pair.status
-}
-
-// Whether the doubt, if it's new to the roster, cancels what this pair has.
-spec fn cancels(doubt: DoubtToAll, key: PairKey, pair: Pair) -> Bool {
-  is_part_of(doubt.from, key)
-    and pair.status != :clear
-    and not pair.has_later_doubt(doubt, other_in(key, doubt.from))
-}
-
 fn other_in(key: PairKey, name: CallSign) -> CallSign {
   if key.0 == name { key.1 } else { key.0 }
 }
 
-fn Station.cancel_overtakes(edit self, doubt: DoubtToAll) -> Sweep {
+spec fn is_active_for(name: CallSign, key: PairKey, pair: Pair) -> Bool {
+  is_part_of(name, key) and pair.status != :clear
+}
+
+fn Station.cancel_overtakes(edit self, name: CallSign) -> List<Cancelled> {
   claim @heard == old @heard and @now == old @now and @pairs.keys() == (old @pairs).keys()
   claim identical(@roster, old @roster)
   claim every at in 0..@pairs.size {
     earlier = (old @pairs).value_at(at)
-    if cancels(doubt, @pairs.key_at(at), earlier) {
+    if is_active_for(name, @pairs.key_at(at), earlier) {
       @pairs.value_at(at).status == :clear
+        and any each in result { each.other == other_in(@pairs.key_at(at), name) }
     } else {
       @pairs.value_at(at) == earlier
     }
   }
 
-  claim every at in 0..@pairs.size {
-    if cancels(doubt, @pairs.key_at(at), (old @pairs).value_at(at)) {
-      any each in result.cancelled { each.other == other_in(@pairs.key_at(at), doubt.from) }
-    }
-  }
-
-  claim every each in result.cancelled {
-    (old self).is_cancelled_by(doubt, each)
+  claim every each in result {
+    each.before == (old self).status(name, each.other)
       and each.before is :requested(overtake) | :agreed(overtake)
       and @ended.has(overtake)
   }
 
-  claim (old self).are_in_order(doubt.from, result.cancelled)
+  claim (old self).are_in_order(name, result)
   claim (old @ended).is_prefix_of(@ended)
-  claim (result.outcome == :cancelled) == (result.cancelled.size > 0)
-  claim result.outcome is :cancelled | :ignored(:old_number | :nothing_to_cancel)
-  claim if result.outcome == :ignored(:nothing_to_cancel) {
-    every at in @roster.positions_of(doubt.from) { @pairs.value_at(at).status == :clear }
-  }
 
-  var cancelled = List<Cancelled>(), is_late = false
-  positions = copy @roster.positions_of(doubt.from)
+  var cancelled = List<Cancelled>()
+  positions = copy @roster.positions_of(name)
   for done, position in positions {
     invariant @heard == old @heard and @now == old @now and @pairs.keys() == (old @pairs).keys()
     invariant identical(@roster, old @roster)
     invariant every at in 0..@pairs.size {
       earlier = (old @pairs).value_at(at)
-      if positions[..done].has(at) and cancels(doubt, @pairs.key_at(at), earlier) {
+      if positions[..done].has(at) and earlier.status != :clear {
         @pairs.value_at(at).status == :clear
+          and any each in cancelled { each.other == other_in(@pairs.key_at(at), name) }
       } else {
         @pairs.value_at(at) == earlier
       }
     }
 
-    invariant every at in positions[..done] {
-      if cancels(doubt, @pairs.key_at(at), (old @pairs).value_at(at)) {
-        any each in cancelled { each.other == other_in(@pairs.key_at(at), doubt.from) }
-      }
-    }
-
     invariant every each in cancelled {
-      (old self).is_cancelled_by(doubt, each)
+      each.before == (old self).status(name, each.other)
         and each.before is :requested(overtake) | :agreed(overtake)
         and @ended.has(overtake)
     }
 
     invariant every each in cancelled {
-      positions[..done].has((old self).place_of_pair(doubt.from, each.other))
+      positions[..done].has((old self).place_of_pair(name, each.other))
     }
 
-    invariant (old self).are_in_order(doubt.from, cancelled)
+    invariant (old self).are_in_order(name, cancelled)
     invariant (old @ended).is_prefix_of(@ended)
-    invariant is_late or every at in positions[..done] { @pairs.value_at(at).status == :clear }
 
-    pair = @pairs.value_at(position)
-    if pair.status is :clear { continue }
-    other = other_in(@pairs.key_at(position), doubt.from)
-    if pair.has_later_doubt(doubt, other) {
-      is_late = true
-    } else {
-      cancelled.push(Cancelled { other, before: pair.status })
-      @end_overtake(position)
-    }
+    status = @pairs.value_at(position).status
+    if status is :clear { continue }
+    cancelled.push(Cancelled { other: other_in(@pairs.key_at(position), name), before: status })
+    @end_overtake(position)
   }
 
-  if not cancelled.is_empty() { return Sweep { outcome: :cancelled, cancelled } }
-  Sweep { outcome: :ignored(if is_late { :old_number } else { :nothing_to_cancel }), cancelled }
+  cancelled
 }
 
 pub fn Station.close(edit self, close: Close) -> Outcome {

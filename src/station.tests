@@ -134,16 +134,17 @@ test "a doubt to all cancels just its sender's overtakes, in the order of their 
   expect station.status("Z", "A") is :agreed(_) and station.run_until(120s) == []
 }
 
-test "a late doubt to all skips just the pairs that have heard a later doubt from its sender" {
+test "a late doubt to all cancels even in pairs that have heard a later doubt from its sender" {
   var station = Station(10, 120)
   _ = station.hear(message("M", "A", 9, :doubt))
   _ = station.hear(message("M", "A", 10, :request(:port)))
-  expect station.doubt_all("M", 7) == Sweep { outcome: :ignored(:old_number), cancelled: [] }
-
   _ = station.hear(message("B", "M", 20, :doubt))
   _ = station.hear(message("M", "B", 11, :request(:port)))
-  expect station.doubt_all("M", 8).others() == ["B"]
-  expect station.status("M", "A") is :requested(_)
+  expect station.doubt_all("M", 7).others() == ["A", "B"]
+
+  // The later doubt still holds back what it did.
+  expect station.hear(message("A", "M", 1, :request(:port))) == :accepted
+  expect station.hear(message("M", "A", 9, :doubt)) == :ignored(:old_number)
 }
 
 test "a copy of a doubt to all cancels nothing, in an old pair or a new one" {

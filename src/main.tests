@@ -766,6 +766,17 @@ test "a full station carries out a doubt to all, and logs it in the order of the
   })
 }
 
+test "a doubt to all logs in the order of the list, whichever overtake began first" {
+  with_station(() => {
+    for n in 1..=5 { _ = send("ada", "SIGNAL X V{n} 1 SSSSS") }
+    for n in [5, 3, 4] { _ = send("bea", "SIGNAL V{n} X 1 LLS") }
+
+    since = checkpoint()
+    expect send("ada", "SIGNAL X * 2 SSSSS") == "cancelled 2\nended 3\n"
+    expect values_since(since, "to") == ["V3", "V4", "V5"]
+  })
+}
+
 test "a doubt to all doesn't count a request that lapsed, and one that it cancels never lapses" {
   with_station(request_secs: 2, () => {
     (since, start) = (checkpoint(), Clock.monotonic())

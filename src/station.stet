@@ -57,6 +57,11 @@ pub type Station {
   // The roster has the same pairs, in the same places.
   claim @roster.pairs == @pairs.keys() and @roster.max_pairs == @max_pairs
 
+  // A doubt to all looks through only the pairs that it has to cancel.
+  claim every name: CallSign {
+    every position in @roster.positions_of(name) { @pairs.value_at(position).status != :clear }
+  }
+
   // No overtake is agreed unless one vessel asked for that side, and the other agreed to that
   // request.
   claim every key, pair in @pairs {

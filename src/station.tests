@@ -387,7 +387,14 @@ fn check_against_model(events: [Event]) {
       expect station.status(route.from, route.to) == model_status(history, route.from, route.to)
     }
 
-    expect station.page(:active, 0, 12).rows == model_rows(history)
+    rows = model_rows(history)
+    expect station.page(:active, 0, 12).rows == rows
+
+    // A doubt to all has no clear pair to look through, however the pair became clear.
+    for name in model_vessels {
+      expect station.roster.positions_of(name).size
+        == rows.count(row => row.overtake.overtaker == name or row.overtake.overtaken == name)
+    }
   }
 }
 

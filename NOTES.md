@@ -46,5 +46,5 @@ These are about one run of the server, since a restart forgets everything. A dou
 - The log may drop lines rather than hold up the vessels, so it isn't a full record if it can't be written, or goes to a pipe that isn't read in time. It logs how many, if it recovers.
 - With no sign-in, the station believes the call sign in a datagram. Anyone who can reach the vessels' address can forge a signal, use up a vessel's numbers or fill the station with made-up pairs or vessels. Each mistake that they send logs up to 3 KB, at any rate, and no line gives a sender's address.
 - If the server is held up, as by SIGSTOP, it lapses and logs all that fell due before it answers again. That takes about 2 s for a million requests.
-- A doubt to all looks through its sender's pairs, which takes about 17 ms for a million. Cancelling a million overtakes holds up other replies for 2 to 3 s, and other pairs' `lapsed` lines may come among its own. Its lines come in one burst, so a slow pipe can drop some if there are more than about 5,000.
+- A doubt to all takes no longer for its sender's clear pairs, however many there are. Cancelling a million overtakes holds up other replies for 2 to 3 s, and other pairs' `lapsed` lines may come among its own. Its lines come in one burst, so a slow pipe can drop some if there are more than about 5,000.
 - A page looks through the pairs until it has its 16 or 12 overtakes, which takes about 14 ms for a million pairs with few on the list. An operator who then asks without a pause slows the vessels to some 40 signals a second.

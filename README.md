@@ -5,7 +5,7 @@ A UDP server for a harbour's traffic station. Vessels send it their whistle sign
     stet build
     tmp/main --listen 127.0.0.1:7400 --operators 127.0.0.1:7401
 
-It prints `ready`, logs to standard error, and stops on SIGTERM or Ctrl-C. It keeps up to `--max-pairs` pairs in memory, and the default of a million takes about 300 MB among a few thousand vessels. It's 520 MB if no two pairs share a vessel, and 620 if doubts to all then bring in as many more vessels as it will take. There's no sign-in, so put each address on a network that only its callers can reach.
+It prints `ready`, logs to standard error, and stops on SIGTERM or Ctrl-C. It keeps up to `--max-pairs` pairs in memory, and the default of a million takes about 300 MB among a few thousand vessels. It's under 520 MB if no two pairs share a vessel, and under 620 if doubts to all then bring in as many more vessels as it will take. There's no sign-in, so put each address on a network that only its callers can reach.
 
 A restart forgets everything, so vessels then have to agree again. It forgets their numbers too, so late copies of datagrams from before it count as new, and can bring back an overtake that had ended.
 
@@ -104,6 +104,7 @@ These hold for any signals, closes and times in any order, within one run of the
 **Limits**
 - The station has room for `--max-pairs` pairs, unless it has heard more doubts to all than that.
 - It never keeps more pairs than that, or more vessels than three times that, plus one. Its indexes have at most three entries for each pair.
+- The pairs that a doubt to all looks through are just its sender's pending and agreed ones. How long it takes is only tested.
 - The server makes one station, and never swaps it for an empty one.
 - No index, sum or range check in the program's own code can fail.
 
@@ -121,4 +122,4 @@ The proofs stop at the libraries, and at the network. One such library is the ma
 The tests include a slow model of the rules, and the built server with a million pairs. Simulated runs lose, duplicate and reorder datagrams, and check throughout that only a requested side is agreed, no datagram counts twice, a doubt cancels for good, a COUNT matches the log, a finish, a close or a lapse ends only the right overtake and for good, and each list that an operator reads with tags, on one socket, has all that it should and nothing else.
 
 ## The source
-In src/, whistle.stet decodes patterns, pair.stet has the rules for one pair, and station.stet holds all the pairs and lapses their requests. roster.stet keeps each vessel's pairs and its latest doubt to all. owner.stet is the task that keeps the station, server.stet serves the sockets, and protocol.stet reads and writes the datagrams.
+In src/, whistle.stet decodes patterns, pair.stet has the rules for one pair, and station.stet holds all the pairs and lapses their requests. roster.stet keeps each vessel's latest doubt to all, and its pairs that aren't clear, in the linked lists of chains.stet. owner.stet is the task that keeps the station, server.stet serves the sockets, and protocol.stet reads and writes the datagrams.

@@ -1,27 +1,31 @@
 // What the station knows of each vessel, apart from what its pairs know.
+import ./chains { Chains }
 import ./pair { CallSign, DoubtToAll, Message }
-
-type Vessel {
-  positions: List<Int> = [],  // of its pairs in the station's list, in order
-  latest_doubt: Int = 0,      // the highest number of its doubts to all
-}
 
 // A vessel is never removed, so one that finds the roster full is never in a pair.
 pub type Roster {
   pub readonly max_pairs: Int,
-  vessels: Map<CallSign, Vessel> = Map(),
+  vessels: Map<CallSign, Int> = Map(),  // with the highest number of its doubts to all, or 0
+
+  // The pair at `position` in the station's list has two ends, `2 * position` and the next. The
+  // chain at a vessel's position has its end of each active pair, which is one that isn't clear.
+  ends: Chains = Chains(),
   pub readonly pairs: ProofOnly<List<(CallSign, CallSign)>> = proof_only([]),
   pub readonly doubts: ProofOnly<List<DoubtToAll>> = proof_only([]),
 }
-  // It has each pair under both of its vessels, once and in order, and under no other.
-  claim every position, (a, b) in @pairs {
-    @positions_of(a).has(position) and @positions_of(b).has(position)
-  }
+  claim @ends.chain_count() == @vessels.size and @ends.item_count() == 2 * @pairs.size
 
-  claim every name, vessel in @vessels {
-    is_ascending(vessel.positions) and every position in vessel.positions {
-      0 <= position < @pairs.size and is_part_of(name, @pairs[position])
-    }
+  // It has each active pair under both of its vessels, and any other pair under none.
+  claim every position, (a, b) in @pairs {
+    a != b
+      and @vessels.has(a)
+      and @vessels.has(b)
+      and if @is_active(position) {
+        @ends.chain_of(2 * position) == @vessels.position(a)
+          and @ends.chain_of(2 * position + 1) == @vessels.position(b)
+      } else {
+        @ends.chain_of(2 * position + 1) is none
+      }
   }
 
   // No run of signals can make it grow without end, and pairs alone never fill it.
@@ -33,9 +37,20 @@ pub type Roster {
     doubt.number <= @latest_doubt(doubt.from) or not @has_room_for(doubt.from)
   }
 
-  claim every name, vessel in @vessels {
-    vessel.latest_doubt == 0 or has_doubted(@doubts, name, vessel.latest_doubt)
-  }
+  claim every name, number in @vessels { number == 0 or has_doubted(@doubts, name, number) }
+
+pub spec fn Roster.is_active(self, position: Int) -> Bool {
+  opaque
+  @ends.chain_of(2 * position) is not none
+}
+
+// Whether the two differ only in which pairs are active.
+pub spec fn Roster.has_same_vessels(self, other: Roster) -> Bool {
+  identical(@vessels, other.vessels)
+    and @max_pairs == other.max_pairs
+    and @pairs == other.pairs
+    and @doubts == other.doubts
+}
 
 pub spec fn is_part_of(name: CallSign, pair: (CallSign, CallSign)) -> Bool {
   name == pair.0 or name == pair.1
@@ -66,36 +81,102 @@ pub fn Roster.has_room_for(self, name: CallSign) -> Bool {
   @vessels.size / vessels_per_pair < @max_pairs or @vessels.has(name)
 }
 
-pub fn Roster.positions_of(self, name: CallSign) -> [Int] {
-  if @vessels.get(name) is some(vessel) { vessel.positions } else { [] }
+// Returns where the vessel's active pairs are in the station's list, in order.
+pub fn Roster.active_positions(self, name: CallSign) -> List<Int> {
+  claim is_ascending(result)
+  claim every position: Int {
+    result.has(position)
+      == (0 <= position < @pairs.size
+        and @is_active(position)
+        and is_part_of(name, @pairs[position]))
+  }
+
+  vessel = @vessels.position(name) else return []
+  ends = @ends.items_of(vessel)
+  prove every end in ends {
+    0 <= end / 2 < @pairs.size and @is_active(end / 2) and is_part_of(name, @pairs[end / 2])
+  }
+
+  prove every position, pair in @pairs {
+    if @is_active(position) and is_part_of(name, pair) {
+      ends.has(2 * position) or ends.has(2 * position + 1)
+    }
+  }
+
+  prove every i in 0..ends.size, j in 0..i { ends[i] / 2 != ends[j] / 2 }
+  var positions = ends.map(end => end / 2)
+  prove every i in 0..positions.size, j in 0..i { positions[i] != positions[j] }
+  prove every position, pair in @pairs {
+    if @is_active(position) and is_part_of(name, pair) { positions.has(position) }
+  }
+
+  spec unsorted = positions
+  positions.sort()
+  proof permutation_distinct(positions, unsorted, position => position)
+  prove every i in 0..positions.size, j in 0..i { positions[i] != positions[j] }
+  prove every position: Int { positions.has(position) == unsorted.has(position) }
+  positions
 }
 
-pub fn Roster.latest_doubt(self, name: CallSign) -> Int { @vessels.get(name)?.latest_doubt else 0 }
+pub fn Roster.latest_doubt(self, name: CallSign) -> Int { @vessels.get(name) else 0 }
 
 // A doubt to all makes old what a doubt to that one vessel would.
 pub fn Roster.outdates(self, message: Message) -> Bool {
   message.intent is not :finish(_) and message.number <= @latest_doubt(message.from)
 }
 
-pub fn Roster.add_pair(edit self, a: CallSign, b: CallSign, position: Int) {
-  proved require a != b and position == @pairs.size
-  proved require @has_room_for(a) and @has_room_for(b)
+// The new pair isn't active.
+pub fn Roster.add_pair(edit self, a: CallSign, b: CallSign) {
+  proved require a != b and @has_room_for(a) and @has_room_for(b)
   claim @pairs == old @pairs + [(a, b)] and @doubts == old @doubts
   claim every name: CallSign { @latest_doubt(name) == (old self).latest_doubt(name) }
+  claim every position: Int { @is_active(position) == (old self).is_active(position) }
 
-  @vessels.get_or_insert(a, Vessel {}).positions.push(position)
-  @vessels.get_or_insert(b, Vessel {}).positions.push(position)
+  _ = place_vessel(edit @vessels, edit @ends, a)
+  _ = place_vessel(edit @vessels, edit @ends, b)
+  @ends.add_item()
+  @ends.add_item()
   @pairs = proof_only(@pairs + [(a, b)])
+}
+
+// Returns the vessel's position. A new one is added, with its chain.
+fn place_vessel(edit vessels: Map<CallSign, Int>, edit ends: Chains, name: CallSign) -> Int {
+  vessel_count = vessels.size
+  position = vessels.position_or_insert(name, 0)
+  if position == vessel_count { ends.add_chain() }
+  position
+}
+
+pub fn Roster.set_active(edit self, position: Int, pair: (CallSign, CallSign), is_active: Bool) {
+  proved require 0 <= position < @pairs.size and @pairs[position] == pair
+  proved require @is_active(position) != is_active
+  claim @is_active(position) == is_active
+  claim every other: Int {
+    other == position or @is_active(other) == (old self).is_active(other)
+  }
+
+  claim @has_same_vessels(old self)
+
+  first = @vessels.position(pair.0) else panic("a pair's vessels are in the roster")
+  second = @vessels.position(pair.1) else panic("a pair's vessels are in the roster")
+  if is_active {
+    @ends.link(first, 2 * position)
+    @ends.link(second, 2 * position + 1)
+  } else {
+    @ends.unlink(first, 2 * position)
+    @ends.unlink(second, 2 * position + 1)
+  }
 }
 
 // If there's no room for its sender, there's none for a request that it should hold back.
 pub fn Roster.record(edit self, doubt: DoubtToAll) {
   claim @doubts == old @doubts + [doubt] and @pairs == old @pairs
   claim every name: CallSign { @latest_doubt(name) >= (old self).latest_doubt(name) }
+  claim every position: Int { @is_active(position) == (old self).is_active(position) }
 
   if @has_room_for(doubt.from) {
-    edit vessel = @vessels.get_or_insert(doubt.from, Vessel {})
-    vessel.latest_doubt = max(vessel.latest_doubt, doubt.number)
+    edit latest = @vessels.value_at(place_vessel(edit @vessels, edit @ends, doubt.from))
+    latest = max(latest, doubt.number)
   }
 
   @doubts = proof_only(@doubts + [doubt])

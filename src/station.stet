@@ -58,8 +58,8 @@ pub type Station {
   claim @roster.pairs == @pairs.keys() and @roster.max_pairs == @max_pairs
 
   // A doubt to all looks through only the pairs that it has to cancel.
-  claim every name: CallSign {
-    every position in @roster.positions_of(name) { @pairs.value_at(position).status != :clear }
+  claim every position in 0..@pairs.size {
+    @roster.is_active(position) == (@pairs.value_at(position).status != :clear)
   }
 
   // No overtake is agreed unless one vessel asked for that side, and the other agreed to that
@@ -312,10 +312,11 @@ fn Station.hear_at(edit self, position: Int, message: Message) -> Outcome {
 
   claim @changes_only(old self, message.from, message.to) and @pairs.keys() == (old @pairs).keys()
   claim @heard == old @heard + [(message, result)]
-  claim @ended == old @ended and @now == old @now and identical(@roster, old @roster)
+  claim @ended == old @ended and @now == old @now and @roster.doubts == old @roster.doubts
 
   edit pair = @pairs.value_at(position)
   was_pending_since = pending_since(pair)
+  was_active = pair.status is not :clear
   outcome: Outcome = if @roster.outdates(message) {
     :ignored(:old_number)
   } else {
@@ -324,6 +325,11 @@ fn Station.hear_at(edit self, position: Int, message: Message) -> Outcome {
 
   if outcome == :accepted { pair.since = @now }
   reindex(edit @pending, position, was_pending_since, pending_since(pair))
+  is_active = pair.status is not :clear
+  if is_active != was_active {
+    @roster.set_active(position, @pairs.key_at(position), is_active)
+  }
+
   @heard = proof_only(@heard + [(message, outcome)])
   outcome
 }
@@ -357,7 +363,7 @@ fn Station.place_pair(edit self, a: CallSign, b: CallSign) -> Int? {
 
   pair_count = @pairs.size
   position = @pairs.position_or_insert(key, Pair())
-  if position == pair_count { @roster.add_pair(key.0, key.1, position) }
+  if position == pair_count { @roster.add_pair(key.0, key.1) }
   position
 }
 
@@ -468,7 +474,7 @@ spec fn is_active_for(name: CallSign, key: PairKey, pair: Pair) -> Bool {
 
 fn Station.cancel_overtakes(edit self, name: CallSign) -> List<Cancelled> {
   claim @heard == old @heard and @now == old @now and @pairs.keys() == (old @pairs).keys()
-  claim identical(@roster, old @roster)
+  claim @roster.has_same_vessels(old @roster)
   claim every at in 0..@pairs.size {
     earlier = (old @pairs).value_at(at)
     if is_active_for(name, @pairs.key_at(at), earlier) {
@@ -489,13 +495,13 @@ fn Station.cancel_overtakes(edit self, name: CallSign) -> List<Cancelled> {
   claim (old @ended).is_prefix_of(@ended)
 
   var cancelled = List<Cancelled>()
-  positions = copy @roster.positions_of(name)
+  positions = @roster.active_positions(name)
   for done, position in positions {
     invariant @heard == old @heard and @now == old @now and @pairs.keys() == (old @pairs).keys()
-    invariant identical(@roster, old @roster)
+    invariant @roster.has_same_vessels(old @roster)
     invariant every at in 0..@pairs.size {
       earlier = (old @pairs).value_at(at)
-      if positions[..done].has(at) and earlier.status != :clear {
+      if positions[..done].has(at) {
         @pairs.value_at(at).status == :clear
           and any each in cancelled { each.other == other_in(@pairs.key_at(at), name) }
       } else {
@@ -517,7 +523,6 @@ fn Station.cancel_overtakes(edit self, name: CallSign) -> List<Cancelled> {
     invariant (old @ended).is_prefix_of(@ended)
 
     status = @pairs.value_at(position).status
-    if status is :clear { continue }
     cancelled.push(Cancelled { other: other_in(@pairs.key_at(position), name), before: status })
     @end_overtake(position)
   }
@@ -562,6 +567,7 @@ fn Station.end_overtake(edit self, position: Int) {
   @ended = proof_only(@ended + [overtake])
   _ = @pending.remove((pair.since, position))
   pair.end_overtake()
+  @roster.set_active(position, @pairs.key_at(position), false)
 }
 
 // Lapses the oldest request whose time is up at `now`, and returns it. The station's own time moves
@@ -672,6 +678,13 @@ pub fn Station.page(self, listing: Listing, start: Size, page_size: Size) -> Pag
 
   var rows = List<Row>()
   for position in start..@pairs.size {
+    invariant every row in rows { start <= @place_of(row.overtake) < position }
+    invariant every i in 1..rows.size {
+      @place_of(rows[i - 1].overtake) < @place_of(rows[i].overtake)
+    }
+
+    invariant every row in rows { rows.count(each => each.overtake == row.overtake) == 1 }
+
     pair = @pairs.value_at(position)
     :requested(overtake) | :agreed(overtake) = pair.status else continue
     is_agreed = pair.status is :agreed(_)

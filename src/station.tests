@@ -392,7 +392,7 @@ fn check_against_model(events: [Event]) {
 
     // A doubt to all has no clear pair to look through, however the pair became clear.
     for name in model_vessels {
-      expect station.roster.positions_of(name).size
+      expect station.roster.active_positions(name).size
         == rows.count(row => row.overtake.overtaker == name or row.overtake.overtaken == name)
     }
   }

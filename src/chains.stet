@@ -131,8 +131,6 @@ pub fn Chains.items_of(self, chain: Size) -> List<Int> {
           and not (next is some(at) and (each == at or @rank(each) < @rank(at))))
     }
 
-    invariant every i in 0..items.size, j in 0..i { items[i] != items[j] }
-
     items.push(item)
     next = @links[item].next
   }

@@ -837,6 +837,66 @@ test "when both vessels doubt to all at once, just one of them counts their over
   })
 }
 
+test "an old request is told what number to go above, and an old finish isn't" {
+  with_station(() => {
+    agree_on_7()
+    expect send("ada", "SIGNAL ADA BEA 7 LLS #c")
+      == "tag c\nignored 7 old_number\nagreed ADA BEA starboard 7\nabove 7\n"
+    expect send("ada", "SIGNAL ADA BEA 8 LSSL 7") == "finished 8\nclear ADA BEA\n"
+    expect send("ada", "SIGNAL ADA BEA 8 LSSL 7") == "ignored 8 old_number\nclear ADA BEA\n"
+  })
+}
+
+test "a beacon whose numbers start again is told how to make its doubt count" {
+  with_station(() => {
+    _ = send("ada", "SIGNAL ADA BEA 500 SSSSS")
+    _ = send("bea", "SIGNAL BEA ADA 1 LLS")
+    _ = send("ada", "SIGNAL ADA BEA 501 LSLS 1")
+    expect send("ada", "SIGNAL ADA BEA 1 SSSSS")
+      == "ignored 1 old_number\nagreed BEA ADA starboard 1\nabove 500\n"
+    expect send("ada", "SIGNAL ADA BEA 2 LLS")
+      == "ignored 2 old_number\nagreed BEA ADA starboard 1\nabove 501\n"
+    expect send("ada", "SIGNAL ADA BEA 501 SSSSS") == "cancelled 501\nclear ADA BEA\n"
+  })
+}
+
+test "after a doubt to all from a clock that ran ahead, each old signal is told its number" {
+  top = Int.max_value()
+  with_station(() => {
+    expect send("ada", "SIGNAL ADA * 9000 SSSSS") == "ignored 9000 nothing_to_cancel\nended 0\n"
+    expect send("ada", "SIGNAL ADA CY 8 LLS") == "ignored 8 old_number\nclear ADA CY\nabove 9000\n"
+    expect send("ada", "SIGNAL ADA * 9 SSSSS") == "ignored 9 old_number\nended 0\nabove 9000\n"
+    expect send("ada", "SIGNAL ADA CY 9001 LLS")
+      == "accepted 9001\nrequested ADA CY starboard 9001\n"
+    expect send("ada", "SIGNAL ADA * {top} SSSSS") == "cancelled {top}\nended 1\n"
+    expect send("ada", "SIGNAL ADA CY 9002 LLS")
+      == "ignored 9002 old_number\nclear ADA CY\nabove {top}\n"
+  })
+}
+
+test "an agreement that came before its request is told what number to be sent again with" {
+  with_station(() => {
+    expect send("bea", "SIGNAL BEA ADA 5 LSLS 7") == "ignored 5 no_pending_request\nclear BEA ADA\n"
+    expect send("ada", "SIGNAL ADA BEA 7 LLS") == "accepted 7\nrequested ADA BEA starboard 7\n"
+    expect send("bea", "SIGNAL BEA ADA 5 LSLS 7")
+      == "ignored 5 old_number\nrequested ADA BEA starboard 7\nabove 5\n"
+    expect send("bea", "SIGNAL BEA ADA 6 LSLS 7") == "accepted 6\nagreed ADA BEA starboard 7\n"
+  })
+}
+
+test "each kind of signal is told its own number to go above" {
+  with_station(() => {
+    expect send("ada", "SIGNAL ADA BEA 21 LSSL 20")
+      == "ignored 21 nothing_to_finish\nclear ADA BEA\n"
+    expect send("ada", "SIGNAL ADA BEA 3 LLS") == "ignored 3 old_number\nclear ADA BEA\nabove 20\n"
+    expect send("ada", "SIGNAL ADA BEA 30 LSLS 1")
+      == "ignored 30 no_pending_request\nclear ADA BEA\n"
+    expect send("ada", "SIGNAL ADA BEA 3 LLS") == "ignored 3 old_number\nclear ADA BEA\nabove 20\n"
+    expect send("ada", "SIGNAL ADA BEA 4 LSLS 1")
+      == "ignored 4 old_number\nclear ADA BEA\nabove 30\n"
+  })
+}
+
 test "a limit that's out of range is refused" {
   flag = each("--max-pairs 0", "--request-secs 0", "--request-secs 86401")
   scenarios.run(main, autostart: false, () => {

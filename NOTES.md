@@ -24,6 +24,7 @@ These are about one run of the server, since a restart forgets everything. A dou
 16. A doubt to all never changes a pair that its sender isn't part of.
 17. The COUNT of a doubt to all is exactly how many overtakes it cancelled, and the log names each of them once.
 18. After a doubt to all gets `cancelled` or `nothing_to_cancel`, its sender is part of no pending or agreed overtake.
+19. A signal that's told `above N` would be old with N, and wouldn't with any higher number.
 
 ## Other rules
 - A pair has one request or agreement at a time. A new request from either vessel replaces it, even for the same side, and needs an agreement of its own.

@@ -42,19 +42,20 @@ A datagram holds one command, in at most 512 bytes including its tag. A call sig
 
 | Command | Address | Reply |
 |-|-|-|
-| `SIGNAL FROM TO NUMBER PATTERN [REQUEST]` | vessels' | An outcome line, and then the pair's status line |
-| `SIGNAL FROM * NUMBER SSSSS [REQUEST]` | vessels' | An outcome line, and then `ended COUNT` |
+| `SIGNAL FROM TO NUMBER PATTERN [REQUEST]` | vessels' | An outcome line, the pair's status line, and perhaps `above N` |
+| `SIGNAL FROM * NUMBER SSSSS [REQUEST]` | vessels' | An outcome line, `ended COUNT`, and perhaps `above N` |
 | `PAIR A B` | either | The pair's status line |
 | `AGREED [START]` | operators' | `page START`, up to 16 status lines, and then `end`, or `more NEXT` to say that `AGREED NEXT` has more |
 | `ACTIVE [START]` | operators' | The same, with up to 12 rows of pending and agreed overtakes |
 | `CLOSE OVERTAKER OVERTAKEN REQUEST` | operators' | An outcome line, and then the pair's status line |
 
-- **Numbers.** A vessel gives each new signal a higher NUMBER, from 1 to 2^63 - 1, even after its beacon restarts. The time in milliseconds will do, as long as it never repeats or steps back, which could get even a doubt ignored. If no reply comes, it sends the same datagram again. `old_number` is given both to a copy and to a signal that came too late, so the status shows whether to signal again with a new number.
+- **Numbers.** A vessel gives each new signal a higher NUMBER, from 1 to 2^63 - 1, even after its beacon restarts. The time in milliseconds will do, as long as it never repeats or steps back, which could get even a doubt ignored. If no reply comes, it sends the same datagram again.
+- **`above N`** ends the reply just when a request, an agreement or a doubt of either kind gets `old_number`. N is the highest NUMBER with which that same signal would be old just then. A copy of a signal that did count gets it too, so first look at the status, or after a doubt to all ask `PAIR`. To be heard, send the signal again with N + 1 or more, and keep later numbers above that. A signal of another kind, or to another vessel, may be told a higher N. If N is 2^63 - 1, no number will do for that signal until the station restarts.
 - **Tags.** A reply can be delayed or duplicated, and would then look like the answer to a later question. So use a new tag for each question, and skip any reply that doesn't have it. Any command may end with the word `#TAG`, where TAG is 1 to 12 ASCII letters, of either case, or digits. Its reply then begins with the line `tag TAG`, even if the rest is an error. A last word that begins with `#` and has any other form gets only `error bad_tag`. A tag has no part in whether a signal is a copy.
 - **START** is 0 if it's left out. The largest is 2^56, or 72057594037927936, and a larger one gets `error bad_number`.
 - **An agreement** ends with REQUEST, the number of the request that it answers, so that a delayed one can't bind a later request for the other side. `PAIR` shows that number.
 - **A finish** ends with REQUEST, the number of its sender's own request, which has to be below NUMBER. It clears the pair if its sender's overtake there is pending or agreed, and has that request or an earlier one. If it arrives before its request, that request gets `old_number`.
-- **A doubt to all** has `*` as TO, and cancels every pending or agreed overtake that FROM is part of, even at a full station. COUNT is how many it cancelled. The outcome is `cancelled` if that's one or more, and otherwise `nothing_to_cancel`, and after either FROM is clear of everyone. But if FROM was already heard with a doubt to all of that number or a higher one, it cancels nothing, and gets `old_number` and `ended 0`. Doubts to single vessels never make it old, though it holds back what a doubt to each vessel would. Any other call sign of `*` gets `error bad_call_sign`.
+- **A doubt to all** has `*` as TO, and cancels every pending or agreed overtake that FROM is part of, even at a full station. COUNT is how many it cancelled. The outcome is `cancelled` if that's one or more, and otherwise `nothing_to_cancel`, and after either FROM is clear of everyone. But if FROM was already heard with a doubt to all of that number or a higher one, it cancels nothing, and gets `old_number`, `ended 0` and `above N`. Doubts to single vessels never make it old, though it holds back what a doubt to each vessel would. Any other call sign of `*` gets `error bad_call_sign`.
 - **A request lapses** if it's still pending `--request-secs` after it was accepted, which is 1 to 86,400, and 120 by default. Its pair is then clear. An agreed overtake never lapses, since the vessels may still be abreast.
 - **A close** is for a vessel that never sends its finish. It clears the pair if exactly that overtake is pending or agreed.
 - **A row** of `ACTIVE` is a status, a space and an age in whole seconds, rounded down. That's the time since the request was accepted or, once it's agreed, since the agreement. Setting the station's clock alters neither ages nor lapses.
@@ -94,6 +95,7 @@ These hold for any signals, closes and times in any order, within one run of the
 - Signals are taken only at the `--listen` address, and closes and the lists only at `--operators`.
 - The station's answer to a command, or the error for a mistake, is sent to the datagram's sender. A datagram that doesn't begin with a command gets none.
 - A reply gives the outcome, and the status that the station then holds or a doubt to all's COUNT, laid out as above.
+- It ends with `above N` just if a request, an agreement or a doubt of either kind was old. That signal would then be old with N or any lower number, and with no higher one.
 - A reply begins with the tag of the datagram that it answers, spelled as it was sent, and has no tag line if that had none. A command with a bad tag gets only `error bad_tag`, and never reaches the station.
 
 **The log**

@@ -30,7 +30,8 @@ test "two vessels agree on an overtake, and a doubt cancels it" {
     expect send("ada", "SIGNAL ADA BEA 7 LLSS\n") == "accepted 7\nrequested ADA BEA port 7\n"
     expect send("bea", "PAIR BEA ADA\n") == "requested ADA BEA port 7\n"
     expect send("bea", "SIGNAL BEA ADA 1 LSLS 7\n") == "accepted 1\nagreed ADA BEA port 7\n"
-    expect send("ada", "SIGNAL ADA BEA 7 LLSS\n") == "ignored 7 old_number\nagreed ADA BEA port 7\n"
+    expect send("ada", "SIGNAL ADA BEA 7 LLSS\n")
+      == "ignored 7 old_number\nagreed ADA BEA port 7\nabove 7\n"
     expect send("bea", "SIGNAL BEA ADA 2 SSSSS\n") == "cancelled 2\nclear BEA ADA\n"
   })
 }
@@ -56,7 +57,7 @@ test "an ignored agreement doesn't hold back its sender's request for the other 
     expect send("ada", "SIGNAL ADA BEA 8 LLSS") == "accepted 8\nrequested ADA BEA port 8\n"
     expect send("operator", "AGREED") == "page 0\nend\n"
     expect send("ada", "SIGNAL ADA BEA 8 LLSS")
-      == "ignored 8 old_number\nrequested ADA BEA port 8\n"
+      == "ignored 8 old_number\nrequested ADA BEA port 8\nabove 8\n"
   })
 }
 
@@ -65,7 +66,7 @@ test "an accepted agreement does hold back its sender's earlier request" {
     expect send("bea", "SIGNAL BEA ADA 2 LLS") == "accepted 2\nrequested BEA ADA starboard 2\n"
     expect send("ada", "SIGNAL ADA BEA 9 LSLS 2") == "accepted 9\nagreed BEA ADA starboard 2\n"
     expect send("ada", "SIGNAL ADA BEA 8 LLSS")
-      == "ignored 8 old_number\nagreed BEA ADA starboard 2\n"
+      == "ignored 8 old_number\nagreed BEA ADA starboard 2\nabove 9\n"
   })
 }
 
@@ -75,7 +76,7 @@ test "a copy of an ignored agreement stays old after a request with a lower numb
     expect send("ada", "SIGNAL ADA BEA 8 LLSS") == "accepted 8\nrequested ADA BEA port 8\n"
     expect send("bea", "SIGNAL BEA ADA 2 LLS") == "accepted 2\nrequested BEA ADA starboard 2\n"
     expect send("ada", "SIGNAL ADA BEA 9 LSLS 2")
-      == "ignored 9 old_number\nrequested BEA ADA starboard 2\n"
+      == "ignored 9 old_number\nrequested BEA ADA starboard 2\nabove 9\n"
   })
 }
 
@@ -104,7 +105,7 @@ test "only the overtaker can finish an overtake, and only once" {
 test "a finish that arrives before its request holds back just that request" {
   with_station(() => {
     expect send("ada", "SIGNAL ADA BEA 9 LSSL 7") == "ignored 9 nothing_to_finish\nclear ADA BEA\n"
-    expect send("ada", "SIGNAL ADA BEA 7 LLS") == "ignored 7 old_number\nclear ADA BEA\n"
+    expect send("ada", "SIGNAL ADA BEA 7 LLS") == "ignored 7 old_number\nclear ADA BEA\nabove 7\n"
     expect send("ada", "SIGNAL ADA BEA 8 LLSS") == "accepted 8\nrequested ADA BEA port 8\n"
     expect send("ada", "SIGNAL ADA BEA 10 LSSL 8") == "finished 10\nclear ADA BEA\n"
   })
@@ -155,7 +156,7 @@ test "late datagrams don't bring a closed overtake back" {
   with_station(() => {
     agree_on_7()
     _ = send("operator", "CLOSE ADA BEA 7")
-    expect send("ada", "SIGNAL ADA BEA 7 LLS") == "ignored 7 old_number\nclear ADA BEA\n"
+    expect send("ada", "SIGNAL ADA BEA 7 LLS") == "ignored 7 old_number\nclear ADA BEA\nabove 7\n"
     expect send("bea", "SIGNAL BEA ADA 2 LSLS 7") == "ignored 2 no_pending_request\nclear BEA ADA\n"
     expect send("ada", "SIGNAL ADA BEA 8 LSSL 7") == "ignored 8 nothing_to_finish\nclear ADA BEA\n"
   })
@@ -205,7 +206,8 @@ test "a tag tells a late reply from a fresh one, and doesn't make a copy new" {
     expect send("operator", "AGREED #Q1") == "tag Q1\npage 0\nagreed ADA BEA starboard 7\nend\n"
     _ = send("bea", "SIGNAL BEA ADA 2 SSSSS")
     expect send("operator", "AGREED 0 #007") == "tag 007\npage 0\nend\n"
-    expect send("ada", "SIGNAL ADA BEA 7 LLS #b") == "tag b\nignored 7 old_number\nclear ADA BEA\n"
+    expect send("ada", "SIGNAL ADA BEA 7 LLS #b")
+      == "tag b\nignored 7 old_number\nclear ADA BEA\nabove 7\n"
   })
 }
 
@@ -295,8 +297,10 @@ test "a mistake is named, and doesn't use up its number" {
 test "of two copies that arrive at once, just one counts" {
   with_station(() => {
     replies = simulate(only: [], () => tasks.map(vessels, name => send(name, "SIGNAL A B 1 LLSS")))
-    expect replies.sorted()
-      == ["accepted 1\nrequested A B port 1\n", "ignored 1 old_number\nrequested A B port 1\n"]
+    expect replies.sorted() == [
+      "accepted 1\nrequested A B port 1\n",
+      "ignored 1 old_number\nrequested A B port 1\nabove 1\n",
+    ]
   })
 }
 
@@ -311,7 +315,10 @@ test "callers who ask at once each get their own tag, and just one of their copi
       ),
     )
     expect [ada.strip_prefix("tag ada\n") else "", bea.strip_prefix("tag bea\n") else ""].sorted()
-      == ["accepted 1\nrequested A B port 1\n", "ignored 1 old_number\nrequested A B port 1\n"]
+      == [
+        "accepted 1\nrequested A B port 1\n",
+        "ignored 1 old_number\nrequested A B port 1\nabove 1\n",
+      ]
     expect operator == "tag desk\npage 0\nend\n"
   })
 }
@@ -444,7 +451,10 @@ fn expected_line(datagram: Str, status_before: Str, reply: Str) -> Text {
     else => (`"signal":"doubt"`, "")
   }
 
-  [outcome, status_after] = reply.lines() else panic("a signal's reply has two lines")
+  [outcome, status_after, ..] = reply.lines() else panic("a signal's reply has a status")
+  has_above_line = outcome.ends_with("old_number") and pattern != "LSSL"
+  expect reply.lines().size == if has_above_line { 3 } else { 2 }
+
   (event, reason): (Str, Text) = match outcome.words().list() {
     [event, _] => (event, "")
     [event, _, reason] => (event, ",\"reason\":\"{reason}\"")
@@ -532,10 +542,10 @@ test "a request lapses, and a copy neither restarts its time nor brings it back"
     expect send("ada", "SIGNAL ADA BEA 7 LLS") == "accepted 7\nrequested ADA BEA starboard 7\n"
     wait_until(start, 1.5s)
     expect send("ada", "SIGNAL ADA BEA 7 LLS")
-      == "ignored 7 old_number\nrequested ADA BEA starboard 7\n"
+      == "ignored 7 old_number\nrequested ADA BEA starboard 7\nabove 7\n"
     wait_until(start, 2.1s)
     expect send("bea", "SIGNAL BEA ADA 1 LSLS 7") == "ignored 1 no_pending_request\nclear BEA ADA\n"
-    expect send("ada", "SIGNAL ADA BEA 7 LLS") == "ignored 7 old_number\nclear ADA BEA\n"
+    expect send("ada", "SIGNAL ADA BEA 7 LLS") == "ignored 7 old_number\nclear ADA BEA\nabove 7\n"
     expect events_since(since) == ["accepted", "ignored", "lapsed", "ignored", "ignored"]
   })
 }
@@ -727,7 +737,8 @@ test "vessels can agree again after a doubt to all, and only a new one cancels t
     expect send("ada", "SIGNAL ADA BEA 8 LLSS") == "accepted 8\nrequested ADA BEA port 8\n"
     expect send("bea", "SIGNAL BEA ADA 3 LSLS 8") == "accepted 3\nagreed ADA BEA port 8\n"
     if each(false, true) {
-      expect send("bea", "SIGNAL BEA * 2 SSSSS #b") == "tag b\nignored 2 old_number\nended 0\n"
+      expect send("bea", "SIGNAL BEA * 2 SSSSS #b")
+        == "tag b\nignored 2 old_number\nended 0\nabove 2\n"
       expect logged_for("SIGNAL BEA * 2 SSSSS")
         == `"level":"info","msg":"ignored","from":"BEA","to":"*","signal":"doubt_to_all",`
           + `"reason":"old_number","number":2}`
@@ -748,7 +759,7 @@ test "a doubt to all cancels even where its sender has sent a higher-numbered do
 
     expect send("ada", "SIGNAL ADA BEA 12 LLS") == "accepted 12\nrequested ADA BEA starboard 12\n"
     expect send("bea", "SIGNAL BEA ADA 2 LSLS 12") == "accepted 2\nagreed ADA BEA starboard 12\n"
-    expect send("ada", "SIGNAL ADA * 1 SSSSS") == "ignored 1 old_number\nended 0\n"
+    expect send("ada", "SIGNAL ADA * 1 SSSSS") == "ignored 1 old_number\nended 0\nabove 1\n"
     expect send("ada", "PAIR ADA BEA") == "agreed ADA BEA starboard 12\n"
   })
 }

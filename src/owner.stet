@@ -3,7 +3,9 @@ import logging
 import tasks
 import server/mailbox
 import ./pair { Close, DoubtToAll, Message, Outcome, Overtake, Reason, Status }
-import ./protocol { Request, spelled_count, spelled_outcome, spelled_page, spelled_status }
+import ./protocol {
+  Request, spelled_above, spelled_count, spelled_outcome, spelled_page, spelled_status,
+}
 import ./station { Cancelled, PairLimit, RequestSeconds, Station, Sweep }
 
 pub shared port Owner = mailbox.Mailbox<Request, Text>
@@ -157,11 +159,14 @@ fn answer(edit station: Station, request: Request) -> Text {
         and result
           == spelled_outcome(message.number, outcome)
             + spelled_status(message.from, message.to, station.status(message.from, message.to))
+            + spelled_above(outcome, station.highest_old_number(message))
     }
     :doubt_to_all(doubt) => any Station.hear_doubt_to_all(_, _) returned sweep {
       (any log_sweep(left, _, _) returned _ { identical(station, left) })
         and result
-          == spelled_outcome(doubt.number, sweep.outcome) + spelled_count(sweep.cancelled.size)
+          == spelled_outcome(doubt.number, sweep.outcome)
+            + spelled_count(sweep.cancelled.size)
+            + spelled_above(sweep.outcome, station.highest_old_doubt_to_all(doubt.from))
     }
     :pair(a, b) => result == spelled_status(a, b, station.status(a, b))
     :list(:agreed, start) =>
@@ -185,13 +190,24 @@ fn answer(edit station: Station, request: Request) -> Text {
       log_signal(message, outcome, before, status)
 
       // With the status, a vessel that missed the first reply can tell where it stands.
-      protocol.outcome_line(message.number, outcome)
+      var reply = protocol.outcome_line(message.number, outcome)
         + protocol.status_line(message.from, message.to, status)
+      if outcome == :ignored(:old_number) and station.highest_old_number(message) is some(number) {
+        reply.add(protocol.above_line(number))
+      }
+
+      reply
     }
     :doubt_to_all(doubt) => {
       sweep = station.hear_doubt_to_all(doubt)
       log_sweep(edit station, doubt, sweep)
-      protocol.outcome_line(doubt.number, sweep.outcome) + protocol.count_line(sweep.cancelled.size)
+      var reply = protocol.outcome_line(doubt.number, sweep.outcome)
+        + protocol.count_line(sweep.cancelled.size)
+      if sweep.outcome == :ignored(:old_number) {
+        reply.add(protocol.above_line(station.highest_old_doubt_to_all(doubt.from)))
+      }
+
+      reply
     }
     :pair(a, b) => protocol.status_line(a, b, station.status(a, b))
     :list(listing, start) => {

@@ -49,20 +49,28 @@ type Numbers {
   claim @latest_doubt <= @latest_decision <= @latest
   claim @latest_finished <= @latest_decision
 
-fn Numbers.is_new(self, message: Message) -> Bool {
-  match message.intent {
+fn Message.counted_number(self) -> Number {
+  if @intent is :finish(request) { request } else { @number }
+}
+
+fn Numbers.highest_old(self, intent: Intent) -> Int {
+  match intent {
     // An ignored agreement replaced nothing, so the request before it still has to count.
-    :request(_) => message.number > @latest_decision
-    :agreement(_) => message.number > @latest
+    :request(_) => @latest_decision
+    :agreement(_) => @latest
 
     // If its sender's next datagram gets here first, a doubt still has to cancel.
-    :doubt => message.number > @latest_doubt
-    :finish(request) => request > @latest_finished
+    :doubt => @latest_doubt
+    :finish(_) => @latest_finished
   }
 }
 
+fn Numbers.is_new(self, message: Message) -> Bool {
+  message.counted_number() > @highest_old(message.intent)
+}
+
 fn Numbers.record(edit self, message: Message, outcome: Outcome) {
-  number = if message.intent is :finish(request) { request } else { message.number }
+  number = message.counted_number()
   @latest = max(@latest, number)
   if message.intent is not :agreement(_) or outcome == :accepted {
     @latest_decision = max(@latest_decision, number)
@@ -104,6 +112,12 @@ pub spec fn outdates(earlier: Message, outcome: Outcome, message: Message) -> Bo
 
 pub spec fn Pair.is_new(self, message: Message) -> Bool {
   if message.from < message.to { @first.is_new(message) } else { @second.is_new(message) }
+}
+
+// The highest number with which the message would be old here, or for a finish the highest request.
+pub fn Pair.highest_old(self, message: Message) -> Int {
+  numbers = if message.from < message.to { @first } else { @second }
+  numbers.highest_old(message.intent)
 }
 
 // Applies a message between this pair's two vessels.

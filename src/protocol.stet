@@ -264,6 +264,13 @@ pub spec fn spelled_status(a: CallSign, b: CallSign, status: Status) -> [u8] {
 
 pub spec fn spelled_count(count: Int) -> [u8] { "ended " + signed_decimal(count) + "\n" }
 
+pub spec fn spelled_above(outcome: Outcome, highest_old: Int?) -> [u8] {
+  match (outcome, highest_old) {
+    (:ignored(:old_number), some(number)) => "above " + signed_decimal(number) + "\n"
+    else => ""
+  }
+}
+
 pub spec fn spelled_page(listing: Listing, start: Size, page: Page) -> [u8] {
   ending = if page.next is some(next) { "more " + signed_decimal(next) + "\n" } else { "end\n" }
   "page " + signed_decimal(start) + "\n" + spelled_list(listing, page.rows) + ending
@@ -331,6 +338,12 @@ pub fn count_line(count: Size) -> Text {
   claim result == spelled_count(count)
 
   "ended {count}\n"
+}
+
+pub fn above_line(number: Int) -> Text {
+  claim result == spelled_above(:ignored(:old_number), number)
+
+  "above {number}\n"
 }
 
 pub fn status_text(status: Status) -> Text {

@@ -1,6 +1,8 @@
 // The state of every pair of vessels that the station has heard from.
 import sorted
-import ./pair { CallSign, Close, DoubtToAll, Message, Outcome, Overtake, Pair, Status, outdates }
+import ./pair {
+  CallSign, Close, DoubtToAll, Message, Number, Outcome, Overtake, Pair, Status, outdates,
+}
 import ./roster { Roster, has_doubted, is_part_of }
 
 // A pair's two call signs, in order.
@@ -334,6 +336,23 @@ fn Station.hear_at(edit self, position: Int, message: Message) -> Outcome {
   outcome
 }
 
+// A finish has none, since its own number never makes it old.
+pub fn Station.highest_old_number(self, message: Message) -> Int? {
+  claim (result is none) == (message.intent is :finish(_))
+
+  // With just the numbers up to this one, `hear` would find it old. An old message's pair is known.
+  claim if result is some(highest) and @pairs.has(key_of(message.from, message.to)) {
+    every number: Number {
+      again = Message { ..message, number }
+      (is_outdated(@heard, again) or is_doubted(@roster.doubts, again)) == (number <= highest)
+    }
+  }
+
+  if message.intent is :finish(_) { return none }
+  in_pair = @pairs.get(key_of(message.from, message.to))?.highest_old(message) else 0
+  max(in_pair, @roster.latest_doubt(message.from))
+}
+
 // Returns the pair's position. A new one is added, if there's room for it and for its vessels.
 fn Station.place_pair(edit self, a: CallSign, b: CallSign) -> Int? {
   proved require a != b
@@ -397,6 +416,18 @@ pub data Cancelled { other: CallSign, before: Status }
 
 pub data Sweep { outcome: Outcome, cancelled: List<Cancelled> }
 
+// Only another doubt to all makes one old. A vessel that the roster has no room for isn't
+// remembered, and is in no pair.
+spec fn Station.is_old(self, doubt: DoubtToAll) -> Bool {
+  has_doubted(@roster.doubts, doubt.from, doubt.number) and @roster.has_room_for(doubt.from)
+}
+
+pub fn Station.highest_old_doubt_to_all(self, from: CallSign) -> Int {
+  claim every number: Number { @is_old(DoubtToAll { from, number }) == (number <= result) }
+
+  @roster.latest_doubt(from)
+}
+
 // Cancels the sender's overtakes, in the order of their pairs.
 pub fn Station.hear_doubt_to_all(edit self, doubt: DoubtToAll) -> Sweep {
   // It never changes a pair that its sender isn't part of.
@@ -405,13 +436,9 @@ pub fn Station.hear_doubt_to_all(edit self, doubt: DoubtToAll) -> Sweep {
       or (@status(a, b) == (old self).status(a, b) and @since(a, b) == (old self).since(a, b))
   }
 
-  // It's old only if its sender was heard with such a doubt before, and then it changes nothing.
-  // A vessel that the roster has no room for isn't remembered, and is in no pair.
+  // If it's old, it changes nothing.
   spec is_old = result.outcome == :ignored(:old_number)
-  claim is_old
-    == (has_doubted(old @roster.doubts, doubt.from, doubt.number)
-      and (old @roster).has_room_for(doubt.from))
-
+  claim is_old == (old self).is_old(doubt)
   claim if is_old { identical(@pairs, old @pairs) }
 
   // A vessel that's told anything else is clear of everyone.
@@ -440,7 +467,7 @@ pub fn Station.hear_doubt_to_all(edit self, doubt: DoubtToAll) -> Sweep {
   claim @heard == old @heard and @now == old @now and @pairs.keys() == (old @pairs).keys()
 
   var sweep = Sweep { outcome: :ignored(:old_number), cancelled: [] }
-  if doubt.number > @roster.latest_doubt(doubt.from) {
+  if doubt.number > @highest_old_doubt_to_all(doubt.from) {
     sweep.cancelled = @cancel_overtakes(doubt.from)
     sweep.outcome = if sweep.cancelled.is_empty() {
       :ignored(:nothing_to_cancel)

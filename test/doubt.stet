@@ -25,7 +25,7 @@ fn surround_and_doubt(beacon: net.Socket, count: Int) {
   send(beacon, doubt)
   check_reply(beacon, "cancelled {number}\nended {count}\n")
   send(beacon, doubt)
-  check_reply(beacon, "ignored {number} old_number\nended 0\n")
+  check_reply(beacon, "ignored {number} old_number\nended 0\nabove {number}\n")
 }
 
 // The server's buffer holds this many lines, so none is dropped while the pipe isn't read.

@@ -824,6 +824,22 @@ test "only a vessel's doubt may be to all" {
   })
 }
 
+test "a bad call sign is the mistake that's named, after a bad tag and the number of words" {
+  (datagram, mistake) = each(
+    ("SIGNAL ADA * 8 LSLS 0", "bad_call_sign"),
+    ("SIGNAL ada BEA 1 LSLS 0", "bad_call_sign"),
+    ("SIGNAL ada * 1 SSSSS 0", "bad_call_sign"),
+    ("PAIR B* B*", "bad_call_sign"),
+    ("PAIR ada ada", "bad_call_sign"),
+    ("PAIR * *", "bad_call_sign"),
+    ("PAIR ADA ADA", "same_vessel"),
+    ("SIGNAL ADA * 8 SSSSS 0", "bad_number"),
+    ("PAIR ada", "bad_arguments"),
+    ("PAIR ada BEA #my-tag", "bad_tag"),
+  )
+  with_station(() => { expect send("ada", datagram) == "error {mistake}\n" })
+}
+
 test "a doubt to all that races its sender's earlier request always leaves the pair clear" {
   with_station(() => {
     _ = simulate(

@@ -24,6 +24,11 @@ expect parse("SIGNAL ADA BEA 1 LLX") fails :not_blasts
 expect parse("SIGNAL ADA BEA 1 LLL") fails :unknown_pattern
 expect parse(each("SIGNAL ADA ADA 1 LLS", "PAIR ADA ADA", "CLOSE ADA ADA 7")) fails :same_vessel
 
+// A bad REQUEST is named before any other mistake but a bad call sign.
+expect parse(
+  "SIGNAL {each("ADA ADA 1 LSLS", "ADA BEA 1 LLX", "ADA BEA 1 LLS")} 0"
+) fails :bad_number
+
 test "a command needs just the right number of words" {
   line = each(
     "SIGNAL",

@@ -66,6 +66,28 @@ pub spec fn has_bad_tag(words: [List<u8>]) -> Bool {
   begins_with_command(words) and tag_in(words) is some(tag) and not is_tag(tag)
 }
 
+spec fn is_call_sign(word: [u8]) -> Bool {
+  1 <= word.size <= 16 and every c in word { c is 'A'..='Z' | '0'..='9' }
+}
+
+// Whether a command has a bad call sign, and neither a bad tag nor the wrong number of words.
+spec fn has_bad_call_sign(words: [List<u8>]) -> Bool {
+  match tag_in(words) {
+    some(tag) => is_tag(tag) and has_bad_call_sign_untagged(words[..words.size - 1])
+    none => has_bad_call_sign_untagged(words)
+  }
+}
+
+spec fn has_bad_call_sign_untagged(words: [List<u8>]) -> Bool {
+  is_signal = 5 <= words.size <= 6 and words[0] == "SIGNAL"
+  is_to_all = is_signal and words[2] == "*" and is_doubt_pattern(words[4])
+  has_call_signs = is_signal
+    or (words.size == 3 and words[0] == "PAIR")
+    or (words.size == 4 and words[0] == "CLOSE")
+
+  has_call_signs and not (is_call_sign(words[1]) and (is_to_all or is_call_sign(words[2])))
+}
+
 // The commands, as README.md gives them.
 pub spec fn spells(words: [List<u8>], request: Request) -> Bool {
   match tag_in(words) {
@@ -113,9 +135,12 @@ spec fn spells_untagged(words: [List<u8>], request: Request) -> Bool {
 
 spec fn spells_doubt(words: [List<u8>]) -> Bool {
   words.size >= 5
-    and words[4].size >= 5
-    and (every blast in words[4] { blast == 'S' })
+    and is_doubt_pattern(words[4])
     and (words.size == 5 or words[5].parse_digits(10) is some(answered) and answered >= 1)
+}
+
+spec fn is_doubt_pattern(word: [u8]) -> Bool {
+  word.size >= 5 and every blast in word { blast == 'S' }
 }
 
 pub spec fn begins_with_command(words: [List<u8>]) -> Bool {
@@ -144,6 +169,7 @@ pub fn parse(datagram: [u8]) -> Request? fails Mistake {
   claim (succeeds and result is none) == not begins_with_command(words)
 
   claim (fails :bad_tag) == has_bad_tag(words)
+  claim (fails :bad_call_sign) == has_bad_call_sign(words)
 
   text = datagram.utf8_lossy()
   var command = text.words().list()

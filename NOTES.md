@@ -38,6 +38,7 @@ These are about one run of the server, since a restart forgets everything. A dou
 - A doubt may end with a request's number, which makes no difference. A request may not.
 - A doubt to all holds back what a doubt of that number would in each of its sender's pairs, even those that are first heard later. That's its sender's earlier requests, agreements and doubts to anyone, even if it cancelled nothing.
 - `*` is read as TO only if the pattern is a doubt. With any other pattern, even an unknown one, it's `bad_call_sign`.
+- Five or six words is the right number for any `SIGNAL` with a bad call sign. So it gets `bad_call_sign` even if its pattern needs a REQUEST that it lacks, or the reverse.
 - A doubt to all takes no pair's room. But the station remembers its sender, and takes no new vessel once it knows three for each of `--max-pairs`. That takes more than `--max-pairs` doubts to all from vessels in no pair. A pair with a new vessel then gets `station_full`, and a new vessel's doubt to all always gets `nothing_to_cancel`.
 - A pair is never forgotten, even once it's clear, so an overtake that ends makes no room. A full station ignores new pairs until it's restarted, logs a warning for each, and still serves the pairs that it has.
 - Overtakes are listed in the order that their pairs were first heard. One that stays on a list while its pages are read is on exactly one page, even if it's agreed between two pages of `ACTIVE`.

@@ -61,7 +61,7 @@ A datagram holds one command, in at most 512 bytes including its tag. A call sig
 - **A row** of `ACTIVE` is a status, a space and an age in whole seconds, rounded down. That's the time since the request was accepted or, once it's agreed, since the agreement. Setting the station's clock alters neither ages nor lapses.
 - **A status** is `clear A B`, `requested OVERTAKER OVERTAKEN SIDE REQUEST` or `agreed OVERTAKER OVERTAKEN SIDE REQUEST`.
 - **An outcome** is `accepted NUMBER`, `cancelled NUMBER`, `finished NUMBER`, `closed NUMBER` or `ignored NUMBER REASON`, where a close's NUMBER is its REQUEST. The reason is `old_number`, `no_pending_request`, `other_request`, `nothing_to_cancel`, `nothing_to_finish`, `nothing_to_close` or `station_full`.
-- **A mistake** gets `error REASON`, which is `bad_arguments`, `bad_call_sign`, `same_vessel`, `bad_number`, `not_blasts`, `unknown_pattern`, `wrong_address` or `bad_tag`.
+- **A mistake** gets `error REASON`, which is `bad_arguments`, `bad_call_sign`, `same_vessel`, `bad_number`, `not_blasts`, `unknown_pattern`, `wrong_address` or `bad_tag`. A command with a bad call sign gets `bad_call_sign` whatever else is wrong, unless it has a bad tag or the wrong number of words.
 
 Each signal logs a line of JSON, whose `msg` is `accepted`, `ignored`, `cancelled` or `finished`, with the pair's status `before` and `after`. A doubt to all has `signal` as `doubt_to_all`. It logs a `cancelled` line for each overtake, in the order of `ACTIVE`, or else one `ignored` line with `to` as `*` and no `before` or `after`. A close logs `closed` or `ignored`, and a lapse logs `lapsed` within two seconds. Those lines give `overtaker`, `overtaken`, `request`, `before` and `after`. An `ignored` line has a `reason`. A mistake logs `rejected`.
 
@@ -97,6 +97,7 @@ These hold for any signals, closes and times in any order, within one run of the
 - A reply gives the outcome, and the status that the station then holds or a doubt to all's COUNT, laid out as above.
 - It ends with `above N` just if a request, an agreement or a doubt of either kind was old. That signal would then be old with N or any lower number, and with no higher one.
 - A reply begins with the tag of the datagram that it answers, spelled as it was sent, and has no tag line if that had none. A command with a bad tag gets only `error bad_tag`, and never reaches the station.
+- A command with a bad call sign gets `error bad_call_sign`, unless it has a bad tag or the wrong number of words.
 
 **The log**
 - Each signal to one vessel, each close, each lapse and each mistake sends exactly one line to the log. A lapse's goes before the station answers anything else.
@@ -116,7 +117,7 @@ The proofs stop at the libraries, and at the network. One such library is the ma
 - That the server reads its flags, starts, serves and stops, and that a restart forgets everything.
 - That the mailbox gives the owner each request, and each caller its own reply.
 - That the owner wakes to log a lapse within two seconds when no datagram arrives, and that setting the clock doesn't alter the elapsed time.
-- Which call signs and numbers are allowed, the largest START, and the range and default of `--request-secs`.
+- Which numbers are allowed, the largest START, and the range and default of `--request-secs`.
 - Which other mistake a bad command is given, that a tag makes no difference to it, and the words for reasons and mistakes.
 - What a log line says, and that it's written. That's tried for every kind of signal in every state of a pair, for doubts to all, closes and lapses, for every mistake, and for the warning about a datagram that's too long.
 - The limit of 512 bytes, and that a page fits in 1,200 with its tag.

@@ -71,7 +71,7 @@ spec fn is_call_sign(word: [u8]) -> Bool {
 }
 
 // Whether a command has a bad call sign, and neither a bad tag nor the wrong number of words.
-spec fn has_bad_call_sign(words: [List<u8>]) -> Bool {
+pub spec fn has_bad_call_sign(words: [List<u8>]) -> Bool {
   match tag_in(words) {
     some(tag) => is_tag(tag) and has_bad_call_sign_untagged(words[..words.size - 1])
     none => has_bad_call_sign_untagged(words)
@@ -182,11 +182,11 @@ pub fn parse(datagram: [u8]) -> Request? fails Mistake {
   match command {
     ["SIGNAL", from, to, number, pattern] => parse_signal(from, to, number, pattern, none)
     ["SIGNAL", from, to, number, pattern, request] => {
-      parse_signal(from, to, number, pattern, parse_number(request))
+      parse_signal(from, to, number, pattern, request)
     }
-    ["PAIR", a, b] => {
-      if a == b and a != "*" { fail :same_vessel }
-      :pair(parse_call_sign(a), parse_call_sign(b))
+    ["PAIR", first, second] => {
+      (a, b) = parse_vessels(first, second)
+      :pair(a, b)
     }
     ["AGREED"] => :list(:agreed, 0)
     ["AGREED", start] => :list(:agreed, parse_position(start))
@@ -200,19 +200,25 @@ pub fn parse(datagram: [u8]) -> Request? fails Mistake {
 fn after_hash(words: [Str]) -> Str? { (try words.last()).strip_prefix("#") }
 
 // With any pattern but a doubt's, `*` is read as a call sign, and so refused.
-fn parse_signal(from: Str, to: Str, number: Str, pattern: Str, request: Number?) -> Request
-    fails Mistake {
-  if to == "*" and ((whistle.decode(pattern) is :doubt) catch _ { false }) {
-    return :doubt_to_all(DoubtToAll { from: parse_call_sign(from), number: parse_number(number) })
-  }
-
-  :signal(parse_message(from, to, number, pattern, request))
-}
-
-fn parse_message(sender: Str, receiver: Str, number: Str, pattern: Str, request: Number?) -> Message
+fn parse_signal(sender: Str, receiver: Str, number: Str, pattern: Str, request: Str?) -> Request
     fails Mistake {
   from = parse_call_sign(sender)
+  if receiver == "*" and ((whistle.decode(pattern) is :doubt) catch _ { false }) {
+    _ = parse_optional_number(request)
+    return :doubt_to_all(DoubtToAll { from, number: parse_number(number) })
+  }
+
   to = parse_call_sign(receiver)
+  :signal(parse_message(from, to, number, pattern, parse_optional_number(request)))
+}
+
+fn parse_message(
+  from: CallSign,
+  to: CallSign,
+  number: Str,
+  pattern: Str,
+  request: Number?,
+) -> Message fails Mistake {
   if from == to { fail :same_vessel }
   message = Message {
     from,
@@ -226,10 +232,15 @@ fn parse_message(sender: Str, receiver: Str, number: Str, pattern: Str, request:
 }
 
 fn parse_close(first: Str, second: Str, request: Str) -> Close fails Mistake {
-  overtaker = parse_call_sign(first)
-  overtaken = parse_call_sign(second)
-  if overtaker == overtaken { fail :same_vessel }
+  (overtaker, overtaken) = parse_vessels(first, second)
   Close { overtaker, overtaken, request: parse_number(request) }
+}
+
+fn parse_vessels(first: Str, second: Str) -> (CallSign, CallSign) fails Mistake {
+  a = parse_call_sign(first)
+  b = parse_call_sign(second)
+  if a == b { fail :same_vessel }
+  (a, b)
 }
 
 fn parse_intent(pattern: Str, request: Number?) -> Intent fails Mistake {
@@ -257,6 +268,8 @@ fn parse_number(word: Str) -> Number fails Mistake {
   digits = word.parse_digits(10) else fail :bad_number
   Number.of(digits) else fail :bad_number
 }
+
+fn parse_optional_number(word: Str?) -> Number? fails Mistake { parse_number(try word) }
 
 fn parse_position(word: Str) -> Size fails Mistake {
   digits = word.parse_digits(10) else fail :bad_number

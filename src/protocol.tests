@@ -79,7 +79,6 @@ test "a star is a bad call sign everywhere but as a doubt's TO" {
   expect parse(line) fails :bad_call_sign
 }
 
-// The parser's claims take CallSign as it is, so they'd still hold if it refused a letter.
 test "a call sign may have any capital or digit, at any length up to 16, and no other byte" {
   for byte in 0..256 {
     for size in 1..=17 {

@@ -100,6 +100,11 @@ fn answer(caller: Caller, datagram: [u8]) -> Text? {
   // A bad tag is the one mistake that's named, whatever else is wrong.
   claim if protocol.has_bad_tag(words) { result is some(sent) and sent == "error bad_tag\n" }
 
+  // After that and the number of words, so is a bad call sign.
+  claim if protocol.has_bad_call_sign(words) {
+    result is some(sent) and sent == tag + "error bad_call_sign\n"
+  }
+
   // Each mistake logs one line here. Signals and closes are logged by the owner.
   claim logging.warn.calls.size
     == if begins_with_command(words) and mailbox.call never called { 1 } else { 0 }

@@ -1,7 +1,7 @@
 # Notes
 
 ## Open questions
-- What should happen once too many vessels that are in no pair have sounded a doubt to all? Rule 8 needs each such doubt remembered, and rule 15 limits how many can be. For now the station stops taking new vessels at three for each of `--max-pairs`, as below. Forgetting those doubts instead would let a withdrawn request become pending.
+None.
 
 ## Rules that must always hold
 These are about one run of the server, since a restart forgets everything. A doubt may be to one vessel or to all.
@@ -39,7 +39,7 @@ These are about one run of the server, since a restart forgets everything. A dou
 - A doubt to all holds back what a doubt of that number would in each of its sender's pairs, even those that are first heard later. That's its sender's earlier requests, agreements and doubts to anyone, even if it cancelled nothing.
 - `*` is read as TO only if the pattern is a doubt. With any other pattern, even an unknown one, it's `bad_call_sign`.
 - Five or six words is the right number for any `SIGNAL` with a bad call sign. So it gets `bad_call_sign` even if its pattern needs a REQUEST that it lacks, or the reverse.
-- A doubt to all takes no pair's room. But the station remembers its sender, and takes no new vessel once it knows three for each of `--max-pairs`. That takes more than `--max-pairs` doubts to all from vessels in no pair. A pair with a new vessel then gets `station_full`, and a new vessel's doubt to all always gets `nothing_to_cancel`.
+- A doubt to all takes no pair's room. But the station remembers its sender, for rule 8, and so takes no new vessel once it knows three for each of `--max-pairs`. That takes more than `--max-pairs` doubts to all from vessels in no pair. A pair with a new vessel then gets `station_full`, and a new vessel's doubt to all always gets `nothing_to_cancel`, even if it's a copy.
 - A pair is never forgotten, even once it's clear, so an overtake that ends makes no room. A full station ignores new pairs until it's restarted, logs a warning for each, and still serves the pairs that it has.
 - Overtakes are listed in the order that their pairs were first heard. One that stays on a list while its pages are read is on exactly one page, even if it's agreed between two pages of `ACTIVE`.
 - Only the last word can be a tag. An earlier word that begins with `#` is an argument, so `AGREED #a #b` gets `tag b` and `error bad_number`.

@@ -26,7 +26,7 @@ A vessel in trouble can cancel all of its overtakes with one doubt:
     ask 7400 "SIGNAL ADA * 10 SSSSS"      # cancelled 10, ended 2
     ask 7401 "ACTIVE"                     # page 0, end
 
-**Warning: a clear pair may still be abreast.** A new request from either vessel replaces an agreed overtake. If that request then lapses, the pair is clear and off both lists, and the agreement doesn't come back.
+**Warning: a clear pair may still be abreast.** A new request from either vessel replaces an agreed overtake. If that request then lapses, the pair is clear and off both lists, and the agreement doesn't come back. A late doubt, to one vessel or to all, can also cancel an overtake that was agreed after it was sent, and the other vessel isn't told.
 
 ## The whistle code
 | Pattern | Signal |

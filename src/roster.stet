@@ -97,25 +97,9 @@ pub fn Roster.active_positions(self, name: CallSign) -> List<Int> {
     0 <= end / 2 < @pairs.size and @is_active(end / 2) and is_part_of(name, @pairs[end / 2])
   }
 
-  prove every position, pair in @pairs {
-    if @is_active(position) and is_part_of(name, pair) {
-      ends.has(2 * position) or ends.has(2 * position + 1)
-    }
-  }
-
+  // A pair's two vessels differ, so no chain has both of its ends.
   prove every i in 0..ends.size, j in 0..i { ends[i] / 2 != ends[j] / 2 }
-  var positions = ends.map(end => end / 2)
-  prove every i in 0..positions.size, j in 0..i { positions[i] != positions[j] }
-  prove every position, pair in @pairs {
-    if @is_active(position) and is_part_of(name, pair) { positions.has(position) }
-  }
-
-  spec unsorted = positions
-  positions.sort()
-  proof permutation_distinct(positions, unsorted, position => position)
-  prove every i in 0..positions.size, j in 0..i { positions[i] != positions[j] }
-  prove every position: Int { positions.has(position) == unsorted.has(position) }
-  positions
+  ends.map(end => end / 2).sorted()
 }
 
 pub fn Roster.latest_doubt(self, name: CallSign) -> Int { @vessels.get(name) else 0 }
@@ -150,6 +134,7 @@ fn place_vessel(edit vessels: Map<CallSign, Int>, edit ends: Chains, name: CallS
 pub fn Roster.set_active(edit self, position: Int, pair: (CallSign, CallSign), is_active: Bool) {
   proved require 0 <= position < @pairs.size and @pairs[position] == pair
   proved require @is_active(position) != is_active
+  claim never panics
   claim @is_active(position) == is_active
   claim every other: Int {
     other == position or @is_active(other) == (old self).is_active(other)

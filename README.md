@@ -5,7 +5,7 @@ A UDP server for a harbour's traffic station. Vessels send it their whistle sign
     stet build
     tmp/main --listen 127.0.0.1:7400 --operators 127.0.0.1:7401
 
-It prints `ready`, logs to standard error, and stops on SIGTERM or Ctrl-C. It keeps up to `--max-pairs` pairs in memory, and the default of a million takes about 300 MB among a few thousand vessels. It's under 520 MB if no two pairs share a vessel, and under 620 if doubts to all then bring in as many more vessels as it will take. There's no sign-in, so put each address on a network that only its callers can reach.
+It prints `ready`, logs to standard error, and stops on SIGTERM or Ctrl-C. It keeps up to `--max-pairs` pairs in memory, and the default of a million takes about 300 MB among a few thousand vessels. It's under 520 MB if no two pairs share a vessel, and under 620 if doubts to all then bring in as many more vessels as it will take. There's no sign-in, and the station believes the call sign in a datagram, so put each address on a network that only its callers can reach.
 
 A restart forgets everything, so vessels then have to agree again. It forgets their numbers too, so late copies of datagrams from before it count as new, and can bring back an overtake that had ended.
 
@@ -26,7 +26,7 @@ A vessel in trouble can cancel all of its overtakes with one doubt:
     ask 7400 "SIGNAL ADA * 10 SSSSS"      # cancelled 10, ended 2
     ask 7401 "ACTIVE"                     # page 0, end
 
-**Warning: a clear pair may still be abreast.** A new request from either vessel replaces an agreed overtake. If that request then lapses, the pair is clear and off both lists, and the agreement doesn't come back. A late doubt, to one vessel or to all, can also cancel an overtake that was agreed after it was sent, and the other vessel isn't told.
+**Warning: a clear pair may still be abreast.** A new request from either vessel replaces an agreed overtake. If that request then lapses, the pair is clear and off both lists, and the agreement doesn't come back. A late doubt, to one vessel or to all, can also cancel, once, an overtake that was requested or agreed after it was sent. The other vessel isn't told, and the two have to agree again.
 
 ## The whistle code
 | Pattern | Signal |
@@ -55,7 +55,7 @@ A datagram holds one command, in at most 512 bytes including its tag. A call sig
 - **START** is 0 if it's left out. The largest is 2^56, or 72057594037927936, and a larger one gets `error bad_number`.
 - **An agreement** ends with REQUEST, the number of the request that it answers, so that a delayed one can't bind a later request for the other side. `PAIR` shows that number.
 - **A finish** ends with REQUEST, the number of its sender's own request, which has to be below NUMBER. It clears the pair if its sender's overtake there is pending or agreed, and has that request or an earlier one. If it arrives before its request, that request gets `old_number`.
-- **A doubt to all** has `*` as TO, and cancels every pending or agreed overtake that FROM is part of, even at a full station. COUNT is how many it cancelled. The outcome is `cancelled` if that's one or more, and otherwise `nothing_to_cancel`, and after either FROM is clear of everyone. But if FROM was already heard with a doubt to all of that number or a higher one, it cancels nothing, and gets `old_number`, `ended 0` and `above N`. Doubts to single vessels never make it old, though it holds back what a doubt to each vessel would. Any other call sign of `*` gets `error bad_call_sign`.
+- **A doubt to all** has `*` as TO, and cancels every pending or agreed overtake that FROM is part of, even at a full station. COUNT is how many it cancelled. The outcome is `cancelled` if that's one or more, and otherwise `nothing_to_cancel`, and after either FROM is clear of everyone. But if FROM was already heard with a doubt to all of that number or a higher one, it cancels nothing, and gets `old_number`, `ended 0` and `above N`. The exception is a new vessel at a station with no room for more vessels. It isn't remembered, so even a copy of its doubt gets `nothing_to_cancel`. Doubts to single vessels never make a doubt to all old, though it holds back what a doubt to each vessel would. Any other call sign of `*` gets `error bad_call_sign`.
 - **A request lapses** if it's still pending `--request-secs` after it was accepted, which is 1 to 86,400, and 120 by default. Its pair is then clear. An agreed overtake never lapses, since the vessels may still be abreast.
 - **A close** is for a vessel that never sends its finish. It clears the pair if exactly that overtake is pending or agreed.
 - **A row** of `ACTIVE` is a status, a space and an age in whole seconds, rounded down. That's the time since the request was accepted or, once it's agreed, since the agreement. Setting the station's clock alters neither ages nor lapses.

@@ -24,6 +24,39 @@ fn send(client: Str, datagram: [u8]) -> Text {
   write_bytes(client, datagram, 1s).bytes().utf8_lossy()
 }
 
+fn agree_on_7() {
+  expect send("ada", "SIGNAL ADA BEA 7 LLS") == "accepted 7\nrequested ADA BEA starboard 7\n"
+  expect send("bea", "SIGNAL BEA ADA 1 LSLS 7") == "accepted 1\nagreed ADA BEA starboard 7\n"
+}
+
+// Waits until that long after `start`.
+fn wait_until(start: MonotonicTime, time: Duration) { wait(start + time - Clock.monotonic()) }
+
+// Returns each line from after its time.
+fn logged_since(since: scenarios.Checkpoint) -> List<Text> {
+  since.log_lines().map(line => copy (line.cut(',').1 else panic("a line has more than its time")))
+}
+
+// Sends a datagram, and returns the one line that it logged.
+fn logged_for(datagram: Str, client: Str = "ada") -> Text {
+  since = checkpoint()
+  _ = send(client, datagram)
+  [line] = logged_since(since) else panic("a signal logs one line")
+  line
+}
+
+fn events_since(since: scenarios.Checkpoint) -> List<Text> {
+  logged_since(since).map(line => copy line.split('"').list()[7])
+}
+
+// Returns one text field of each line.
+fn values_since(since: scenarios.Checkpoint, field: Str) -> List<Text> {
+  logged_since(since).map(line => {
+    rest = line.cut_text("\"{field}\":\"").1 else panic("{line} has no {field}")
+    copy rest.cut('"').0
+  })
+}
+
 test "two vessels agree on an overtake, and a doubt cancels it" {
   with_station(() => {
     expect send("ada", "PAIR ADA BEA\n") == "clear ADA BEA\n"
@@ -50,8 +83,7 @@ test "operators see an overtake only while it's agreed" {
 
 test "an ignored agreement doesn't hold back its sender's request for the other side" {
   with_station(() => {
-    _ = send("ada", "SIGNAL ADA BEA 7 LLS")
-    _ = send("bea", "SIGNAL BEA ADA 1 LSLS 7")
+    agree_on_7()
     expect send("ada", "SIGNAL ADA BEA 9 LSLS 2")
       == "ignored 9 no_pending_request\nagreed ADA BEA starboard 7\n"
     expect send("ada", "SIGNAL ADA BEA 8 LLSS") == "accepted 8\nrequested ADA BEA port 8\n"
@@ -78,11 +110,6 @@ test "a copy of an ignored agreement stays old after a request with a lower numb
     expect send("ada", "SIGNAL ADA BEA 9 LSLS 2")
       == "ignored 9 old_number\nrequested BEA ADA starboard 2\nabove 9\n"
   })
-}
-
-fn agree_on_7() {
-  expect send("ada", "SIGNAL ADA BEA 7 LLS") == "accepted 7\nrequested ADA BEA starboard 7\n"
-  expect send("bea", "SIGNAL BEA ADA 1 LSLS 7") == "accepted 1\nagreed ADA BEA starboard 7\n"
 }
 
 test "only the overtaker can finish an overtake, and only once" {
@@ -236,8 +263,7 @@ test "with a tag, the rest of the reply is what the command gets without one" {
   client = each("ada", "operator")
   ending = each(" #aZ9", "\t#aZ9 \r\n")
   with_station(() => {
-    _ = send("ada", "SIGNAL ADA BEA 7 LLS")
-    _ = send("bea", "SIGNAL BEA ADA 1 LSLS 7")
+    agree_on_7()
     for command in [
       "SIGNAL ADA BEA 7 LLS",
       "SIGNAL BEA ADA 1 LSLS 7",
@@ -365,19 +391,6 @@ test "a datagram of some other protocol gets no reply" {
     expect send("ada", "error unknown_pattern\n") == ""
     expect send("ada", [0, 1, 0xff]) == ""
   })
-}
-
-// Returns each line from after its time.
-fn logged_since(since: scenarios.Checkpoint) -> List<Text> {
-  since.log_lines().map(line => copy (line.cut(',').1 else panic("a line has more than its time")))
-}
-
-// Sends a datagram, and returns the one line that it logged.
-fn logged_for(datagram: Str, client: Str = "ada") -> Text {
-  since = checkpoint()
-  _ = send(client, datagram)
-  [line] = logged_since(since) else panic("a signal logs one line")
-  line
 }
 
 test "each accepted, ignored, cancelled and rejected signal is logged as a line of JSON" {
@@ -518,21 +531,6 @@ test "every mistake logs its reason and its datagram" {
     expect logged_for(datagram)
       == `"level":"warn","msg":"rejected",`
         + "\"reason\":\"{mistake.name}\",\"datagram\":\"{datagram}\"}"
-  })
-}
-
-// Waits until that long after `start`.
-fn wait_until(start: MonotonicTime, time: Duration) { wait(start + time - Clock.monotonic()) }
-
-fn events_since(since: scenarios.Checkpoint) -> List<Text> {
-  logged_since(since).map(line => copy line.split('"').list()[7])
-}
-
-// Returns one text field of each line.
-fn values_since(since: scenarios.Checkpoint, field: Str) -> List<Text> {
-  logged_since(since).map(line => {
-    rest = line.cut_text("\"{field}\":\"").1 else panic("{line} has no {field}")
-    copy rest.cut('"').0
   })
 }
 
@@ -934,8 +932,7 @@ test "a limit that's out of range is refused" {
 
 test "a restart forgets the agreements, and takes a late copy as new" {
   with_station(() => {
-    _ = send("ada", "SIGNAL ADA BEA 7 LLS")
-    _ = send("bea", "SIGNAL BEA ADA 1 LSLS 7")
+    agree_on_7()
     send_sigterm()
     scenarios.start([])
     expect send("operator", "AGREED") == "page 0\nend\n"

@@ -8,7 +8,7 @@ const vessels: List<Text> = ["ada", "bea"]
 
 const addresses = "--listen 127.0.0.1:8090 --operators 127.0.0.1:8091"
 
-fn with_station(max_pairs: Int = 1000, request_secs: Int? = none, scenario: fn()) {
+pub fn with_station(max_pairs: Int = 1000, request_secs: Int? = none, scenario: fn()) {
   var flags = "{addresses} --max-pairs {max_pairs}"
   if request_secs is some(seconds) { flags.add(" --request-secs {seconds}") }
   settings: List<Text> = flags.words().map(word => "{word}")
@@ -20,11 +20,11 @@ fn with_station(max_pairs: Int = 1000, request_secs: Int? = none, scenario: fn()
 }
 
 // Sends one datagram, and returns the reply, or "" if there's none within a second.
-fn send(client: Str, datagram: [u8]) -> Text {
+pub fn send(client: Str, datagram: [u8]) -> Text {
   write_bytes(client, datagram, 1s).bytes().utf8_lossy()
 }
 
-fn agree_on_7() {
+pub fn agree_on_7() {
   expect send("ada", "SIGNAL ADA BEA 7 LLS") == "accepted 7\nrequested ADA BEA starboard 7\n"
   expect send("bea", "SIGNAL BEA ADA 1 LSLS 7") == "accepted 1\nagreed ADA BEA starboard 7\n"
 }
@@ -148,13 +148,6 @@ test "a finish ends an earlier overtake than the one that it names, but not a la
   })
 }
 
-test "a finish has to name a request below its own number" {
-  with_station(() => {
-    expect send("ada", "SIGNAL ADA BEA 8 LSSL") == "error bad_arguments\n"
-    expect send("ada", "SIGNAL ADA BEA 8 LSSL 8") == "error bad_number\n"
-  })
-}
-
 test "a finish takes room even if it ends nothing" {
   with_station(max_pairs: 1, () => {
     expect send("ada", "SIGNAL ADA BEA 2 LSSL 1") == "ignored 2 nothing_to_finish\nclear ADA BEA\n"
@@ -198,18 +191,6 @@ test "an ignored close isn't remembered, and takes no room" {
   })
 }
 
-test "a close's mistakes are named, and vessels can't close" {
-  with_station(() => {
-    agree_on_7()
-    expect send("operator", "CLOSE ADA BEA") == "error bad_arguments\n"
-    expect send("operator", "CLOSE ADA BEA 0") == "error bad_number\n"
-    expect send("operator", "CLOSE ADA ADA 7") == "error same_vessel\n"
-    expect send("operator", "CLOSE ADA BEA 7 #") == "error bad_tag\n"
-    expect send("ada", "CLOSE ADA BEA 7") == "error wrong_address\n"
-    expect send("ada", "PAIR ADA BEA") == "agreed ADA BEA starboard 7\n"
-  })
-}
-
 test "of a close and a finish that arrive at once, just one ends the overtake" {
   with_station(() => {
     agree_on_7()
@@ -225,71 +206,6 @@ test "of a close and a finish that arrive at once, just one ends the overtake" {
   })
 }
 
-test "a tag tells a late reply from a fresh one, and doesn't make a copy new" {
-  with_station(() => {
-    expect send("ada", "SIGNAL ADA BEA 7 LLS #a")
-      == "tag a\naccepted 7\nrequested ADA BEA starboard 7\n"
-    expect send("bea", "SIGNAL BEA ADA 1 LSLS 7") == "accepted 1\nagreed ADA BEA starboard 7\n"
-    expect send("operator", "AGREED #Q1") == "tag Q1\npage 0\nagreed ADA BEA starboard 7\nend\n"
-    _ = send("bea", "SIGNAL BEA ADA 2 SSSSS")
-    expect send("operator", "AGREED 0 #007") == "tag 007\npage 0\nend\n"
-    expect send("ada", "SIGNAL ADA BEA 7 LLS #b")
-      == "tag b\nignored 7 old_number\nclear ADA BEA\nabove 7\n"
-  })
-}
-
-test "a mistake's reply has its tag, which is only ever a command's last word" {
-  with_station(() => {
-    expect send("ada", "AGREED #x") == "tag x\nerror wrong_address\n"
-    expect send("ada", "PAIR ADA #x") == "tag x\nerror bad_arguments\n"
-    expect send("ada", "PAIR #x BEA") == "error bad_call_sign\n"
-    expect send("operator", "AGREED #x #y") == "tag y\nerror bad_number\n"
-    for datagram in ["HELLO #x", "#x", "HELLO #a-b", "#"] { expect send("ada", datagram) == "" }
-  })
-}
-
-test "a bad tag is the mistake that's named, and changes nothing" {
-  with_station(() => {
-    expect send("ada", "SIGNAL ADA BEA 7 LLS #") == "error bad_tag\n"
-    expect send("ada", "SIGNAL ADA BEA 7 LLS #abcdefghijklm") == "error bad_tag\n"
-    expect send("ada", "PAIR ADA ADA #a-b") == "error bad_tag\n"
-    expect send("ada", "AGREED ##x") == "error bad_tag\n"
-    expect send("ada", "SIGNAL ADA BEA 7 LLS #abcdefghijkl")
-      == "tag abcdefghijkl\naccepted 7\nrequested ADA BEA starboard 7\n"
-  })
-}
-
-test "with a tag, the rest of the reply is what the command gets without one" {
-  client = each("ada", "operator")
-  ending = each(" #aZ9", "\t#aZ9 \r\n")
-  with_station(() => {
-    agree_on_7()
-    for command in [
-      "SIGNAL ADA BEA 7 LLS",
-      "SIGNAL BEA ADA 1 LSLS 7",
-      "SIGNAL ADA BEA 8 LSLS",
-      "SIGNAL ADA BEA 8 LLS 1",
-      "SIGNAL ADA BEA 8 LLX",
-      "SIGNAL ADA BEA 8 LLL",
-      "SIGNAL ADA BEA 0 LLS",
-      "SIGNAL",
-      "PAIR BEA ADA",
-      "PAIR ADA ADA",
-      "PAIR ada BEA",
-      "PAIR ADA BEA#x",
-      "AGREED",
-      "AGREED 1",
-      "AGREED 1 2",
-      "ACTIVE 1",
-      "ACTIVE x",
-      "CLOSE ADA BEA 6",
-      "CLOSE ADA BEA",
-    ] {
-      expect send(client, command + ending) == "tag aZ9\n" + send(client, command)
-    }
-  })
-}
-
 test "a long list comes in pages" {
   with_station(() => {
     for n in 0..17 {
@@ -300,23 +216,6 @@ test "a long list comes in pages" {
     lines = List.filled_by(16, n => "agreed A{n} BEA starboard 1\n").join("")
     expect send("operator", "AGREED") == "page 0\n{lines}more 16\n"
     expect send("operator", "AGREED 16") == "page 16\nagreed A16 BEA starboard 1\nend\n"
-  })
-}
-
-test "vessels can't ask for the list, and operators can't signal" {
-  with_station(() => {
-    expect send("ada", "AGREED") == "error wrong_address\n"
-    expect send("ada", "ACTIVE") == "error wrong_address\n"
-    expect send("operator", "SIGNAL ADA BEA 1 LLS") == "error wrong_address\n"
-    expect send("operator", "PAIR ADA BEA") == "clear ADA BEA\n"
-  })
-}
-
-test "a mistake is named, and doesn't use up its number" {
-  with_station(() => {
-    expect send("ada", "SIGNAL ADA BEA 1 LLL") == "error unknown_pattern\n"
-    expect send("ada", concat(["SIGNAL ADA BEA 1 LL", [0xff]])) == "error not_blasts\n"
-    expect send("ada", "SIGNAL ADA BEA 1 LLS") == "accepted 1\nrequested ADA BEA starboard 1\n"
   })
 }
 
@@ -367,29 +266,6 @@ test "a pair beyond --max-pairs is turned away" {
   with_station(max_pairs: 1, () => {
     _ = send("ada", "SIGNAL ADA BEA 1 LLS")
     expect send("ada", "SIGNAL ADA CYD 2 LLS") == "ignored 2 station_full\nclear ADA CYD\n"
-  })
-}
-
-test "a datagram of over 512 bytes is dropped" {
-  with_station(() => {
-    expect send("ada", "SIGNAL ADA BEA 1 ".pad_end(513, 'S')) == ""
-    expect send("ada", "SIGNAL ADA BEA 1 ".pad_end(512, 'S'))
-      == "ignored 1 nothing_to_cancel\nclear ADA BEA\n"
-  })
-}
-
-test "a tag counts toward the 512 bytes" {
-  with_station(() => {
-    expect send("ada", "SIGNAL ADA BEA 1 ".pad_end(510, 'S') + " #x") == ""
-    expect send("ada", "SIGNAL ADA BEA 1 ".pad_end(509, 'S') + " #x")
-      == "tag x\nignored 1 nothing_to_cancel\nclear ADA BEA\n"
-  })
-}
-
-test "a datagram of some other protocol gets no reply" {
-  with_station(() => {
-    expect send("ada", "error unknown_pattern\n") == ""
-    expect send("ada", [0, 1, 0xff]) == ""
   })
 }
 
@@ -799,43 +675,6 @@ test "a doubt to all doesn't count a request that lapsed, and one that it cancel
     expect values_since(since, "before")[2..]
       == ["requested BEA ADA starboard 1", "requested CY ADA starboard 1"]
   })
-}
-
-test "only a vessel's doubt may be to all" {
-  with_station(() => {
-    agree_on_7()
-    for datagram in [
-      "SIGNAL ADA * 8 LLS",
-      "SIGNAL BEA * 8 LSLS 7",
-      "SIGNAL ADA * 8 LSSL 7",
-      "SIGNAL * BEA 8 SSSSS",
-      "SIGNAL ADA B* 8 SSSSS",
-      "PAIR ADA *",
-    ] {
-      expect send("ada", datagram) == "error bad_call_sign\n"
-    }
-
-    expect send("operator", "CLOSE ADA * 7") == "error bad_call_sign\n"
-    expect send("ada", "SIGNAL ADA * 0 SSSSS") == "error bad_number\n"
-    expect send("operator", "SIGNAL ADA * 8 SSSSS") == "error wrong_address\n"
-    expect send("ada", "PAIR ADA BEA") == "agreed ADA BEA starboard 7\n"
-  })
-}
-
-test "a bad call sign is the mistake that's named, after a bad tag and the number of words" {
-  (datagram, mistake) = each(
-    ("SIGNAL ADA * 8 LSLS 0", "bad_call_sign"),
-    ("SIGNAL ada BEA 1 LSLS 0", "bad_call_sign"),
-    ("SIGNAL ada * 1 SSSSS 0", "bad_call_sign"),
-    ("PAIR B* B*", "bad_call_sign"),
-    ("PAIR ada ada", "bad_call_sign"),
-    ("PAIR * *", "bad_call_sign"),
-    ("PAIR ADA ADA", "same_vessel"),
-    ("SIGNAL ADA * 8 SSSSS 0", "bad_number"),
-    ("PAIR ada", "bad_arguments"),
-    ("PAIR ada BEA #my-tag", "bad_tag"),
-  )
-  with_station(() => { expect send("ada", datagram) == "error {mistake}\n" })
 }
 
 test "a doubt to all that races its sender's earlier request always leaves the pair clear" {

@@ -1,6 +1,5 @@
 // These tests run the real main on a simulated network and clock.
 import server/scenarios { checkpoint, move_clock, send_sigterm, udp_connect_to, wait, write_bytes }
-import ./protocol
 
 with scenarios
 
@@ -30,15 +29,15 @@ pub fn agree_on_7() {
 }
 
 // Waits until that long after `start`.
-fn wait_until(start: MonotonicTime, time: Duration) { wait(start + time - Clock.monotonic()) }
+pub fn wait_until(start: MonotonicTime, time: Duration) { wait(start + time - Clock.monotonic()) }
 
 // Returns each line from after its time.
-fn logged_since(since: scenarios.Checkpoint) -> List<Text> {
+pub fn logged_since(since: scenarios.Checkpoint) -> List<Text> {
   since.log_lines().map(line => copy (line.cut(',').1 else panic("a line has more than its time")))
 }
 
 // Sends a datagram, and returns the one line that it logged.
-fn logged_for(datagram: Str, client: Str = "ada") -> Text {
+pub fn logged_for(datagram: Str, client: Str = "ada") -> Text {
   since = checkpoint()
   _ = send(client, datagram)
   [line] = logged_since(since) else panic("a signal logs one line")
@@ -66,18 +65,6 @@ test "two vessels agree on an overtake, and a doubt cancels it" {
     expect send("ada", "SIGNAL ADA BEA 7 LLSS\n")
       == "ignored 7 old_number\nagreed ADA BEA port 7\nabove 7\n"
     expect send("bea", "SIGNAL BEA ADA 2 SSSSS\n") == "cancelled 2\nclear BEA ADA\n"
-  })
-}
-
-test "operators see an overtake only while it's agreed" {
-  with_station(() => {
-    _ = send("ada", "SIGNAL ADA BEA 7 LLSS")
-    expect send("operator", "AGREED") == "page 0\nend\n"
-    expect send("operator", "PAIR ADA BEA") == "requested ADA BEA port 7\n"
-    _ = send("bea", "SIGNAL BEA ADA 1 LSLS 7")
-    expect send("operator", "AGREED") == "page 0\nagreed ADA BEA port 7\nend\n"
-    _ = send("ada", "SIGNAL ADA BEA 8 SSSSS")
-    expect send("operator", "AGREED") == "page 0\nend\n"
   })
 }
 
@@ -206,19 +193,6 @@ test "of a close and a finish that arrive at once, just one ends the overtake" {
   })
 }
 
-test "a long list comes in pages" {
-  with_station(() => {
-    for n in 0..17 {
-      _ = send("ada", "SIGNAL A{n} BEA 1 LLS")
-      _ = send("bea", "SIGNAL BEA A{n} {n + 1} LSLS 1")
-    }
-
-    lines = List.filled_by(16, n => "agreed A{n} BEA starboard 1\n").join("")
-    expect send("operator", "AGREED") == "page 0\n{lines}more 16\n"
-    expect send("operator", "AGREED 16") == "page 16\nagreed A16 BEA starboard 1\nend\n"
-  })
-}
-
 test "of two copies that arrive at once, just one counts" {
   with_station(() => {
     replies = simulate(only: [], () => tasks.map(vessels, name => send(name, "SIGNAL A B 1 LLSS")))
@@ -266,147 +240,6 @@ test "a pair beyond --max-pairs is turned away" {
   with_station(max_pairs: 1, () => {
     _ = send("ada", "SIGNAL ADA BEA 1 LLS")
     expect send("ada", "SIGNAL ADA CYD 2 LLS") == "ignored 2 station_full\nclear ADA CYD\n"
-  })
-}
-
-test "each accepted, ignored, cancelled and rejected signal is logged as a line of JSON" {
-  with_station(max_pairs: 1, () => {
-    expect logged_for("SIGNAL A B 7 LLSS")
-      == `"level":"info","msg":"accepted","from":"A","to":"B","signal":"request","side":"port",`
-        + `"before":"clear","after":"requested A B port 7","number":7}`
-    expect logged_for("SIGNAL B A 1 LSLS 6")
-      == `"level":"info","msg":"ignored","from":"B","to":"A","signal":"agreement",`
-        + `"reason":"other_request","before":"requested A B port 7",`
-        + `"after":"requested A B port 7","number":1,"request":6}`
-    expect logged_for("SIGNAL B A 2 SSSSS")
-      == `"level":"info","msg":"cancelled","from":"B","to":"A","signal":"doubt",`
-        + `"before":"requested A B port 7","after":"clear","number":2}`
-    expect logged_for("SIGNAL A C 8 SSSSS")
-      == `"level":"warn","msg":"ignored","from":"A","to":"C","signal":"doubt",`
-        + `"reason":"station_full","before":"clear","after":"clear","number":8}`
-    expect logged_for("SIGNAL A B 9 \"L\n")
-      == `"level":"warn","msg":"rejected","reason":"not_blasts","datagram":"SIGNAL A B 9 \"L\n"}`
-    expect logged_for("SIGNAL A B 9 LLS #")
-      == `"level":"warn","msg":"rejected","reason":"bad_tag","datagram":"SIGNAL A B 9 LLS #"}`
-  })
-}
-
-test "a request's line gives the side that was asked for" {
-  with_station(() => {
-    expect logged_for("SIGNAL ADA BEA 7 LLS")
-      == `"level":"info","msg":"accepted","from":"ADA","to":"BEA","signal":"request",`
-        + `"side":"starboard","before":"clear","after":"requested ADA BEA starboard 7","number":7}`
-    expect logged_for("SIGNAL ADA BEA 8 LLSS")
-      == `"level":"info","msg":"accepted","from":"ADA","to":"BEA","signal":"request",`
-        + `"side":"port","before":"requested ADA BEA starboard 7",`
-        + `"after":"requested ADA BEA port 8","number":8}`
-  })
-}
-
-test "each close logs one line" {
-  with_station(() => {
-    agree_on_7()
-    expect logged_for("CLOSE BEA ADA 6", "operator")
-      == `"level":"info","msg":"ignored","overtaker":"BEA","overtaken":"ADA",`
-        + `"reason":"nothing_to_close","before":"agreed ADA BEA starboard 7",`
-        + `"after":"agreed ADA BEA starboard 7","request":6}`
-    expect logged_for("CLOSE ADA BEA 7 #c", "operator")
-      == `"level":"info","msg":"closed","overtaker":"ADA","overtaken":"BEA",`
-        + `"before":"agreed ADA BEA starboard 7","after":"clear","request":7}`
-    expect logged_for("CLOSE ADA BEA", "operator")
-      == `"level":"warn","msg":"rejected","reason":"bad_arguments","datagram":"CLOSE ADA BEA"}`
-  })
-}
-
-test "a copy of a signal logs a line of its own" {
-  with_station(() => {
-    _ = logged_for("SIGNAL ADA BEA 7 LLS")
-    expect logged_for("SIGNAL ADA BEA 7 LLS")
-      == `"level":"info","msg":"ignored","from":"ADA","to":"BEA","signal":"request",`
-        + `"side":"starboard","reason":"old_number","before":"requested ADA BEA starboard 7",`
-        + `"after":"requested ADA BEA starboard 7","number":7}`
-  })
-}
-
-// The line that a signal should log, worked out from just the datagram, the reply to it and the
-// pair's status line from before it.
-fn expected_line(datagram: Str, status_before: Str, reply: Str) -> Text {
-  [_, from, to, number, pattern, ..] = datagram.words().list() else panic("it's a signal")
-  (signal, request): (Str, Text) = match pattern {
-    "LLS" => (`"signal":"request","side":"starboard"`, "")
-    "LLSS" => (`"signal":"request","side":"port"`, "")
-    "LSLS" => (`"signal":"agreement"`, ",\"request\":{datagram.words().list()[5]}")
-    "LSSL" => (`"signal":"finish"`, ",\"request\":{datagram.words().list()[5]}")
-    else => (`"signal":"doubt"`, "")
-  }
-
-  [outcome, status_after, ..] = reply.lines() else panic("a signal's reply has a status")
-  has_above_line = outcome.ends_with("old_number") and pattern != "LSSL"
-  expect reply.lines().size == if has_above_line { 3 } else { 2 }
-
-  (event, reason): (Str, Text) = match outcome.words().list() {
-    [event, _] => (event, "")
-    [event, _, reason] => (event, ",\"reason\":\"{reason}\"")
-    else => panic("there's no such outcome as {outcome}")
-  }
-
-  level = if reason.contains("station_full") { "warn" } else { "info" }
-  "\"level\":\"{level}\",\"msg\":\"{event}\",\"from\":\"{from}\",\"to\":\"{to}\",{signal}{reason},"
-    + "\"before\":\"{as_logged(status_before)}\",\"after\":\"{as_logged(status_after)}\","
-    + "\"number\":{number}{request}}"
-}
-
-fn as_logged(status: Str) -> Text {
-  if status.starts_with("clear") { "clear" } else { status.trim() }
-}
-
-test "every signal, in every state of its pair, logs what was signalled and what came of it" {
-  request = "SIGNAL ADA BEA 7 {each("LLS", "LLSS")}"
-  earlier = [request, "SIGNAL BEA ADA 1 LSLS 7", "SIGNAL BEA ADA 2 SSSSS"]
-  earlier_count = each(0..=3)
-  route = each("ADA BEA", "BEA ADA", "CYD ADA")
-  pattern = each("LLS", "LLSS", "LSLS 7", "LSLS 6", "SSSSS", "SSSSSS 7", "LSSL 7", "LSSL 6")
-  lowest_number = if pattern.starts_with("LSSL") { 8 } else { 1 }
-  signal = "SIGNAL {route} {each(lowest_number, Int.max_value())} {pattern}"
-
-  with_station(max_pairs: 1, () => {
-    for datagram in earlier[..earlier_count] { _ = send("bea", datagram) }
-
-    // The second is a copy.
-    for _ in 0..2 {
-      since = checkpoint()
-      before = send("ada", "PAIR {route}")
-      reply = send("ada", signal)
-      expect logged_since(since) == [expected_line(signal, before, reply)]
-    }
-  })
-}
-
-test "a tag makes no difference to a signal's line" {
-  with_station(() => {
-    expect logged_for("SIGNAL A B 7 SSSSS #x")
-      == `"level":"info","msg":"ignored","from":"A","to":"B","signal":"doubt",`
-        + `"reason":"nothing_to_cancel","before":"clear","after":"clear","number":7}`
-  })
-}
-
-test "every mistake logs its reason and its datagram" {
-  mistake = each(protocol.Mistake.all)
-  datagram = match mistake {
-    :bad_arguments => "PAIR ADA #x"
-    :bad_call_sign => "PAIR ada BEA"
-    :same_vessel => "SIGNAL ADA ADA 1 LLS"
-    :bad_number => "SIGNAL ADA BEA 0 LLS"
-    :not_blasts => "SIGNAL ADA BEA 1 LLX"
-    :unknown_pattern => "SIGNAL ADA BEA 1 LLL"
-    :wrong_address => "AGREED"
-    :bad_tag => "AGREED #a-b"
-  }
-
-  with_station(() => {
-    expect logged_for(datagram)
-      == `"level":"warn","msg":"rejected",`
-        + "\"reason\":\"{mistake.name}\",\"datagram\":\"{datagram}\"}"
   })
 }
 
@@ -500,73 +333,6 @@ test "an agreement that races the lapse either binds or comes after the lapse's 
       expect reply == "ignored 1 no_pending_request\nclear BEA ADA\n"
       expect events_since(since) == ["accepted", "lapsed", "ignored"]
     }
-  })
-}
-
-test "operators see what's under way, and for how long" {
-  with_station(request_secs: 2, () => {
-    start = Clock.monotonic()
-    _ = send("ada", "SIGNAL ADA BEA 7 LLS")
-    wait_until(start, 1s)
-    _ = send("bea", "SIGNAL BEA ADA 1 LSLS 7")
-    wait_until(start, 3s)
-    _ = send("ada", "SIGNAL CY ADA 4 LLSS")
-    since = checkpoint()
-    wait_until(start, 4.5s)
-    expect send("operator", "ACTIVE #q")
-      == "tag q\npage 0\nagreed ADA BEA starboard 7 3\nrequested CY ADA port 4 1\nend\n"
-    wait_until(start, 7s)
-    expect logged_since(since) == [
-      `"level":"info","msg":"lapsed","overtaker":"CY","overtaken":"ADA",`
-        + `"before":"requested CY ADA port 4","after":"clear","request":4}`,
-    ]
-    wait_until(start, 7.5s)
-    expect send("operator", "ACTIVE") == "page 0\nagreed ADA BEA starboard 7 6\nend\n"
-  })
-}
-
-test "an age is rounded down, and neither the clock nor an ignored signal alters it" {
-  step = each(1h, -1h)
-  with_station(() => {
-    start = Clock.monotonic()
-    agree_on_7()
-    move_clock(step)
-    wait_until(start, 5s)
-    _ = send("bea", "SIGNAL BEA ADA 1 LSLS 7")
-    _ = send("bea", "SIGNAL BEA ADA 2 LSLS 7")
-    wait_until(start, 10s)  // The agreement came 100 ms after the request.
-    expect send("operator", "ACTIVE") == "page 0\nagreed ADA BEA starboard 7 9\nend\n"
-  })
-}
-
-test "active overtakes come 12 to a page" {
-  with_station(max_pairs: 13, () => {
-    expect send("operator", "CLOSE CY DI 1") == "ignored 1 nothing_to_close\nclear CY DI\n"
-
-    // `send` takes 100 ms, which would add up to an age of a second.
-    for n in 1..=13 {
-      reply = write_bytes("ada", "SIGNAL V{n} ADA 1 LLS", 10ms).bytes().utf8_lossy()
-      expect reply == "accepted 1\nrequested V{n} ADA starboard 1\n"
-    }
-
-    rows = List.filled_by(12, at => "requested V{at + 1} ADA starboard 1 0\n").join("")
-    expect send("operator", "ACTIVE") == "page 0\n{rows}more 12\n"
-    expect send("operator", "ACTIVE 12") == "page 12\nrequested V13 ADA starboard 1 0\nend\n"
-    expect send("ada", "SIGNAL CY DI 2 LSSL 1") == "ignored 2 station_full\nclear CY DI\n"
-  })
-}
-
-test "an overtake that ends leaves the list, and its pair keeps its place" {
-  with_station(request_secs: 2, () => {
-    for name in ["D", "C", "B"] { _ = send("ada", "SIGNAL {name} Z 1 LLSS") }
-    _ = send("ada", "SIGNAL D Z 2 LSSL 1")
-    _ = send("operator", "CLOSE C Z 1")
-    wait(2s)
-    expect send("operator", "ACTIVE") == "page 0\nend\n"
-
-    for name in ["A", "B", "C", "D"] { _ = send("ada", "SIGNAL {name} Z 3 LLSS") }
-    rows = ["D", "C", "B", "A"].map(name => "requested {name} Z port 3 0\n").join("")
-    expect send("operator", "ACTIVE") == "page 0\n{rows}end\n"
   })
 }
 

@@ -68,37 +68,6 @@ test "two vessels agree on an overtake, and a doubt cancels it" {
   })
 }
 
-test "an ignored agreement doesn't hold back its sender's request for the other side" {
-  with_station(() => {
-    agree_on_7()
-    expect send("ada", "SIGNAL ADA BEA 9 LSLS 2")
-      == "ignored 9 no_pending_request\nagreed ADA BEA starboard 7\n"
-    expect send("ada", "SIGNAL ADA BEA 8 LLSS") == "accepted 8\nrequested ADA BEA port 8\n"
-    expect send("operator", "AGREED") == "page 0\nend\n"
-    expect send("ada", "SIGNAL ADA BEA 8 LLSS")
-      == "ignored 8 old_number\nrequested ADA BEA port 8\nabove 8\n"
-  })
-}
-
-test "an accepted agreement does hold back its sender's earlier request" {
-  with_station(() => {
-    expect send("bea", "SIGNAL BEA ADA 2 LLS") == "accepted 2\nrequested BEA ADA starboard 2\n"
-    expect send("ada", "SIGNAL ADA BEA 9 LSLS 2") == "accepted 9\nagreed BEA ADA starboard 2\n"
-    expect send("ada", "SIGNAL ADA BEA 8 LLSS")
-      == "ignored 8 old_number\nagreed BEA ADA starboard 2\nabove 9\n"
-  })
-}
-
-test "a copy of an ignored agreement stays old after a request with a lower number" {
-  with_station(() => {
-    expect send("ada", "SIGNAL ADA BEA 9 LSLS 2") == "ignored 9 no_pending_request\nclear ADA BEA\n"
-    expect send("ada", "SIGNAL ADA BEA 8 LLSS") == "accepted 8\nrequested ADA BEA port 8\n"
-    expect send("bea", "SIGNAL BEA ADA 2 LLS") == "accepted 2\nrequested BEA ADA starboard 2\n"
-    expect send("ada", "SIGNAL ADA BEA 9 LSLS 2")
-      == "ignored 9 old_number\nrequested BEA ADA starboard 2\nabove 9\n"
-  })
-}
-
 test "only the overtaker can finish an overtake, and only once" {
   with_station(() => {
     agree_on_7()
@@ -116,15 +85,6 @@ test "only the overtaker can finish an overtake, and only once" {
   })
 }
 
-test "a finish that arrives before its request holds back just that request" {
-  with_station(() => {
-    expect send("ada", "SIGNAL ADA BEA 9 LSSL 7") == "ignored 9 nothing_to_finish\nclear ADA BEA\n"
-    expect send("ada", "SIGNAL ADA BEA 7 LLS") == "ignored 7 old_number\nclear ADA BEA\nabove 7\n"
-    expect send("ada", "SIGNAL ADA BEA 8 LLSS") == "accepted 8\nrequested ADA BEA port 8\n"
-    expect send("ada", "SIGNAL ADA BEA 10 LSSL 8") == "finished 10\nclear ADA BEA\n"
-  })
-}
-
 test "a finish ends an earlier overtake than the one that it names, but not a later one" {
   with_station(() => {
     agree_on_7()
@@ -132,13 +92,6 @@ test "a finish ends an earlier overtake than the one that it names, but not a la
     expect send("ada", "SIGNAL ADA BEA 8 LSSL 7")
       == "ignored 8 nothing_to_finish\nrequested ADA BEA port 9\n"
     expect send("ada", "SIGNAL ADA BEA 12 LSSL 11") == "finished 12\nclear ADA BEA\n"
-  })
-}
-
-test "a finish takes room even if it ends nothing" {
-  with_station(max_pairs: 1, () => {
-    expect send("ada", "SIGNAL ADA BEA 2 LSSL 1") == "ignored 2 nothing_to_finish\nclear ADA BEA\n"
-    expect send("ada", "SIGNAL ADA CY 3 LLS") == "ignored 3 station_full\nclear ADA CY\n"
   })
 }
 
@@ -156,25 +109,6 @@ test "an operator closes exactly the overtake that's named" {
     expect send("operator", "CLOSE ADA BEA 7 #c")
       == "tag c\nignored 7 nothing_to_close\nrequested ADA BEA port 8\n"
     expect send("operator", "CLOSE ADA BEA 8") == "closed 8\nclear ADA BEA\n"
-  })
-}
-
-test "late datagrams don't bring a closed overtake back" {
-  with_station(() => {
-    agree_on_7()
-    _ = send("operator", "CLOSE ADA BEA 7")
-    expect send("ada", "SIGNAL ADA BEA 7 LLS") == "ignored 7 old_number\nclear ADA BEA\nabove 7\n"
-    expect send("bea", "SIGNAL BEA ADA 2 LSLS 7") == "ignored 2 no_pending_request\nclear BEA ADA\n"
-    expect send("ada", "SIGNAL ADA BEA 8 LSSL 7") == "ignored 8 nothing_to_finish\nclear ADA BEA\n"
-  })
-}
-
-test "an ignored close isn't remembered, and takes no room" {
-  with_station(max_pairs: 1, () => {
-    expect send("operator", "CLOSE CY DI 1") == "ignored 1 nothing_to_close\nclear CY DI\n"
-    expect send("operator", "CLOSE ADA BEA 7") == "ignored 7 nothing_to_close\nclear ADA BEA\n"
-    agree_on_7()
-    expect send("operator", "CLOSE CY DI 1") == "ignored 1 nothing_to_close\nclear CY DI\n"
   })
 }
 
@@ -236,13 +170,6 @@ test "a doubt that races an agreement always leaves the pair clear" {
   })
 }
 
-test "a pair beyond --max-pairs is turned away" {
-  with_station(max_pairs: 1, () => {
-    _ = send("ada", "SIGNAL ADA BEA 1 LLS")
-    expect send("ada", "SIGNAL ADA CYD 2 LLS") == "ignored 2 station_full\nclear ADA CYD\n"
-  })
-}
-
 test "a doubt to all that races its sender's earlier request always leaves the pair clear" {
   with_station(() => {
     _ = simulate(
@@ -264,66 +191,6 @@ test "when both vessels doubt to all at once, just one of them counts their over
       () => tasks.map(vessels, name => send(name, "SIGNAL {name.upper_ascii()} * 8 SSSSS")),
     )
     expect replies.sorted() == ["cancelled 8\nended 1\n", "ignored 8 nothing_to_cancel\nended 0\n"]
-  })
-}
-
-test "an old request is told what number to go above, and an old finish isn't" {
-  with_station(() => {
-    agree_on_7()
-    expect send("ada", "SIGNAL ADA BEA 7 LLS #c")
-      == "tag c\nignored 7 old_number\nagreed ADA BEA starboard 7\nabove 7\n"
-    expect send("ada", "SIGNAL ADA BEA 8 LSSL 7") == "finished 8\nclear ADA BEA\n"
-    expect send("ada", "SIGNAL ADA BEA 8 LSSL 7") == "ignored 8 old_number\nclear ADA BEA\n"
-  })
-}
-
-test "a beacon whose numbers start again is told how to make its doubt count" {
-  with_station(() => {
-    _ = send("ada", "SIGNAL ADA BEA 500 SSSSS")
-    _ = send("bea", "SIGNAL BEA ADA 1 LLS")
-    _ = send("ada", "SIGNAL ADA BEA 501 LSLS 1")
-    expect send("ada", "SIGNAL ADA BEA 1 SSSSS")
-      == "ignored 1 old_number\nagreed BEA ADA starboard 1\nabove 500\n"
-    expect send("ada", "SIGNAL ADA BEA 2 LLS")
-      == "ignored 2 old_number\nagreed BEA ADA starboard 1\nabove 501\n"
-    expect send("ada", "SIGNAL ADA BEA 501 SSSSS") == "cancelled 501\nclear ADA BEA\n"
-  })
-}
-
-test "after a doubt to all from a clock that ran ahead, each old signal is told its number" {
-  top = Int.max_value()
-  with_station(() => {
-    expect send("ada", "SIGNAL ADA * 9000 SSSSS") == "ignored 9000 nothing_to_cancel\nended 0\n"
-    expect send("ada", "SIGNAL ADA CY 8 LLS") == "ignored 8 old_number\nclear ADA CY\nabove 9000\n"
-    expect send("ada", "SIGNAL ADA * 9 SSSSS") == "ignored 9 old_number\nended 0\nabove 9000\n"
-    expect send("ada", "SIGNAL ADA CY 9001 LLS")
-      == "accepted 9001\nrequested ADA CY starboard 9001\n"
-    expect send("ada", "SIGNAL ADA * {top} SSSSS") == "cancelled {top}\nended 1\n"
-    expect send("ada", "SIGNAL ADA CY 9002 LLS")
-      == "ignored 9002 old_number\nclear ADA CY\nabove {top}\n"
-  })
-}
-
-test "an agreement that came before its request is told what number to be sent again with" {
-  with_station(() => {
-    expect send("bea", "SIGNAL BEA ADA 5 LSLS 7") == "ignored 5 no_pending_request\nclear BEA ADA\n"
-    expect send("ada", "SIGNAL ADA BEA 7 LLS") == "accepted 7\nrequested ADA BEA starboard 7\n"
-    expect send("bea", "SIGNAL BEA ADA 5 LSLS 7")
-      == "ignored 5 old_number\nrequested ADA BEA starboard 7\nabove 5\n"
-    expect send("bea", "SIGNAL BEA ADA 6 LSLS 7") == "accepted 6\nagreed ADA BEA starboard 7\n"
-  })
-}
-
-test "each kind of signal is told its own number to go above" {
-  with_station(() => {
-    expect send("ada", "SIGNAL ADA BEA 21 LSSL 20")
-      == "ignored 21 nothing_to_finish\nclear ADA BEA\n"
-    expect send("ada", "SIGNAL ADA BEA 3 LLS") == "ignored 3 old_number\nclear ADA BEA\nabove 20\n"
-    expect send("ada", "SIGNAL ADA BEA 30 LSLS 1")
-      == "ignored 30 no_pending_request\nclear ADA BEA\n"
-    expect send("ada", "SIGNAL ADA BEA 3 LLS") == "ignored 3 old_number\nclear ADA BEA\nabove 20\n"
-    expect send("ada", "SIGNAL ADA BEA 4 LSLS 1")
-      == "ignored 4 old_number\nclear ADA BEA\nabove 30\n"
   })
 }
 

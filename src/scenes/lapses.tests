@@ -1,6 +1,8 @@
 // Requests that lapse.
 import server/scenarios { checkpoint, move_clock, wait }
-import ../main { events_since, logged_since, send, wait_until, with_station }
+import ../main {
+  agree_on_7, events_since, logged_since, send, values_since, wait_until, with_station,
+}
 
 with scenarios
 
@@ -94,5 +96,19 @@ test "an agreement that races the lapse either binds or comes after the lapse's 
       expect reply == "ignored 1 no_pending_request\nclear BEA ADA\n"
       expect events_since(since) == ["accepted", "lapsed", "ignored"]
     }
+  })
+}
+
+test "an agreement doesn't come back when the request that replaced it lapses" {
+  with_station(request_secs: 1, () => {
+    agree_on_7()
+    expect send("bea", "SIGNAL BEA ADA 2 LLSS") == "accepted 2\nrequested BEA ADA port 2\n"
+    since = checkpoint()
+    wait(2s)
+    expect send("operator", "ACTIVE") == "page 0\nend\n"
+    expect events_since(since) == ["lapsed"]
+    expect values_since(since, "before") == ["requested BEA ADA port 2"]
+    expect send("bea", "SIGNAL BEA ADA 3 LSLS 7") == "ignored 3 no_pending_request\nclear BEA ADA\n"
+    expect send("ada", "SIGNAL ADA BEA 8 LSSL 7") == "ignored 8 nothing_to_finish\nclear ADA BEA\n"
   })
 }

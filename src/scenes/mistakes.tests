@@ -91,3 +91,16 @@ test "a datagram of some other protocol gets no reply" {
     expect send("ada", [0, 1, 0xff]) == ""
   })
 }
+
+test "of several mistakes in one command, the same one is always named" {
+  (client, datagram, mistake) = each(
+    ("ada", "SIGNAL ADA ADA 0 LLX", "same_vessel"),
+    ("ada", "CLOSE ADA ADA 0", "same_vessel"),
+    ("ada", "SIGNAL ADA BEA 0 LLX", "bad_number"),
+    ("ada", "SIGNAL ADA BEA 0 LSLS", "bad_number"),
+    ("ada", "AGREED x", "bad_number"),
+    ("ada", "SIGNAL ADA BEA 1 LLL 5", "unknown_pattern"),
+    ("operator", "SIGNAL ADA BEA 1 LLX", "not_blasts"),
+  )
+  with_station(() => { expect send(client, datagram) == "error {mistake}\n" })
+}

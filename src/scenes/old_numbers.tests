@@ -113,3 +113,24 @@ test "each kind of signal is told its own number to go above" {
       == "ignored 4 old_number\nclear ADA BEA\nabove 30\n"
   })
 }
+
+test "leading zeros make no difference to a number" {
+  with_station(() => {
+    expect send("ada", "SIGNAL ADA BEA 007 LLS") == "accepted 7\nrequested ADA BEA starboard 7\n"
+    expect send("ada", "SIGNAL ADA BEA 7 LLS")
+      == "ignored 7 old_number\nrequested ADA BEA starboard 7\nabove 7\n"
+    expect send("bea", "SIGNAL BEA ADA 01 LSLS 07") == "accepted 1\nagreed ADA BEA starboard 7\n"
+    expect send("operator", "AGREED 00") == "page 0\nagreed ADA BEA starboard 7\nend\n"
+  })
+}
+
+test "after a close and a doubt to all, a request and a doubt are each told their own number" {
+  with_station(() => {
+    expect send("operator", "CLOSE ADA BEA 7") == "ignored 7 nothing_to_close\nclear ADA BEA\n"
+    agree_on_7()
+    expect send("operator", "CLOSE ADA BEA 7") == "closed 7\nclear ADA BEA\n"
+    expect send("ada", "SIGNAL ADA * 5 SSSSS") == "ignored 5 nothing_to_cancel\nended 0\n"
+    expect send("ada", "SIGNAL ADA BEA 6 LLS") == "ignored 6 old_number\nclear ADA BEA\nabove 7\n"
+    expect send("ada", "SIGNAL ADA BEA 4 SSSSS") == "ignored 4 old_number\nclear ADA BEA\nabove 5\n"
+  })
+}

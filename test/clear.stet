@@ -1,18 +1,16 @@
 // Checks that the built server answers a doubt to all as fast for a vessel with a great many clear
 // pairs as for one in no pair.
 import net
-import ./harness { Server, check_reply, send }
+import ./harness { Server, ask_in_batches, check_reply, send }
 
-const batch_size = 50  // The socket's buffer holds this many, so none is lost on loopback.
 const pair_count = 200_000
 
 fn make_clear_pairs(beacon: net.Socket) {
-  for start in 1..=pair_count by batch_size {
-    for index in start..start + batch_size { send(beacon, "SIGNAL X V{index} 1 SSSSS") }
-    for index in start..start + batch_size {
-      check_reply(beacon, "ignored 1 nothing_to_cancel\nclear X V{index}\n")
-    }
-  }
+  ask_in_batches(
+    pair_count,
+    index => send(beacon, "SIGNAL X V{index + 1} 1 SSSSS"),
+    index => check_reply(beacon, "ignored 1 nothing_to_cancel\nclear X V{index + 1}\n"),
+  )
 }
 
 fn time_doubt(beacon: net.Socket, from: Str, number: Int) -> Duration {

@@ -1,25 +1,19 @@
 // Has one vessel of the built server cancel a great many overtakes, up to the default limit, with
 // the largest doubt to all.
 import net
-import tasks
-import ./harness { Server, check_reply, send }
+import ./harness { Server, ask_in_batches, check_reply, send }
 
-const batch_size = 50  // The socket's buffer holds this many, so none is lost on loopback.
 const tanker = "TANKER0123456789"
 const number = Int.max_value()
 
 fn overtaker(index: Int) -> Text { "A{index.zero_pad(15)}" }
 
 fn surround_and_doubt(beacon: net.Socket, count: Int) {
-  for start in 0..count by batch_size {
-    for index in start..start + batch_size {
-      send(beacon, "SIGNAL {overtaker(index)} {tanker} 1 LLS")
-    }
-
-    for index in start..start + batch_size {
-      check_reply(beacon, "accepted 1\nrequested {overtaker(index)} {tanker} starboard 1\n")
-    }
-  }
+  ask_in_batches(
+    count,
+    index => send(beacon, "SIGNAL {overtaker(index)} {tanker} 1 LLS"),
+    index => check_reply(beacon, "accepted 1\nrequested {overtaker(index)} {tanker} starboard 1\n"),
+  )
 
   doubt = "SIGNAL {tanker} * {number} ".pad_end(512, 'S')
   send(beacon, doubt)
@@ -31,16 +25,12 @@ fn surround_and_doubt(beacon: net.Socket, count: Int) {
 // The server's buffer holds this many lines, so none is dropped while the pipe isn't read.
 fn check_each_is_logged_in_order() {
   server = Server.start(log: :pipe)
-  log = Exec.stream(server.process, :error) else panic("the log isn't piped")
+  log = server.piped_log()
   surround_and_doubt(server.connect_vessel(), 1000)
-
-  var text = List<u8>()
-  tasks.limit_waits(20s, () => {
-    while not text.contains("old_number") { text.extend(log.next() else panic("the log ended")) }
-  })
-
+  logged = log.read_until(20s, text => text.contains("old_number"))
   server.stop()
-  logged = text.utf8_lossy()
+
+  if not logged.contains("old_number") { panic("the log ended") }
   lines = logged.lines().filter(line => line.contains(`"msg":"cancelled"`))
   if lines.size != 1000 { panic("the log names {lines.size} overtakes") }
   for index, line in lines {

@@ -4,7 +4,7 @@ import ./harness { Server, check_reply, send }
 
 fn main() {
   server = Server.start(log: :pipe)
-  log = Exec.stream(server.process, :error) else panic("the log isn't piped")
+  log = server.piped_log()
   for socket in [server.connect_vessel(), server.connect_operator()] {
     for _ in 0..2 {
       send(socket, "SIGNAL ADA BEA 1 ".pad_end(513, 'S'))
@@ -17,12 +17,10 @@ fn main() {
   }
 
   server.stop()
-  var text = List<u8>()
-  while log.next() is some(bytes) { text.extend(bytes) }
-  lines = text.utf8_lossy()
-  if not (lines.lines() is [line]
+  logged = log.read_until(20s, _ => false)
+  if not (logged.lines() is [line]
       and line.contains(`"level":"warn"`)
       and line.contains("over the 512 bytes")) {
-    panic("expected just one warning, but the log has {lines}")
+    panic("expected just one warning, but the log has {logged}")
   }
 }

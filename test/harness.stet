@@ -4,7 +4,7 @@ import net
 import settings
 import tasks
 
-pub type Server { pub readonly process: exec.Child, vessel_port: net.Port, operator_port: net.Port }
+pub type Server { process: exec.Child, vessel_port: net.Port, operator_port: net.Port }
 
 pub fn Server.start(take log: exec.Stdio, request_secs: Int = 120) -> Server {
   program = Env.get("PROGRAM") else panic("PROGRAM isn't set")
@@ -49,4 +49,35 @@ pub fn receive(socket: net.Socket) -> Text? {
 pub fn check_reply(socket: net.Socket, expected: Str) {
   reply = receive(socket) else panic("no reply, but expected {expected}")
   if reply != expected { panic("got {reply}, but expected {expected}") }
+}
+
+// The socket's buffer holds twice this many, so none is lost on loopback.
+const batch_size = 50
+
+// Calls `ask` for each index below `count`, and `check` to read its replies. Asking a batch at a
+// time is far faster than waiting for each reply. `ask` may send up to two datagrams.
+pub fn ask_in_batches(count: Int, ask: fn(Int), check: fn(Int)) {
+  for start in 0..count by batch_size {
+    end = min(start + batch_size, count)
+    for index in start..end { ask(index) }
+    for index in start..end { check(index) }
+  }
+}
+
+// The log of a server that was started with `log: :pipe`. Take it before the server stops.
+pub type PipedLog { pipe: net.ConnId }
+
+pub fn Server.piped_log(self) -> PipedLog {
+  PipedLog { pipe: Exec.stream(@process, :error) else panic("the log isn't piped") }
+}
+
+// Reads until `is_enough` accepts the text so far, or until the log ends, as it does once the
+// server has stopped. It fails if that takes longer than `limit`.
+pub fn PipedLog.read_until(self, limit: Duration, is_enough: fn(Str) -> Bool) -> Text {
+  var bytes = List<u8>()
+  tasks.limit_waits(limit, () => {
+    while not is_enough(bytes.utf8_lossy()) and @pipe.next() is some(more) { bytes.extend(more) }
+  })
+
+  bytes.utf8_lossy()
 }

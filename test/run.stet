@@ -1,10 +1,9 @@
 // Fills the built server to its default limit over real sockets, with the longest call signs,
 // numbers and tags, and then reads the whole of both lists.
 import net
-import ./harness { Server, check_reply, receive, send }
+import ./harness { Server, ask_in_batches, check_reply, receive, send }
 
 const pair_count = 1_000_000
-const batch_size = 50  // The socket's buffer holds this many, so none is lost on loopback.
 const number = Int.max_value()
 
 fn overtaker(index: Int) -> Text { "A{index.zero_pad(15)}" }
@@ -12,17 +11,17 @@ fn overtaken(index: Int) -> Text { "B{index.zero_pad(15)}" }
 fn overtake(index: Int) -> Text { "{overtaker(index)} {overtaken(index)} starboard {number}" }
 
 fn agree_on_all(beacon: net.Socket) {
-  for start in 0..pair_count by batch_size {
-    for index in start..start + batch_size {
+  ask_in_batches(
+    pair_count,
+    index => {
       send(beacon, "SIGNAL {overtaker(index)} {overtaken(index)} {number} LLS")
       send(beacon, "SIGNAL {overtaken(index)} {overtaker(index)} 1 LSLS {number}")
-    }
-
-    for index in start..start + batch_size {
+    },
+    index => {
       check_reply(beacon, "accepted {number}\nrequested {overtake(index)}\n")
       check_reply(beacon, "accepted 1\nagreed {overtake(index)}\n")
-    }
-  }
+    },
+  )
 }
 
 fn check_every_page(desk: net.Socket) {

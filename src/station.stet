@@ -1,4 +1,6 @@
 // The state of every pair of vessels that the station has heard from.
+part station/lapses, station/pages, station/pages_proof
+
 import sorted
 import ./pair {
   CallSign, Close, DoubtToAll, Message, Number, Outcome, Overtake, Pair, Status, outdates,
@@ -14,9 +16,6 @@ fn key_of(a: CallSign, b: CallSign) -> PairKey {
 
 pub type PairLimit = Int where it >= 1
 pub type RequestSeconds = Int where 1 <= it <= 86_400
-
-// The `since` and the position of each pair that has a pending request, oldest first.
-type Index = sorted.SortedMap<(MonotonicTime, Int), ()>
 
 // Each message and what came of it, apart from those that found the station full.
 type History = List<(Message, Outcome)>
@@ -386,31 +385,6 @@ fn Station.place_pair(edit self, a: CallSign, b: CallSign) -> Int? {
   position
 }
 
-fn pending_since(pair: Pair) -> MonotonicTime? {
-  if pair.status is :requested(_) { pair.since } else { none }
-}
-
-// Moves one pair's entry, given its `pending_since` from before and after a change.
-fn reindex(edit pending: Index, position: Int, before: MonotonicTime?, after: MonotonicTime?) {
-  proved require pending.is_valid()
-  proved require every time: MonotonicTime { pending.has((time, position)) == (before == time) }
-  claim pending.is_valid()
-  claim pending.size
-    == old pending.size - (if before is none { 0 } else { 1 }) + (if after is none { 0 } else { 1 })
-
-  claim every time: MonotonicTime, at: Int {
-    pending.has((time, at))
-      == if at == position and (before == time or after == time) {
-        after == time
-      } else {
-        (old pending).has((time, at))
-      }
-  }
-
-  if before is some(since) { _ = pending.remove((since, position)) }
-  if after is some(since) { _ = pending.put((since, position), ()) }
-}
-
 // An overtake that a doubt to all ended. `other` is the vessel that didn't send the doubt.
 pub data Cancelled { other: CallSign, before: Status }
 
@@ -595,169 +569,4 @@ fn Station.end_overtake(edit self, position: Int) {
   _ = @pending.remove((pair.since, position))
   pair.end_overtake()
   @roster.set_active(position, @pairs.key_at(position), false)
-}
-
-// Lapses the oldest request whose time is up at `now`, and returns it. The station's own time moves
-// to `now` only once there's none left, so call it until it returns none.
-pub fn Station.advance(edit self, now: MonotonicTime) -> Overtake? {
-  claim if result is some(overtake) {
-    (a, b) = (overtake.overtaker, overtake.overtaken)
-    (old self).status(a, b) == :requested(overtake)
-      and now - (old self).since(a, b) >= @request_time
-      and @status(a, b) == :clear
-      and @changes_only(old self, a, b)
-      and @ended == old @ended + [overtake]
-  } else {
-    @now == now and identical(@pairs, old @pairs) and @ended == old @ended
-  }
-
-  claim @heard == old @heard and @pairs.keys() == (old @pairs).keys()
-  claim @roster.doubts == old @roster.doubts
-
-  // However much time passes, it never ends an agreed overtake.
-  claim every a: CallSign, b: CallSign {
-    if (old self).status(a, b) is :agreed(_) { @status(a, b) == (old self).status(a, b) }
-  }
-
-  if @pending.first()?.key is some((since, position))
-      and now - since >= @request_time
-      and @pairs.value_at(position).status is :requested(overtake) {
-    lapsed = copy overtake
-    @end_overtake(position)
-    return lapsed
-  }
-
-  @now = now
-  none
-}
-
-// Nothing lapses sooner than this, not even a request that's still to come.
-pub fn Station.time_to_next_lapse(self) -> Duration {
-  claim every _, pair in @pairs {
-    if pair.status is :requested(_) { result <= @request_time - (@now - pair.since) }
-  }
-
-  oldest = @pending.first()?.key.0 else @now
-  @request_time - (@now - oldest)
-}
-
-// An active overtake is one that's pending or agreed.
-pub type Listing = agreed | active
-
-// `age` is the time since the request was accepted or, once it's agreed, since the agreement was.
-pub data Row { overtake: Overtake, is_agreed: Bool, age: Duration }
-
-// `next` is where the following page starts, unless this one is the last.
-pub data Page { rows: List<Row>, next: Size? }
-
-spec fn Page.count_of(self, overtake: Overtake) -> Int {
-  @rows.count(row => row.overtake == overtake)
-}
-
-spec fn belongs_in(listing: Listing, status: Status, overtake: Overtake) -> Bool {
-  status == :agreed(overtake) or (listing == :active and status == :requested(overtake))
-}
-
-// The position of the overtake's pair in the list, or -1 if that pair was never heard.
-spec fn Station.place_of(self, overtake: Overtake) -> Int {
-  @pairs.position(key_of(overtake.overtaker, overtake.overtaken)) else -1
-}
-
-// Lists overtakes, from the pair at position `start`. A pair keeps its position for good, so an
-// overtake that stays on the list while the pages are read is on exactly one of them.
-pub fn Station.page(self, listing: Listing, start: Size, page_size: Size) -> Page {
-  require page_size > 0
-
-  spec end = result.next else @pairs.size
-  claim result.rows.size <= page_size
-  claim if result.next is some(next) { start < next < @pairs.size }
-
-  // The page has each overtake that it should from its run of pairs, and nothing else.
-  claim every position in start..end {
-    status = @pairs.value_at(position).status
-    if status is :requested(overtake) | :agreed(overtake)
-        and belongs_in(listing, status, overtake) {
-      any row in result.rows { row.overtake == overtake }
-    }
-  }
-
-  claim every row in result.rows {
-    status = @status(row.overtake.overtaker, row.overtake.overtaken)
-    belongs_in(listing, status, row.overtake)
-      and row.is_agreed == (status is :agreed(_))
-      and row.age == @now - @since(row.overtake.overtaker, row.overtake.overtaken)
-  }
-
-  // No row has a request whose time is up.
-  claim every row in result.rows { row.is_agreed or row.age < @request_time }
-
-  // None is there twice, and none is from outside the run.
-  claim every row in result.rows {
-    result.count_of(row.overtake) == 1 and start <= @place_of(row.overtake) < end
-  }
-
-  // They're in the order of their pairs, and only the last page is short.
-  claim every i in 1..result.rows.size {
-    @place_of(result.rows[i - 1].overtake) < @place_of(result.rows[i].overtake)
-  }
-
-  claim if result.next is not none { result.rows.size == page_size }
-
-  var rows = List<Row>()
-  for position in start..@pairs.size {
-    invariant every row in rows { start <= @place_of(row.overtake) < position }
-    invariant every i in 1..rows.size {
-      @place_of(rows[i - 1].overtake) < @place_of(rows[i].overtake)
-    }
-
-    invariant every row in rows { rows.count(each => each.overtake == row.overtake) == 1 }
-
-    pair = @pairs.value_at(position)
-    :requested(overtake) | :agreed(overtake) = pair.status else continue
-    is_agreed = pair.status is :agreed(_)
-    if listing == :agreed and not is_agreed { continue }
-    if rows.size == page_size { return Page { rows, next: position } }
-    rows.push(Row { overtake, is_agreed, age: @now - pair.since })
-  }
-
-  Page { rows, next: none }
-}
-
-// An operator reads `pages` in turn from the start, each from the station as it is by then. An
-// overtake that belongs in the list all the while is listed exactly once, unless its page is still
-// to come.
-pub proof fn is_listed_once(
-  stations: [Station],
-  pages: [Page],
-  listing: Listing,
-  page_size: Size,
-  overtake: Overtake,
-) {
-  require page_size > 0, stations.size == pages.size, pages.size > 0
-  require pages[0] == stations[0].page(listing, 0, page_size)
-  require every i in 1..pages.size {
-    stations[i].keeps_places_of(stations[i - 1])
-      and pages[i - 1].next is some(start)
-      and pages[i] == stations[i].page(listing, start, page_size)
-  }
-
-  require every station in stations {
-    belongs_in(listing, station.status(overtake.overtaker, overtake.overtaken), overtake)
-  }
-
-  spec place = stations[0].place_of(overtake)
-  spec last = pages.size - 1
-  claim stations[last].place_of(overtake) == place
-  claim pages.sum(page => page.count_of(overtake))
-    == if pages[last].next is some(next) and place >= next { 0 } else { 1 }
-
-  if last > 0 {
-    is_listed_once(stations[..last], pages[..last], listing, page_size, overtake)
-    place_is_kept(stations[last - 1], stations[last], overtake)
-  }
-}
-
-proof fn place_is_kept(earlier: Station, later: Station, overtake: Overtake) {
-  require later.keeps_places_of(earlier), earlier.place_of(overtake) >= 0
-  claim later.place_of(overtake) == earlier.place_of(overtake)
 }

@@ -116,15 +116,15 @@ pub fn Roster.add_pair(edit self, a: CallSign, b: CallSign) {
   claim every name: CallSign { @latest_doubt(name) == (old self).latest_doubt(name) }
   claim every position: Int { @is_active(position) == (old self).is_active(position) }
 
-  _ = place_vessel(edit @vessels, edit @ends, a)
-  _ = place_vessel(edit @vessels, edit @ends, b)
+  _ = find_or_add_vessel(edit @vessels, edit @ends, a)
+  _ = find_or_add_vessel(edit @vessels, edit @ends, b)
   @ends.add_item()
   @ends.add_item()
   @pairs = proof_only(@pairs + [(a, b)])
 }
 
 // Returns the vessel's position. A new one is added, with its chain.
-fn place_vessel(edit vessels: Map<CallSign, Int>, edit ends: Chains, name: CallSign) -> Int {
+fn find_or_add_vessel(edit vessels: Map<CallSign, Int>, edit ends: Chains, name: CallSign) -> Int {
   vessel_count = vessels.size
   position = vessels.position_or_insert(name, 0)
   if position == vessel_count { ends.add_chain() }
@@ -160,7 +160,7 @@ pub fn Roster.record(edit self, doubt: DoubtToAll) {
   claim every position: Int { @is_active(position) == (old self).is_active(position) }
 
   if @has_room_for(doubt.from) {
-    edit latest = @vessels.value_at(place_vessel(edit @vessels, edit @ends, doubt.from))
+    edit latest = @vessels.value_at(find_or_add_vessel(edit @vessels, edit @ends, doubt.from))
     latest = max(latest, doubt.number)
   }
 

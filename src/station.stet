@@ -54,7 +54,7 @@ pub type Station {
       and @pairs.value_at(position).since == since
   }
 
-  // The roster has the same pairs, in the same places.
+  // The roster has the same pairs, in the same positions.
   claim @roster.pairs == @pairs.keys() and @roster.max_pairs == @max_pairs
 
   // A doubt to all looks through only the pairs that it has to cancel.
@@ -67,8 +67,8 @@ pub type Station {
   claim every key, pair in @pairs {
     match pair.status {
       :clear => true
-      :requested(overtake) => is_filed_under(key, overtake) and was_requested(@heard, overtake)
-      :agreed(overtake) => is_filed_under(key, overtake)
+      :requested(overtake) => key == pair_of(overtake) and was_requested(@heard, overtake)
+      :agreed(overtake) => key == pair_of(overtake)
         and was_requested(@heard, overtake)
         and was_agreed_to(@heard, overtake)
     }
@@ -111,18 +111,20 @@ pub type Station {
   claim every (message, _) in @heard { @pairs.has(key_of(message.from, message.to)) }
 
   // No pair is removed or moved, since an operator may be between two pages of the list.
-  claim every method { @keeps_places_of(old self) }
+  claim every method { @keeps_positions_of(old self) }
 
   claim every method {
     @max_pairs == old @max_pairs and @request_time == old @request_time
   }
 
-spec fn Station.keeps_places_of(self, earlier: Station) -> Bool {
-  earlier.pairs.keys().is_prefix_of(@pairs.keys())
-}
+spec fn pair_of(overtake: Overtake) -> PairKey { key_of(overtake.overtaker, overtake.overtaken) }
 
-spec fn is_filed_under(key: PairKey, overtake: Overtake) -> Bool {
-  key == key_of(overtake.overtaker, overtake.overtaken)
+// Pairs are numbered from 0, in the order that they were first heard. This is -1 for one that never
+// was.
+spec fn Station.position_of(self, key: PairKey) -> Int { @pairs.position(key) else -1 }
+
+spec fn Station.keeps_positions_of(self, earlier: Station) -> Bool {
+  earlier.pairs.keys().is_prefix_of(@pairs.keys())
 }
 
 spec fn Station.since(self, a: CallSign, b: CallSign) -> MonotonicTime {

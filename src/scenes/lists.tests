@@ -82,7 +82,7 @@ test "active overtakes come 12 to a page" {
   })
 }
 
-test "an overtake that ends leaves the list, and its pair keeps its place" {
+test "an overtake that ends leaves the list, and its pair keeps its position" {
   with_station(request_secs: 2, () => {
     for name in ["D", "C", "B"] { _ = send("ada", "SIGNAL {name} Z 1 LLSS") }
     _ = send("ada", "SIGNAL D Z 2 LSSL 1")

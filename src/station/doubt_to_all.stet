@@ -71,13 +71,9 @@ pub fn Station.hear_doubt_to_all(edit self, doubt: DoubtToAll) -> Sweep {
   sweep
 }
 
-spec fn Station.place_of_pair(self, a: CallSign, b: CallSign) -> Int {
-  @pairs.position(key_of(a, b)) else -1
-}
-
 spec fn Station.are_in_order(self, from: CallSign, cancelled: [Cancelled]) -> Bool {
   every i in 0..cancelled.size, j in 0..i {
-    @place_of_pair(from, cancelled[j].other) < @place_of_pair(from, cancelled[i].other)
+    @position_of(key_of(from, cancelled[j].other)) < @position_of(key_of(from, cancelled[i].other))
   }
 }
 
@@ -133,7 +129,7 @@ fn Station.cancel_overtakes(edit self, name: CallSign) -> List<Cancelled> {
     }
 
     invariant every each in cancelled {
-      positions[..done].has((old self).place_of_pair(name, each.other))
+      positions[..done].has((old self).position_of(key_of(name, each.other)))
     }
 
     invariant (old self).are_in_order(name, cancelled)

@@ -18,11 +18,6 @@ spec fn belongs_in(listing: Listing, status: Status, overtake: Overtake) -> Bool
   status == :agreed(overtake) or (listing == :active and status == :requested(overtake))
 }
 
-// The position of the overtake's pair in the list, or -1 if that pair was never heard.
-spec fn Station.place_of(self, overtake: Overtake) -> Int {
-  @pairs.position(key_of(overtake.overtaker, overtake.overtaken)) else -1
-}
-
 // Lists overtakes, from the pair at position `start`. A pair keeps its position for good, so an
 // overtake that stays on the list while the pages are read is on exactly one of them.
 pub fn Station.page(self, listing: Listing, start: Size, page_size: Size) -> Page {
@@ -53,21 +48,22 @@ pub fn Station.page(self, listing: Listing, start: Size, page_size: Size) -> Pag
 
   // None is there twice, and none is from outside the run.
   claim every row in result.rows {
-    result.count_of(row.overtake) == 1 and start <= @place_of(row.overtake) < end
+    result.count_of(row.overtake) == 1 and start <= @position_of(pair_of(row.overtake)) < end
   }
 
   // They're in the order of their pairs, and only the last page is short.
   claim every i in 1..result.rows.size {
-    @place_of(result.rows[i - 1].overtake) < @place_of(result.rows[i].overtake)
+    @position_of(pair_of(result.rows[i - 1].overtake))
+      < @position_of(pair_of(result.rows[i].overtake))
   }
 
   claim if result.next is not none { result.rows.size == page_size }
 
   var rows = List<Row>()
   for position in start..@pairs.size {
-    invariant every row in rows { start <= @place_of(row.overtake) < position }
+    invariant every row in rows { start <= @position_of(pair_of(row.overtake)) < position }
     invariant every i in 1..rows.size {
-      @place_of(rows[i - 1].overtake) < @place_of(rows[i].overtake)
+      @position_of(pair_of(rows[i - 1].overtake)) < @position_of(pair_of(rows[i].overtake))
     }
 
     invariant every row in rows { rows.count(each => each.overtake == row.overtake) == 1 }

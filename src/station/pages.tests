@@ -11,7 +11,7 @@ test "a change between two pages doesn't hide or repeat another overtake" {
   expect station.page(:agreed, 99, 2) == Page { rows: [], next: none }
 }
 
-test "a pair keeps its place in the list, whatever it signals between two pages" {
+test "a pair keeps its position in the list, whatever it signals between two pages" {
   names: List<CallSign> = ["E", "D", "C", "B"]
   var station = Station(10, 120)
   for name in names { station.agree(name, "Z") }

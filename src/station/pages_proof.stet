@@ -14,7 +14,7 @@ pub proof fn is_listed_once(
   require page_size > 0, stations.size == pages.size, pages.size > 0
   require pages[0] == stations[0].page(listing, 0, page_size)
   require every i in 1..pages.size {
-    stations[i].keeps_places_of(stations[i - 1])
+    stations[i].keeps_positions_of(stations[i - 1])
       and pages[i - 1].next is some(start)
       and pages[i] == stations[i].page(listing, start, page_size)
   }
@@ -23,19 +23,19 @@ pub proof fn is_listed_once(
     belongs_in(listing, station.status(overtake.overtaker, overtake.overtaken), overtake)
   }
 
-  spec place = stations[0].place_of(overtake)
+  spec position = stations[0].position_of(pair_of(overtake))
   spec last = pages.size - 1
-  claim stations[last].place_of(overtake) == place
+  claim stations[last].position_of(pair_of(overtake)) == position
   claim pages.sum(page => page.count_of(overtake))
-    == if pages[last].next is some(next) and place >= next { 0 } else { 1 }
+    == if pages[last].next is some(next) and position >= next { 0 } else { 1 }
 
   if last > 0 {
     is_listed_once(stations[..last], pages[..last], listing, page_size, overtake)
-    place_is_kept(stations[last - 1], stations[last], overtake)
+    position_is_kept(stations[last - 1], stations[last], overtake)
   }
 }
 
-proof fn place_is_kept(earlier: Station, later: Station, overtake: Overtake) {
-  require later.keeps_places_of(earlier), earlier.place_of(overtake) >= 0
-  claim later.place_of(overtake) == earlier.place_of(overtake)
+proof fn position_is_kept(earlier: Station, later: Station, overtake: Overtake) {
+  require later.keeps_positions_of(earlier), earlier.position_of(pair_of(overtake)) >= 0
+  claim later.position_of(pair_of(overtake)) == earlier.position_of(pair_of(overtake))
 }

@@ -52,7 +52,7 @@ pub fn Station.hear(edit self, message: Message) -> Outcome {
       (old @pairs).keys() + [pair_key]
     }
 
-  position = @place_pair(message.from, message.to) else return :ignored(:station_full)
+  position = @find_or_add_pair(message.from, message.to) else return :ignored(:station_full)
   @hear_at(position, message)
 }
 
@@ -125,7 +125,7 @@ spec fn is_carried_out(message: Message, outcome: Outcome, before: Status, after
 }
 
 // Returns the pair's position. A new one is added, if there's room for it and for its vessels.
-fn Station.place_pair(edit self, a: CallSign, b: CallSign) -> Int? {
+fn Station.find_or_add_pair(edit self, a: CallSign, b: CallSign) -> Int? {
   proved require a != b
 
   spec was_known = (old @pairs).has(key_of(a, b))

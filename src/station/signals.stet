@@ -2,49 +2,28 @@
 part of station
 
 pub fn Station.hear(edit self, message: Message) -> Outcome {
-  spec before = (old self).status(message.from, message.to)
-  claim @heard
-    == if result == :ignored(:station_full) { old @heard } else { old @heard + [(message, result)] }
-
-  // A copy of any earlier message changes nothing, whatever came in between.
-  claim every (earlier, _) in old @heard {
-    if earlier == message { result == :ignored(:old_number) }
+  // A message that finds the station full changes nothing, and any other is heard.
+  claim if result == :ignored(:station_full) {
+    identical(self, old self)
+  } else {
+    @has_heard(old self, message, result)
   }
 
-  claim if result is :ignored(_) { @status(message.from, message.to) == before }
-
-  // A message is turned away only if it's outdated, or if there's no room for a new pair.
-  claim (result == :ignored(:old_number))
-    == (is_outdated(old @heard, message)
-      or (is_doubted(old @roster.doubts, message) and result != :ignored(:station_full)))
-
-  spec is_new_pair = not (old @pairs).has(key_of(message.from, message.to))
+  spec pair_key = key_of(message.from, message.to)
   claim (result == :ignored(:station_full))
-    == (is_new_pair
-      and (old @pairs.size == @max_pairs
-        or not (old @roster).has_room_for(message.from)
-        or not (old @roster).has_room_for(message.to)))
+    == (not (old @pairs).has(pair_key) and (old self).is_full_for(message.from, message.to))
 
   // There's room for `max_pairs` pairs, unless more doubts to all than that have been heard.
   claim if result == :ignored(:station_full) {
     @pairs.size == @max_pairs or @roster.doubts.size > @max_pairs
   }
 
-  // Any other message does what its signal says.
-  claim if result is not :ignored(:old_number | :station_full) {
-    is_carried_out(message, result, before, @status(message.from, message.to))
+  // A copy of any earlier message changes nothing, whatever came in between.
+  claim every (earlier, _) in old @heard {
+    if earlier == message { result == :ignored(:old_number) }
   }
 
-  // Only a request or an agreement that's accepted starts the time again.
-  claim @since(message.from, message.to)
-    == if result == :accepted { @now } else { (old self).since(message.from, message.to) }
-
-  // No other pair changes.
-  claim @changes_only(old self, message.from, message.to)
-  claim @ended == old @ended and @now == old @now and @roster.doubts == old @roster.doubts
-
   // A new pair goes at the end of the list, and no other is added.
-  spec pair_key = key_of(message.from, message.to)
   claim @pairs.keys()
     == if (old @pairs).has(pair_key) or result == :ignored(:station_full) {
       (old @pairs).keys()
@@ -56,23 +35,12 @@ pub fn Station.hear(edit self, message: Message) -> Outcome {
   @hear_at(position, message)
 }
 
+// This is apart from `hear` for the prover's sake. It can show that adding a pair keeps the
+// station's claims, and that changing one does, but its search runs out on both in one function.
 fn Station.hear_at(edit self, position: Int, message: Message) -> Outcome {
   proved require 0 <= position < @pairs.size
   proved require @pairs.key_at(position) == key_of(message.from, message.to)
-
-  spec before = (old self).status(message.from, message.to)
-  claim result != :ignored(:station_full)
-  claim (result == :ignored(:old_number))
-    == (is_outdated(old @heard, message) or is_doubted(old @roster.doubts, message))
-  claim result == :ignored(:old_number)
-    or is_carried_out(message, result, before, @status(message.from, message.to))
-  claim if result is :ignored(_) { @status(message.from, message.to) == before }
-  claim @since(message.from, message.to)
-    == if result == :accepted { @now } else { (old self).since(message.from, message.to) }
-
-  claim @changes_only(old self, message.from, message.to) and @pairs.keys() == (old @pairs).keys()
-  claim @heard == old @heard + [(message, result)]
-  claim @ended == old @ended and @now == old @now and @roster.doubts == old @roster.doubts
+  claim @has_heard(old self, message, result) and @pairs.keys() == (old @pairs).keys()
 
   edit pair = @pairs.value_at(position)
   was_pending_since = pending_since(pair)
@@ -94,46 +62,12 @@ fn Station.hear_at(edit self, position: Int, message: Message) -> Outcome {
   outcome
 }
 
-spec fn is_carried_out(message: Message, outcome: Outcome, before: Status, after: Status) -> Bool {
-  match message.intent {
-    :request(side) => outcome == :accepted
-      and after == :requested(Overtake {
-        overtaker: message.from,
-        overtaken: message.to,
-        side,
-        request: message.number,
-      })
-    :agreement(request) => match before {
-      :requested(overtake) if overtake.overtaken == message.from => {
-        if overtake.request == request {
-          outcome == :accepted and after == :agreed(overtake)
-        } else {
-          outcome == :ignored(:other_request)
-        }
-      }
-      else => outcome == :ignored(:no_pending_request)
-    }
-    :doubt => after == :clear
-      and outcome == if before == :clear { :ignored(:nothing_to_cancel) } else { :cancelled }
-    :finish(request) => match before {
-      :requested(overtake) | :agreed(overtake)
-        if overtake.overtaker == message.from and overtake.request <= request =>
-          outcome == :finished and after == :clear
-      else => outcome == :ignored(:nothing_to_finish)
-    }
-  }
-}
-
 // Returns the pair's position. A new one is added, if there's room for it and for its vessels.
 fn Station.find_or_add_pair(edit self, a: CallSign, b: CallSign) -> Int? {
   proved require a != b
 
   spec was_known = (old @pairs).has(key_of(a, b))
-  claim (result is none)
-    == (not was_known
-      and (old @pairs.size == @max_pairs
-        or not (old @roster).has_room_for(a)
-        or not (old @roster).has_room_for(b)))
+  claim (result is none) == (not was_known and (old self).is_full_for(a, b))
   claim if result is none or was_known { identical(self, old self) }
   claim if result is some(at) { 0 <= at < @pairs.size and @pairs.key_at(at) == key_of(a, b) }
   claim if result is not none and not was_known {
@@ -172,4 +106,65 @@ pub fn Station.highest_old_number(self, message: Message) -> Int? {
   if message.intent is :finish(_) { return none }
   in_pair = @pairs.get(key_of(message.from, message.to))?.highest_old(message) else 0
   max(in_pair, @roster.latest_doubt(message.from))
+}
+
+// Whether there's no room for these two vessels as a new pair.
+spec fn Station.is_full_for(self, a: CallSign, b: CallSign) -> Bool {
+  @pairs.size == @max_pairs or not @roster.has_room_for(a) or not @roster.has_room_for(b)
+}
+
+// Whether this is what `earlier` becomes when it hears a message that it has room for.
+spec fn Station.has_heard(self, earlier: Station, message: Message, outcome: Outcome) -> Bool {
+  (from, to) = (message.from, message.to)
+  (before, after) = (earlier.status(from, to), @status(from, to))
+
+  // The message is turned away only if it's old, and otherwise does what its signal says.
+  has_right_outcome = if is_outdated(earlier.heard, message)
+      or is_doubted(earlier.roster.doubts, message) {
+    outcome == :ignored(:old_number)
+  } else {
+    is_carried_out(message, outcome, before, after)
+  }
+
+  // Only a request or an agreement that's accepted starts the time again.
+  since = if outcome == :accepted { @now } else { earlier.since(from, to) }
+
+  has_right_outcome
+    and (outcome is not :ignored(_) or after == before)
+    and @since(from, to) == since
+    and @changes_only(earlier, from, to)
+    and @heard == earlier.heard + [(message, outcome)]
+    and @ended == earlier.ended
+    and @now == earlier.now
+    and @roster.doubts == earlier.roster.doubts
+}
+
+spec fn is_carried_out(message: Message, outcome: Outcome, before: Status, after: Status) -> Bool {
+  match message.intent {
+    :request(side) => outcome == :accepted
+      and after == :requested(Overtake {
+        overtaker: message.from,
+        overtaken: message.to,
+        side,
+        request: message.number,
+      })
+    :agreement(request) => match before {
+      :requested(overtake) if overtake.overtaken == message.from => {
+        if overtake.request == request {
+          outcome == :accepted and after == :agreed(overtake)
+        } else {
+          outcome == :ignored(:other_request)
+        }
+      }
+      else => outcome == :ignored(:no_pending_request)
+    }
+    :doubt => after == :clear
+      and outcome == if before == :clear { :ignored(:nothing_to_cancel) } else { :cancelled }
+    :finish(request) => match before {
+      :requested(overtake) | :agreed(overtake)
+        if overtake.overtaker == message.from and overtake.request <= request =>
+          outcome == :finished and after == :clear
+      else => outcome == :ignored(:nothing_to_finish)
+    }
+  }
 }

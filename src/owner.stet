@@ -159,14 +159,14 @@ fn answer(edit station: Station, request: Request) -> Text {
         and result
           == spelled_outcome(message.number, outcome)
             + spelled_status(message.from, message.to, station.status(message.from, message.to))
-            + spelled_above(outcome, station.highest_old_number(message))
+            + spelled_above(outcome, station.highest_old(message))
     }
     :doubt_to_all(doubt) => any Station.hear_doubt_to_all(_, _) returned sweep {
       (any log_sweep(left, _, _) returned _ { identical(station, left) })
         and result
           == spelled_outcome(doubt.number, sweep.outcome)
             + spelled_count(sweep.cancelled.size)
-            + spelled_above(sweep.outcome, station.highest_old_doubt_to_all(doubt.from))
+            + spelled_above(sweep.outcome, station.highest_old_to_all(doubt.from))
     }
     :pair(a, b) => result == spelled_status(a, b, station.status(a, b))
     :list(:agreed, start) =>
@@ -192,7 +192,7 @@ fn answer(edit station: Station, request: Request) -> Text {
       // With the status, a vessel that missed the first reply can tell where it stands.
       var reply = protocol.outcome_line(message.number, outcome)
         + protocol.status_line(message.from, message.to, status)
-      if outcome == :ignored(:old_number) and station.highest_old_number(message) is some(number) {
+      if outcome == :ignored(:old_number) and station.highest_old(message) is some(number) {
         reply.add(protocol.above_line(number))
       }
 
@@ -204,7 +204,7 @@ fn answer(edit station: Station, request: Request) -> Text {
       var reply = protocol.outcome_line(doubt.number, sweep.outcome)
         + protocol.count_line(sweep.cancelled.size)
       if sweep.outcome == :ignored(:old_number) {
-        reply.add(protocol.above_line(station.highest_old_doubt_to_all(doubt.from)))
+        reply.add(protocol.above_line(station.highest_old_to_all(doubt.from)))
       }
 
       reply

@@ -1,4 +1,6 @@
 // The rules for one pair of vessels.
+part old_numbers
+
 import ./whistle { Side }
 
 pub const max_call_sign_size = 16
@@ -38,48 +40,6 @@ pub type Reason =
 
 pub type Outcome = accepted | cancelled | finished | closed | ignored(Reason)
 
-// The highest numbers that one vessel has sent to the other, or 0 before the first. A finish counts
-// as the request that it names, which may not have arrived yet. Its own number doesn't count.
-type Numbers {
-  latest: Int = 0,
-  latest_decision: Int = 0,  // of a request, a doubt or an accepted agreement
-  latest_doubt: Int = 0,
-  latest_finished: Int = 0,
-}
-  claim @latest_doubt <= @latest_decision <= @latest
-  claim @latest_finished <= @latest_decision
-
-fn Message.counted_number(self) -> Number {
-  if @intent is :finish(request) { request } else { @number }
-}
-
-fn Numbers.highest_old(self, intent: Intent) -> Int {
-  match intent {
-    // An ignored agreement replaced nothing, so the request before it still has to count.
-    :request(_) => @latest_decision
-    :agreement(_) => @latest
-
-    // If its sender's next datagram gets here first, a doubt still has to cancel.
-    :doubt => @latest_doubt
-    :finish(_) => @latest_finished
-  }
-}
-
-fn Numbers.is_new(self, message: Message) -> Bool {
-  message.counted_number() > @highest_old(message.intent)
-}
-
-fn Numbers.record(edit self, message: Message, outcome: Outcome) {
-  number = message.counted_number()
-  @latest = max(@latest, number)
-  if message.intent is not :agreement(_) or outcome == :accepted {
-    @latest_decision = max(@latest_decision, number)
-  }
-
-  if message.intent is :doubt { @latest_doubt = number }
-  if message.intent is :finish(_) { @latest_finished = number }
-}
-
 // `first` is for the vessel whose call sign sorts first.
 pub type Pair {
   pub readonly status: Status = :clear,
@@ -90,52 +50,24 @@ pub type Pair {
 
 pub fn Pair.new() -> Pair { Pair {} }
 
-// Whether hearing `earlier`, with that outcome, makes `message` too old to count.
-pub spec fn outdates(earlier: Message, outcome: Outcome, message: Message) -> Bool {
-  earlier.from == message.from
-    and earlier.to == message.to
-    and if earlier.intent is :finish(finished) {
-      match message.intent {
-        :request(_) | :agreement(_) => message.number <= finished
-        :doubt => false
-        :finish(request) => request <= finished
-      }
-    } else {
-      earlier.number >= message.number and match message.intent {
-        :request(_) => earlier.intent is :request(_) | :doubt or outcome == :accepted
-        :agreement(_) => true
-        :doubt => earlier.intent is :doubt
-        :finish(_) => false
-      }
-    }
-}
-
-pub spec fn Pair.is_new(self, message: Message) -> Bool {
-  if message.from < message.to { @first.is_new(message) } else { @second.is_new(message) }
-}
-
-// The highest number with which the message would be old here, or for a finish the highest request.
-pub fn Pair.highest_old(self, message: Message) -> Int {
-  numbers = if message.from < message.to { @first } else { @second }
-  numbers.highest_old(message.intent)
-}
-
-// Applies a message between this pair's two vessels.
-pub fn Pair.hear(edit self, message: Message) -> Outcome {
-  claim (result == :ignored(:old_number)) == not (old self).is_new(message)
-  claim every other: Message {
-    if (other.from, other.to) == (message.from, message.to)
+// Applies a message between this pair's two vessels. `highest_to_all` is the highest number of its
+// sender's doubts to all.
+pub fn Pair.hear(edit self, message: Message, highest_to_all: Int = 0) -> Outcome {
+  claim (result == :ignored(:old_number)) == (old self).is_old(message, highest_to_all)
+  claim every other: Message, other_to_all: Int {
+    if ((other.from, other.to) == (message.from, message.to) and other_to_all >= highest_to_all)
         or (other.to, other.from) == (message.from, message.to) {
-      @is_new(other) == ((old self).is_new(other) and not outdates(message, result, other))
+      @is_old(other, other_to_all)
+        == ((old self).is_old(other, other_to_all) or makes_old(message, result, other))
     }
   }
 
-  edit numbers = if message.from < message.to { @first } else { @second }
-  if not numbers.is_new(message) { return :ignored(:old_number) }
+  if @is_old(message, highest_to_all) { return :ignored(:old_number) }
 
   outcome = @status.apply(message)
 
   // Even a message that's ignored is recorded, so that a copy of it can't count later.
+  edit numbers = if message.from < message.to { @first } else { @second }
   numbers.record(message, outcome)
   outcome
 }
@@ -143,7 +75,7 @@ pub fn Pair.hear(edit self, message: Message) -> Outcome {
 // The numbers stay, so no copy of the request can bring its overtake back.
 pub fn Pair.end_overtake(edit self) {
   claim @status == :clear and @since == old @since
-  claim every message: Message { @is_new(message) == (old self).is_new(message) }
+  claim @first == old @first and @second == old @second
 
   @status = :clear
 }

@@ -1,6 +1,6 @@
 // What the station knows of each vessel, apart from what its pairs know.
 import ./chains { Chains }
-import ./pair { CallSign, DoubtToAll, Message }
+import ./pair { CallSign, DoubtToAll, has_doubted_to_all }
 
 // A vessel is never removed, so one that finds the roster full is never in a pair.
 pub type Roster {
@@ -32,12 +32,12 @@ pub type Roster {
   claim @max_pairs >= 1 and @vessels.size <= 3 * @max_pairs + 1
   claim @vessels.size <= 2 * @pairs.size + @doubts.size
 
-  // It has each vessel's latest doubt to all, unless that vessel can never be in a pair.
+  // It has each vessel's highest doubt to all, unless that vessel can never be in a pair.
   claim every doubt in @doubts {
-    doubt.number <= @latest_doubt(doubt.from) or not @has_room_for(doubt.from)
+    doubt.number <= @highest_to_all(doubt.from) or not @has_room_for(doubt.from)
   }
 
-  claim every name, number in @vessels { number == 0 or has_doubted(@doubts, name, number) }
+  claim every name, number in @vessels { number == 0 or has_doubted_to_all(@doubts, name, number) }
 
 pub spec fn Roster.is_active(self, position: Int) -> Bool {
   opaque
@@ -58,11 +58,6 @@ pub spec fn is_part_of(name: CallSign, pair: (CallSign, CallSign)) -> Bool {
 
 pub spec fn is_ascending(positions: [Int]) -> Bool {
   every i in 0..positions.size, j in 0..i { positions[j] < positions[i] }
-}
-
-// Whether the vessel has sounded a doubt to all with that number or a higher one.
-pub spec fn has_doubted(doubts: [DoubtToAll], name: CallSign, number: Int) -> Bool {
-  any doubt in doubts { doubt.from == name and doubt.number >= number }
 }
 
 pub fn Roster.new(max_pairs: Int) -> Roster {
@@ -102,18 +97,14 @@ pub fn Roster.active_positions(self, name: CallSign) -> List<Int> {
   ends.map(end => end / 2).sorted()
 }
 
-pub fn Roster.latest_doubt(self, name: CallSign) -> Int { @vessels.get(name) else 0 }
-
-// A doubt to all makes old what a doubt to that one vessel would.
-pub fn Roster.outdates(self, message: Message) -> Bool {
-  message.intent is not :finish(_) and message.number <= @latest_doubt(message.from)
-}
+// The highest number of the vessel's doubts to all, or 0 if none is remembered.
+pub fn Roster.highest_to_all(self, name: CallSign) -> Int { @vessels.get(name) else 0 }
 
 // The new pair isn't active.
 pub fn Roster.add_pair(edit self, a: CallSign, b: CallSign) {
   proved require a != b and @has_room_for(a) and @has_room_for(b)
   claim @pairs == old @pairs + [(a, b)] and @doubts == old @doubts
-  claim every name: CallSign { @latest_doubt(name) == (old self).latest_doubt(name) }
+  claim every name: CallSign { @highest_to_all(name) == (old self).highest_to_all(name) }
   claim every position: Int { @is_active(position) == (old self).is_active(position) }
 
   _ = find_or_add_vessel(edit @vessels, edit @ends, a)
@@ -156,12 +147,12 @@ pub fn Roster.set_active(edit self, position: Int, pair: (CallSign, CallSign), i
 // If there's no room for its sender, there's none for a request that it should hold back.
 pub fn Roster.record(edit self, doubt: DoubtToAll) {
   claim @doubts == old @doubts + [doubt] and @pairs == old @pairs
-  claim every name: CallSign { @latest_doubt(name) >= (old self).latest_doubt(name) }
+  claim every name: CallSign { @highest_to_all(name) >= (old self).highest_to_all(name) }
   claim every position: Int { @is_active(position) == (old self).is_active(position) }
 
   if @has_room_for(doubt.from) {
-    edit latest = @vessels.value_at(find_or_add_vessel(edit @vessels, edit @ends, doubt.from))
-    latest = max(latest, doubt.number)
+    edit highest = @vessels.value_at(find_or_add_vessel(edit @vessels, edit @ends, doubt.from))
+    highest = max(highest, doubt.number)
   }
 
   @doubts = proof_only(@doubts + [doubt])

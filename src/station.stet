@@ -5,9 +5,10 @@ part station/pages, station/pages_proof, station/history
 
 import sorted
 import ./pair {
-  CallSign, Close, DoubtToAll, Message, Number, Outcome, Overtake, Pair, Status, outdates,
+  CallSign, Close, DoubtToAll, Message, Number, Outcome, Overtake, Pair, Status, has_doubted_to_all,
+  is_old_by_history,
 }
-import ./roster { Roster, has_doubted, is_part_of }
+import ./roster { Roster, is_part_of }
 
 // A pair's two call signs, in order.
 type PairKey = (CallSign, CallSign)
@@ -84,7 +85,7 @@ pub type Station {
   // Nor once its overtaker has sounded a later doubt to all, even before their pair was heard.
   claim every _, pair in @pairs {
     if pair.status is :requested(overtake) | :agreed(overtake) {
-      not has_doubted(@roster.doubts, overtake.overtaker, overtake.request + 1)
+      not has_doubted_to_all(@roster.doubts, overtake.overtaker, overtake.request + 1)
     }
   }
 
@@ -103,9 +104,10 @@ pub type Station {
 
   // The few numbers that a pair and the roster keep say as much as the whole history would.
   claim every message: Message {
-    @roster.outdates(message)
-      or is_outdated(@heard, message)
-        == (@pairs.get(key_of(message.from, message.to)) is some(pair) and not pair.is_new(message))
+    if @pairs.get(key_of(message.from, message.to)) is some(pair) {
+      pair.is_old(message, @roster.highest_to_all(message.from))
+        == is_old_by_history(@heard, @roster.doubts, message)
+    }
   }
 
   claim every (message, _) in @heard { @pairs.has(key_of(message.from, message.to)) }

@@ -6,16 +6,17 @@ pub data Cancelled { other: CallSign, before: Status }
 
 pub data Sweep { outcome: Outcome, cancelled: List<Cancelled> }
 
-// Only another doubt to all makes one old. A vessel that the roster has no room for isn't
-// remembered, and is in no pair.
-spec fn Station.is_old(self, doubt: DoubtToAll) -> Bool {
-  has_doubted(@roster.doubts, doubt.from, doubt.number) and @roster.has_room_for(doubt.from)
+// Whether a doubt to all is old, as old_numbers.stet explains.
+spec fn Station.is_old_to_all(self, doubt: DoubtToAll) -> Bool {
+  has_doubted_to_all(@roster.doubts, doubt.from, doubt.number) and @roster.has_room_for(doubt.from)
 }
 
-pub fn Station.highest_old_doubt_to_all(self, from: CallSign) -> Int {
-  claim every number: Number { @is_old(DoubtToAll { from, number }) == (number <= result) }
+pub fn Station.highest_old_to_all(self, from: CallSign) -> Int {
+  claim every number: Number {
+    @is_old_to_all(DoubtToAll { from, number }) == (number <= result)
+  }
 
-  @roster.latest_doubt(from)
+  @roster.highest_to_all(from)
 }
 
 // Cancels the sender's overtakes, in the order of their pairs.
@@ -28,7 +29,7 @@ pub fn Station.hear_doubt_to_all(edit self, doubt: DoubtToAll) -> Sweep {
 
   // If it's old, it changes nothing.
   spec is_old = result.outcome == :ignored(:old_number)
-  claim is_old == (old self).is_old(doubt)
+  claim is_old == (old self).is_old_to_all(doubt)
   claim if is_old { identical(@pairs, old @pairs) }
 
   // A vessel that's told anything else is clear of everyone.
@@ -57,7 +58,7 @@ pub fn Station.hear_doubt_to_all(edit self, doubt: DoubtToAll) -> Sweep {
   claim @heard == old @heard and @now == old @now and @pairs.keys() == (old @pairs).keys()
 
   var sweep = Sweep { outcome: :ignored(:old_number), cancelled: [] }
-  if doubt.number > @highest_old_doubt_to_all(doubt.from) {
+  if doubt.number > @highest_old_to_all(doubt.from) {
     sweep.cancelled = @cancel_overtakes(doubt.from)
     sweep.outcome = if sweep.cancelled.is_empty() {
       :ignored(:nothing_to_cancel)

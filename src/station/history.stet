@@ -4,14 +4,6 @@ part of station
 // Each message and what came of it, apart from those that found the station full.
 type History = List<(Message, Outcome)>
 
-spec fn is_outdated(heard: History, message: Message) -> Bool {
-  any (earlier, outcome) in heard { outdates(earlier, outcome, message) }
-}
-
-spec fn is_doubted(doubts: [DoubtToAll], message: Message) -> Bool {
-  message.intent is not :finish(_) and has_doubted(doubts, message.from, message.number)
-}
-
 spec fn was_requested(heard: History, overtake: Overtake) -> Bool {
   any (message, _) in heard {
     message.from == overtake.overtaker

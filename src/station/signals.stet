@@ -45,12 +45,7 @@ fn Station.hear_at(edit self, position: Int, message: Message) -> Outcome {
   edit pair = @pairs.value_at(position)
   was_pending_since = pending_since(pair)
   was_active = pair.status is not :clear
-  outcome: Outcome = if @roster.outdates(message) {
-    :ignored(:old_number)
-  } else {
-    pair.hear(message)
-  }
-
+  outcome = pair.hear(message, @roster.highest_to_all(message.from))
   if outcome == :accepted { pair.since = @now }
   reindex(edit @pending, position, was_pending_since, pending_since(pair))
   is_active = pair.status is not :clear
@@ -91,21 +86,23 @@ fn Station.find_or_add_pair(edit self, a: CallSign, b: CallSign) -> Int? {
   position
 }
 
-// A finish has none, since its own number never makes it old.
-pub fn Station.highest_old_number(self, message: Message) -> Int? {
+// The N of `above N`, as old_numbers.stet explains. A finish has none, since its own number never
+// makes it old.
+pub fn Station.highest_old(self, message: Message) -> Int? {
   claim (result is none) == (message.intent is :finish(_))
 
   // With just the numbers up to this one, `hear` would find it old. An old message's pair is known.
   claim if result is some(highest) and @pairs.has(key_of(message.from, message.to)) {
     every number: Number {
       again = Message { ..message, number }
-      (is_outdated(@heard, again) or is_doubted(@roster.doubts, again)) == (number <= highest)
+      is_old_by_history(@heard, @roster.doubts, again) == (number <= highest)
     }
   }
 
   if message.intent is :finish(_) { return none }
-  in_pair = @pairs.get(key_of(message.from, message.to))?.highest_old(message) else 0
-  max(in_pair, @roster.latest_doubt(message.from))
+  highest_to_all = @roster.highest_to_all(message.from)
+  pair = @pairs.get(key_of(message.from, message.to)) else return highest_to_all
+  pair.highest_old(message, highest_to_all)
 }
 
 // Whether there's no room for these two vessels as a new pair.
@@ -119,8 +116,7 @@ spec fn Station.has_heard(self, earlier: Station, message: Message, outcome: Out
   (before, after) = (earlier.status(from, to), @status(from, to))
 
   // The message is turned away only if it's old, and otherwise does what its signal says.
-  has_right_outcome = if is_outdated(earlier.heard, message)
-      or is_doubted(earlier.roster.doubts, message) {
+  has_right_outcome = if is_old_by_history(earlier.heard, earlier.roster.doubts, message) {
     outcome == :ignored(:old_number)
   } else {
     is_carried_out(message, outcome, before, after)

@@ -7,13 +7,13 @@ pub type Roster {
   pub readonly max_pairs: Int,
   vessels: Map<CallSign, Int> = Map(),  // with the highest number of its doubts to all, or 0
 
-  // The pair at `position` in the station's list has two ends, `2 * position` and the next. The
-  // chain at a vessel's position has its end of each active pair, which is one that isn't clear.
-  ends: Chains = Chains(),
+  // Each pair has an item for each of its two vessels. The chain at a vessel's position has its
+  // item of each active pair, which is one that isn't clear.
+  chains: Chains = Chains(),
   pub readonly pairs: ProofOnly<List<(CallSign, CallSign)>> = proof_only([]),
   pub readonly doubts: ProofOnly<List<DoubtToAll>> = proof_only([]),
 }
-  claim @ends.chain_count() == @vessels.size and @ends.item_count() == 2 * @pairs.size
+  claim @chains.chain_count() == @vessels.size and @chains.item_count() == 2 * @pairs.size
 
   // It has each active pair under both of its vessels, and any other pair under none.
   claim every position, (a, b) in @pairs {
@@ -21,15 +21,18 @@ pub type Roster {
       and @vessels.has(a)
       and @vessels.has(b)
       and if @is_active(position) {
-        @ends.chain_of(2 * position) == @vessels.position(a)
-          and @ends.chain_of(2 * position + 1) == @vessels.position(b)
+        @chains.chain_of(first_item(position)) == @vessels.position(a)
+          and @chains.chain_of(second_item(position)) == @vessels.position(b)
       } else {
-        @ends.chain_of(2 * position + 1) is none
+        @chains.chain_of(second_item(position)) is none
       }
   }
 
-  // No run of signals can make it grow without end, and pairs alone never fill it.
+  // No run of signals can make it grow without end. The `+ 1` is there because a new pair's two
+  // vessels are both asked about before either is added, so both get in if there's room for one.
   claim @max_pairs >= 1 and @vessels.size <= 3 * @max_pairs + 1
+
+  // Pairs alone never fill it.
   claim @vessels.size <= 2 * @pairs.size + @doubts.size
 
   // It has each vessel's highest doubt to all, unless that vessel can never be in a pair.
@@ -39,9 +42,14 @@ pub type Roster {
 
   claim every name, number in @vessels { number == 0 or has_doubted_to_all(@doubts, name, number) }
 
+// The items are numbered in the order of the station's list of pairs, two to a pair.
+fn first_item(position: Size) -> Int { 2 * position }
+fn second_item(position: Size) -> Int { 2 * position + 1 }
+fn position_of(item: Int) -> Int { item / 2 }
+
 pub spec fn Roster.is_active(self, position: Int) -> Bool {
   opaque
-  @ends.chain_of(2 * position) is not none
+  0 <= position < @pairs.size and @chains.chain_of(first_item(position)) is not none
 }
 
 // Whether the two differ only in which pairs are active.
@@ -73,6 +81,7 @@ const vessels_per_pair = 3
 pub fn Roster.has_room_for(self, name: CallSign) -> Bool {
   claim result == (@vessels.has(name) or @vessels.size < 3 * @max_pairs)
 
+  // Multiplying would overflow for a very large `max_pairs`. A claim's arithmetic is exact.
   @vessels.size / vessels_per_pair < @max_pairs or @vessels.has(name)
 }
 
@@ -87,14 +96,16 @@ pub fn Roster.active_positions(self, name: CallSign) -> List<Int> {
   }
 
   vessel = @vessels.position(name) else return []
-  ends = @ends.items_of(vessel)
-  prove every end in ends {
-    0 <= end / 2 < @pairs.size and @is_active(end / 2) and is_part_of(name, @pairs[end / 2])
+  items = @chains.items_of(vessel)
+  prove every item in items {
+    0 <= position_of(item) < @pairs.size
+      and @is_active(position_of(item))
+      and is_part_of(name, @pairs[position_of(item)])
   }
 
-  // A pair's two vessels differ, so no chain has both of its ends.
-  prove every i in 0..ends.size, j in 0..i { ends[i] / 2 != ends[j] / 2 }
-  ends.map(end => end / 2).sorted()
+  // A pair's two vessels differ, so no chain has both of its items.
+  prove every i in 0..items.size, j in 0..i { position_of(items[i]) != position_of(items[j]) }
+  items.map(item => position_of(item)).sorted()
 }
 
 // The highest number of the vessel's doubts to all, or 0 if none is remembered.
@@ -107,18 +118,22 @@ pub fn Roster.add_pair(edit self, a: CallSign, b: CallSign) {
   claim every name: CallSign { @highest_to_all(name) == (old self).highest_to_all(name) }
   claim every position: Int { @is_active(position) == (old self).is_active(position) }
 
-  _ = find_or_add_vessel(edit @vessels, edit @ends, a)
-  _ = find_or_add_vessel(edit @vessels, edit @ends, b)
-  @ends.add_item()
-  @ends.add_item()
+  _ = find_or_add_vessel(edit @vessels, edit @chains, a)
+  _ = find_or_add_vessel(edit @vessels, edit @chains, b)
+  @chains.add_item()
+  @chains.add_item()
   @pairs = proof_only(@pairs + [(a, b)])
 }
 
 // Returns the vessel's position. A new one is added, with its chain.
-fn find_or_add_vessel(edit vessels: Map<CallSign, Int>, edit ends: Chains, name: CallSign) -> Int {
+fn find_or_add_vessel(
+  edit vessels: Map<CallSign, Int>,
+  edit chains: Chains,
+  name: CallSign,
+) -> Int {
   vessel_count = vessels.size
   position = vessels.position_or_insert(name, 0)
-  if position == vessel_count { ends.add_chain() }
+  if position == vessel_count { chains.add_chain() }
   position
 }
 
@@ -136,11 +151,11 @@ pub fn Roster.set_active(edit self, position: Int, pair: (CallSign, CallSign), i
   first = @vessels.position(pair.0) else panic("a pair's vessels are in the roster")
   second = @vessels.position(pair.1) else panic("a pair's vessels are in the roster")
   if is_active {
-    @ends.link(first, 2 * position)
-    @ends.link(second, 2 * position + 1)
+    @chains.link(first, first_item(position))
+    @chains.link(second, second_item(position))
   } else {
-    @ends.unlink(first, 2 * position)
-    @ends.unlink(second, 2 * position + 1)
+    @chains.unlink(first, first_item(position))
+    @chains.unlink(second, second_item(position))
   }
 }
 
@@ -151,7 +166,7 @@ pub fn Roster.record(edit self, doubt: DoubtToAll) {
   claim every position: Int { @is_active(position) == (old self).is_active(position) }
 
   if @has_room_for(doubt.from) {
-    edit highest = @vessels.value_at(find_or_add_vessel(edit @vessels, edit @ends, doubt.from))
+    edit highest = @vessels.value_at(find_or_add_vessel(edit @vessels, edit @chains, doubt.from))
     highest = max(highest, doubt.number)
   }
 

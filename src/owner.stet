@@ -2,10 +2,9 @@
 import logging
 import tasks
 import server/mailbox
+import ./commands { Request }
 import ./pair { Close, DoubtToAll, Message, Outcome, Overtake, Reason, Status }
-import ./protocol {
-  Request, spelled_above, spelled_count, spelled_outcome, spelled_page, spelled_status,
-}
+import ./replies { spelled_above, spelled_count, spelled_outcome, spelled_page, spelled_status }
 import ./station { Cancelled, PairLimit, RequestSeconds, Station, Sweep }
 
 pub shared port Owner = mailbox.Mailbox<Request, Text>
@@ -190,10 +189,10 @@ fn answer(edit station: Station, request: Request) -> Text {
       log_signal(message, outcome, before, status)
 
       // With the status, a vessel that missed the first reply can tell where it stands.
-      var reply = protocol.outcome_line(message.number, outcome)
-        + protocol.status_line(message.from, message.to, status)
+      var reply = replies.outcome_line(message.number, outcome)
+        + replies.status_line(message.from, message.to, status)
       if outcome == :ignored(:old_number) and station.highest_old(message) is some(number) {
-        reply.add(protocol.above_line(number))
+        reply.add(replies.above_line(number))
       }
 
       reply
@@ -201,17 +200,17 @@ fn answer(edit station: Station, request: Request) -> Text {
     :doubt_to_all(doubt) => {
       sweep = station.hear_doubt_to_all(doubt)
       log_sweep(edit station, doubt, sweep)
-      var reply = protocol.outcome_line(doubt.number, sweep.outcome)
-        + protocol.count_line(sweep.cancelled.size)
+      var reply =
+        replies.outcome_line(doubt.number, sweep.outcome) + replies.count_line(sweep.cancelled.size)
       if sweep.outcome == :ignored(:old_number) {
-        reply.add(protocol.above_line(station.highest_old_to_all(doubt.from)))
+        reply.add(replies.above_line(station.highest_old_to_all(doubt.from)))
       }
 
       reply
     }
-    :pair(a, b) => protocol.status_line(a, b, station.status(a, b))
+    :pair(a, b) => replies.status_line(a, b, station.status(a, b))
     :list(listing, start) => {
-      protocol.page_lines(listing, start, station.page(listing, start, protocol.page_size(listing)))
+      replies.page_lines(listing, start, station.page(listing, start, replies.page_size(listing)))
     }
     :close(close) => {
       before = station.status(close.overtaker, close.overtaken)
@@ -219,8 +218,8 @@ fn answer(edit station: Station, request: Request) -> Text {
       status = station.status(close.overtaker, close.overtaken)
       log_close(close, outcome, before, status)
 
-      protocol.outcome_line(close.request, outcome)
-        + protocol.status_line(close.overtaker, close.overtaken, status)
+      replies.outcome_line(close.request, outcome)
+        + replies.status_line(close.overtaker, close.overtaken, status)
     }
   }
 }
@@ -334,8 +333,8 @@ fn log_lapse(overtake: Overtake) {
   fields: List<(LogLine, LogLine)> = [
     ("overtaker", "{overtake.overtaker}"),
     ("overtaken", "{overtake.overtaken}"),
-    ("before", "{protocol.status_text(:requested(overtake))}"),
-    ("after", "{protocol.status_text(:clear)}"),
+    ("before", "{replies.status_text(:requested(overtake))}"),
+    ("after", "{replies.status_text(:clear)}"),
   ]
   logging.log(:info, "lapsed", fields, [("request", overtake.request)])
 }
@@ -349,8 +348,8 @@ fn log_outcome(
   numbers: [(LogLine, Int)],
 ) {
   if outcome is :ignored(reason) { fields.push(("reason", "{reason.name}")) }
-  fields.push(("before", "{protocol.status_text(before)}"))
-  fields.push(("after", "{protocol.status_text(after)}"))
+  fields.push(("before", "{replies.status_text(before)}"))
+  fields.push(("after", "{replies.status_text(after)}"))
 
   (level, event): (logging.Level, LogLine) = match outcome {
     :accepted => (:info, "accepted")

@@ -4,7 +4,8 @@ import net
 import tasks
 import server/mailbox
 import ./owner { Owner }
-import ./protocol { Caller, Mistake, Request, begins_with_command, spells, words_of }
+import ./commands { Caller, Mistake, Request, begins_with_command, spells, words_of }
+import ./replies
 import ./station { PairLimit, RequestSeconds }
 
 // Serves until it's canceled or a socket fails.
@@ -53,7 +54,7 @@ fn serve_socket(socket: net.Socket, caller: Caller) {
 
   loop {
     var datagram = List<u8>()
-    match Udp.receive(socket, edit datagram, protocol.max_request_size) {
+    match Udp.receive(socket, edit datagram, commands.max_request_size) {
       :ok(_, sender) => {
         reply = answer(caller, datagram) else continue
         _ = Udp.reply(socket, sender, reply)  // A sender that hears nothing asks again.
@@ -87,7 +88,7 @@ fn answer(caller: Caller, datagram: [u8]) -> Text? {
 
   // A reply begins with this datagram's tag, if it has one. The rest is the owner's reply as it is,
   // or else an error.
-  spec tag = protocol.spelled_tag(words)
+  spec tag = replies.spelled_tag(words)
   claim every mailbox.call<Request, Text>(_, _, _) returned reply {
     result is some(sent) and sent == tag + reply
   }
@@ -98,10 +99,10 @@ fn answer(caller: Caller, datagram: [u8]) -> Text? {
   claim (result is none) == (not begins_with_command(words) or mailbox.call failed)
 
   // A bad tag is the one mistake that's named, whatever else is wrong.
-  claim if protocol.has_bad_tag(words) { result is some(sent) and sent == "error bad_tag\n" }
+  claim if commands.has_bad_tag(words) { result is some(sent) and sent == "error bad_tag\n" }
 
   // After that and the number of words, so is a bad call sign.
-  claim if protocol.has_bad_call_sign(words) {
+  claim if commands.has_bad_call_sign(words) {
     result is some(sent) and sent == tag + "error bad_call_sign\n"
   }
 
@@ -112,12 +113,12 @@ fn answer(caller: Caller, datagram: [u8]) -> Text? {
   claim never uses Log except [logging.warn]
 
   reply = try untagged_reply(caller, datagram)
-  protocol.tag_line(datagram) + reply
+  replies.tag_line(commands.parse_tag(datagram)) + reply
 }
 
 fn untagged_reply(caller: Caller, datagram: [u8]) -> Text? {
-  request = try (protocol.parse(datagram) catch mistake { return reject(datagram, mistake) })
-  if not protocol.may_ask(caller, request) { return reject(datagram, :wrong_address) }
+  request = try (commands.parse(datagram) catch mistake { return reject(datagram, mistake) })
+  if not commands.may_ask(caller, request) { return reject(datagram, :wrong_address) }
 
   // The call has no time limit, so it fails only when the server is stopping.
   mailbox.call(Owner, request) catch _ { return none }
@@ -125,5 +126,5 @@ fn untagged_reply(caller: Caller, datagram: [u8]) -> Text? {
 
 fn reject(datagram: [u8], mistake: Mistake) -> Text {
   logging.warn("rejected", [("reason", "{mistake.name}"), ("datagram", "{datagram.utf8_lossy()}")])
-  protocol.error_line(mistake)
+  replies.error_line(mistake)
 }

@@ -457,7 +457,7 @@ test "they hold in long runs, in which vessels do reach agreements and end them"
   channel = lossy_channel()
   watch(() => channel.play(each(0..50), turns: 40, request_secs: 2, convoy_size: 40))
   expect Witness.agreed_count() > 0 and Witness.cancel_count() > 0
-  expect Witness.longest_list_size() > protocol.page_size(:agreed)
+  expect Witness.longest_list_size() > replies.page_size(:agreed)
   expect Witness.end_count("closed") > 0
 }
 

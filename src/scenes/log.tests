@@ -1,7 +1,7 @@
 // What each signal, close and mistake logs. Lapses and doubts to all have their own files.
 import server/scenarios { checkpoint }
+import ../commands
 import ../main { agree_on_7, logged_for, logged_since, send, with_station }
-import ../protocol
 
 with scenarios
 
@@ -127,7 +127,7 @@ test "a tag makes no difference to a signal's line" {
 }
 
 test "every mistake logs its reason and its datagram" {
-  mistake = each(protocol.Mistake.all)
+  mistake = each(commands.Mistake.all)
   datagram = match mistake {
     :bad_arguments => "PAIR ADA #x"
     :bad_call_sign => "PAIR ada BEA"

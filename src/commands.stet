@@ -99,36 +99,30 @@ pub fn parse_tag(datagram: [u8]) -> Tag? {
 
 fn after_hash(words: [Str]) -> Str? { (try words.last()).strip_prefix("#") }
 
-// With any pattern but a doubt's, `*` is read as a call sign, and so refused.
-fn parse_signal(sender: Str, receiver: Str, number: Str, pattern: Str, request: Str?) -> Request
-    fails Mistake {
-  from = parse_call_sign(sender)
-  if receiver == "*" and ((whistle.decode(pattern) is :doubt) catch _ { false }) {
-    _ = parse_optional_number(request)
-    return :doubt_to_all(DoubtToAll { from, number: parse_number(number) })
-  }
+// A command is told just its first mistake, so the order of these lines is part of the protocol.
+fn parse_signal(
+  from_word: Str,
+  to_word: Str,
+  number_word: Str,
+  pattern: Str,
+  request_word: Str?,
+) -> Request fails Mistake {
+  from = parse_call_sign(from_word)
+  receiver = parse_receiver(to_word, pattern)
+  request = parse_optional_number(request_word)  // A doubt has no use for it, but it must be valid.
+  if receiver is some(to) { check_vessels_differ(from, to) }
+  number = parse_number(number_word)
+  to = receiver else return :doubt_to_all(DoubtToAll { from, number })
 
-  to = parse_call_sign(receiver)
-  :signal(parse_message(from, to, number, pattern, parse_optional_number(request)))
+  intent = parse_intent(pattern, request)
+  if intent is :finish(finished) and finished >= number { fail :bad_number }
+  :signal(Message { from, to, number, intent })
 }
 
-fn parse_message(
-  from: CallSign,
-  to: CallSign,
-  number: Str,
-  pattern: Str,
-  request: Number?,
-) -> Message fails Mistake {
-  if from == to { fail :same_vessel }
-  message = Message {
-    from,
-    to,
-    number: parse_number(number),
-    intent: parse_intent(pattern, request),
-  }
-
-  if message.intent is :finish(finished) and finished >= message.number { fail :bad_number }
-  message
+// Returns none for a doubt to all. With any other pattern, `*` is read as a call sign, and refused.
+fn parse_receiver(word: Str, pattern: Str) -> CallSign? fails Mistake {
+  if word == "*" and ((whistle.decode(pattern) is :doubt) catch _ { false }) { return none }
+  parse_call_sign(word)
 }
 
 fn parse_close(first: Str, second: Str, request: Str) -> Close fails Mistake {
@@ -139,8 +133,12 @@ fn parse_close(first: Str, second: Str, request: Str) -> Close fails Mistake {
 fn parse_vessels(first: Str, second: Str) -> (CallSign, CallSign) fails Mistake {
   a = parse_call_sign(first)
   b = parse_call_sign(second)
-  if a == b { fail :same_vessel }
+  check_vessels_differ(a, b)
   (a, b)
+}
+
+fn check_vessels_differ(a: CallSign, b: CallSign) fails Mistake {
+  if a == b { fail :same_vessel }
 }
 
 fn parse_intent(pattern: Str, request: Number?) -> Intent fails Mistake {

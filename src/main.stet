@@ -11,6 +11,7 @@ import net
 import serving
 import tasks
 import server/mailbox
+import ./event_log
 import ./owner
 import ./server
 import ./station { PairLimit, RequestSeconds }
@@ -19,13 +20,13 @@ import ./station { PairLimit, RequestSeconds }
 claim never uses station.Station.hear except [owner.answer]
 claim never uses station.Station.hear_doubt_to_all except [owner.answer]
 claim never uses station.Station.close except [owner.answer]
-claim never uses owner.log_signal except [owner.answer]
+claim never uses event_log.log_signal except [owner.answer]
 claim never uses owner.log_sweep except [owner.answer]
-claim never uses owner.log_cancelled except [owner.log_sweep]
-claim never uses owner.log_ignored_doubt except [owner.log_sweep]
-claim never uses owner.log_close except [owner.answer]
+claim never uses event_log.log_cancelled except [owner.log_sweep]
+claim never uses event_log.log_ignored_doubt except [owner.log_sweep]
+claim never uses event_log.log_close except [owner.answer]
 claim never uses station.Station.advance except [owner.catch_up]
-claim never uses owner.log_lapse except [owner.catch_up]
+claim never uses event_log.log_lapse except [owner.catch_up]
 claim never uses owner.catch_up except [owner.run]
 claim never uses owner.answer except [owner.answer_now]
 claim never uses owner.answer_now except [owner.run]

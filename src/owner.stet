@@ -1,11 +1,11 @@
 // The one task that keeps the station's state. Other tasks reach it through its mailbox.
-import logging
 import tasks
 import server/mailbox
 import ./commands { Request }
-import ./pair { Close, DoubtToAll, Message, Outcome, Overtake, Reason, Status }
+import ./event_log { log_cancelled, log_close, log_ignored_doubt, log_lapse, log_signal }
+import ./pair { Close, DoubtToAll, Message }
 import ./replies { spelled_above, spelled_count, spelled_outcome, spelled_page, spelled_status }
-import ./station { Cancelled, PairLimit, RequestSeconds, Station, Sweep }
+import ./station { PairLimit, RequestSeconds, Station, Sweep }
 
 pub shared port Owner = mailbox.Mailbox<Request, Text>
 
@@ -224,28 +224,6 @@ fn answer(edit station: Station, request: Request) -> Text {
   }
 }
 
-fn log_signal(message: Message, outcome: Outcome, before: Status, after: Status) {
-  claim logging.log.calls.size == 1
-  claim never uses Log except [logging.log]
-
-  var fields: List<(LogLine, LogLine)> = [("from", "{message.from}"), ("to", "{message.to}")]
-  var numbers: List<(LogLine, Int)> = [("number", message.number)]
-  match message.intent {
-    :request(side) => fields.append([("signal", "request"), ("side", "{side.name}")])
-    :agreement(request) => {
-      fields.push(("signal", "agreement"))
-      numbers.push(("request", request))
-    }
-    :doubt => fields.push(("signal", "doubt"))
-    :finish(request) => {
-      fields.push(("signal", "finish"))
-      numbers.push(("request", request))
-    }
-  }
-
-  log_outcome(outcome, before, after, fields, numbers)
-}
-
 // A great many lines take seconds to log, and other pairs' lapses can't wait that long.
 fn log_sweep(edit station: Station, doubt: DoubtToAll, sweep: Sweep) {
   // Each overtake that was cancelled logs one line, in order. An ignored doubt logs one too.
@@ -284,81 +262,4 @@ fn log_sweep(edit station: Station, doubt: DoubtToAll, sweep: Sweep) {
   }
 
   if sweep.outcome is :ignored(reason) { log_ignored_doubt(doubt, reason) }
-}
-
-fn log_cancelled(doubt: DoubtToAll, cancelled: Cancelled) {
-  claim logging.log.calls.size == 1
-  claim never uses Log except [logging.log]
-
-  log_outcome(
-    :cancelled,
-    cancelled.before,
-    after: :clear,
-    fields: [("from", "{doubt.from}"), ("to", "{cancelled.other}"), ("signal", "doubt_to_all")],
-    numbers: [("number", doubt.number)],
-  )
-}
-
-// It's about no one pair, so it has no `before` or `after`.
-fn log_ignored_doubt(doubt: DoubtToAll, reason: Reason) {
-  claim logging.log.calls.size == 1
-  claim never uses Log except [logging.log]
-
-  fields: List<(LogLine, LogLine)> = [
-    ("from", "{doubt.from}"),
-    ("to", "*"),
-    ("signal", "doubt_to_all"),
-    ("reason", "{reason.name}"),
-  ]
-  logging.log(:info, "ignored", fields, [("number", doubt.number)])
-}
-
-fn log_close(close: Close, outcome: Outcome, before: Status, after: Status) {
-  claim logging.log.calls.size == 1
-  claim never uses Log except [logging.log]
-
-  log_outcome(
-    outcome,
-    before,
-    after,
-    fields: [("overtaker", "{close.overtaker}"), ("overtaken", "{close.overtaken}")],
-    numbers: [("request", close.request)],
-  )
-}
-
-fn log_lapse(overtake: Overtake) {
-  claim logging.log.calls.size == 1
-  claim never uses Log except [logging.log]
-
-  fields: List<(LogLine, LogLine)> = [
-    ("overtaker", "{overtake.overtaker}"),
-    ("overtaken", "{overtake.overtaken}"),
-    ("before", "{replies.status_text(:requested(overtake))}"),
-    ("after", "{replies.status_text(:clear)}"),
-  ]
-  logging.log(:info, "lapsed", fields, [("request", overtake.request)])
-}
-
-// `before` shows what was ended, or what a request replaced.
-fn log_outcome(
-  outcome: Outcome,
-  before: Status,
-  after: Status,
-  take fields: List<(LogLine, LogLine)>,
-  numbers: [(LogLine, Int)],
-) {
-  if outcome is :ignored(reason) { fields.push(("reason", "{reason.name}")) }
-  fields.push(("before", "{replies.status_text(before)}"))
-  fields.push(("after", "{replies.status_text(after)}"))
-
-  (level, event): (logging.Level, LogLine) = match outcome {
-    :accepted => (:info, "accepted")
-    :cancelled => (:info, "cancelled")
-    :finished => (:info, "finished")
-    :closed => (:info, "closed")
-    :ignored(:station_full) => (:warn, "ignored")
-    :ignored(_) => (:info, "ignored")
-  }
-
-  logging.log(level, event, fields, numbers)
 }

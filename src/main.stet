@@ -21,9 +21,9 @@ claim never uses station.Station.hear except [owner.answer]
 claim never uses station.Station.hear_doubt_to_all except [owner.answer]
 claim never uses station.Station.close except [owner.answer]
 claim never uses event_log.log_signal except [owner.answer]
-claim never uses owner.log_sweep except [owner.answer]
-claim never uses event_log.log_cancelled except [owner.log_sweep]
-claim never uses event_log.log_ignored_doubt except [owner.log_sweep]
+claim never uses owner.log_doubt_to_all except [owner.answer]
+claim never uses event_log.log_cancelled except [owner.log_doubt_to_all]
+claim never uses event_log.log_ignored_doubt except [owner.log_doubt_to_all]
 claim never uses event_log.log_close except [owner.answer]
 claim never uses station.Station.advance except [owner.catch_up]
 claim never uses event_log.log_lapse except [owner.catch_up]

@@ -5,7 +5,7 @@ import ./commands { Request }
 import ./event_log { log_cancelled, log_close, log_ignored_doubt, log_lapse, log_signal }
 import ./pair { Close, DoubtToAll, Message }
 import ./replies { spelled_above, spelled_count, spelled_outcome, spelled_page, spelled_status }
-import ./station { PairLimit, RequestSeconds, Station, Sweep }
+import ./station { PairLimit, RequestSeconds, Station, DoubtToAllEffect }
 
 pub shared port Owner = mailbox.Mailbox<Request, Text>
 
@@ -123,7 +123,7 @@ fn answer(edit station: Station, request: Request) -> Text {
 
   // Every signal logs one line, about the outcome that it had and the change that it made.
   claim log_signal.calls.size == if request is :signal(_) { 1 } else { 0 }
-  claim never uses Log except [log_signal, log_sweep, log_close]
+  claim never uses Log except [log_signal, log_doubt_to_all, log_close]
   claim before log_signal(message, outcome, earlier, later) {
     request == :signal(message)
       and earlier == (old station).status(message.from, message.to)
@@ -143,11 +143,11 @@ fn answer(edit station: Station, request: Request) -> Text {
   }
 
   // A doubt to all is logged once too, with all that came of it.
-  claim log_sweep.calls.size == if request is :doubt_to_all(_) { 1 } else { 0 }
-  claim before log_sweep(held, doubt, sweep) {
+  claim log_doubt_to_all.calls.size == if request is :doubt_to_all(_) { 1 } else { 0 }
+  claim before log_doubt_to_all(held, doubt, effect) {
     request == :doubt_to_all(doubt)
       and any Station.hear_doubt_to_all(hearer, _) returned given {
-        sweep == given and identical(held, hearer)
+        effect == given and identical(held, hearer)
       }
   }
 
@@ -160,12 +160,12 @@ fn answer(edit station: Station, request: Request) -> Text {
             + spelled_status(message.from, message.to, station.status(message.from, message.to))
             + spelled_above(outcome, station.highest_old(message))
     }
-    :doubt_to_all(doubt) => any Station.hear_doubt_to_all(_, _) returned sweep {
-      (any log_sweep(left, _, _) returned _ { identical(station, left) })
+    :doubt_to_all(doubt) => any Station.hear_doubt_to_all(_, _) returned effect {
+      (any log_doubt_to_all(left, _, _) returned _ { identical(station, left) })
         and result
-          == spelled_outcome(doubt.number, sweep.outcome)
-            + spelled_count(sweep.cancelled.size)
-            + spelled_above(sweep.outcome, station.highest_old_to_all(doubt.from))
+          == spelled_outcome(doubt.number, effect.outcome)
+            + spelled_count(effect.cancelled.size)
+            + spelled_above(effect.outcome, station.highest_old_to_all(doubt.from))
     }
     :pair(a, b) => result == spelled_status(a, b, station.status(a, b))
     :list(:agreed, start) =>
@@ -198,11 +198,11 @@ fn answer(edit station: Station, request: Request) -> Text {
       reply
     }
     :doubt_to_all(doubt) => {
-      sweep = station.hear_doubt_to_all(doubt)
-      log_sweep(edit station, doubt, sweep)
-      var reply =
-        replies.outcome_line(doubt.number, sweep.outcome) + replies.count_line(sweep.cancelled.size)
-      if sweep.outcome == :ignored(:old_number) {
+      effect = station.hear_doubt_to_all(doubt)
+      log_doubt_to_all(edit station, doubt, effect)
+      var reply = replies.outcome_line(doubt.number, effect.outcome)
+        + replies.count_line(effect.cancelled.size)
+      if effect.outcome == :ignored(:old_number) {
         reply.add(replies.above_line(station.highest_old_to_all(doubt.from)))
       }
 
@@ -225,22 +225,22 @@ fn answer(edit station: Station, request: Request) -> Text {
 }
 
 // A great many lines take seconds to log, and other pairs' lapses can't wait that long.
-fn log_sweep(edit station: Station, doubt: DoubtToAll, sweep: Sweep) {
+fn log_doubt_to_all(edit station: Station, doubt: DoubtToAll, effect: DoubtToAllEffect) {
   // Each overtake that was cancelled logs one line, in order. An ignored doubt logs one too.
-  claim log_cancelled.calls.size == sweep.cancelled.size
+  claim log_cancelled.calls.size == effect.cancelled.size
   claim before log_cancelled(logged, cancelled) {
-    logged == doubt and sweep.cancelled.get(log_cancelled.calls.size) == cancelled
+    logged == doubt and effect.cancelled.get(log_cancelled.calls.size) == cancelled
   }
 
-  claim log_ignored_doubt.calls.size == if sweep.outcome is :ignored(_) { 1 } else { 0 }
+  claim log_ignored_doubt.calls.size == if effect.outcome is :ignored(_) { 1 } else { 0 }
   claim before log_ignored_doubt(logged, reason) {
-    logged == doubt and sweep.outcome == :ignored(reason)
+    logged == doubt and effect.outcome == :ignored(reason)
   }
 
   claim never uses Log except [log_cancelled, log_ignored_doubt, catch_up]
 
   // Only lapses change the station, and none waits for more than one line.
-  claim catch_up.calls.size == sweep.cancelled.size
+  claim catch_up.calls.size == effect.cancelled.size
   claim before log_cancelled(_, _) { catch_up.calls.size == log_cancelled.calls.size }
   claim before catch_up(held) {
     if catch_up never called {
@@ -256,10 +256,10 @@ fn log_sweep(edit station: Station, doubt: DoubtToAll, sweep: Sweep) {
     last catch_up(left) returned _ and identical(station, left)
   }
 
-  for cancelled in sweep.cancelled {
+  for cancelled in effect.cancelled {
     log_cancelled(doubt, cancelled)
     catch_up(edit station)
   }
 
-  if sweep.outcome is :ignored(reason) { log_ignored_doubt(doubt, reason) }
+  if effect.outcome is :ignored(reason) { log_ignored_doubt(doubt, reason) }
 }

@@ -149,7 +149,7 @@ fn model_rows(history: [Delivery]) -> List<Row> {
 }
 
 // What a doubt to all cancelled is what it took off the list.
-fn model_sweep(earlier: [Delivery], doubt: DoubtToAll) -> Sweep {
+fn model_effect(earlier: [Delivery], doubt: DoubtToAll) -> DoubtToAllEffect {
   left = model_rows(earlier + model_deliveries(earlier, :doubt_to_all(doubt)))
   var cancelled = List<Cancelled>()
   for row in model_rows(earlier) {
@@ -161,9 +161,12 @@ fn model_sweep(earlier: [Delivery], doubt: DoubtToAll) -> Sweep {
     })
   }
 
-  if cancelled.size > 0 { return Sweep { outcome: :cancelled, cancelled } }
+  if cancelled.size > 0 { return DoubtToAllEffect { outcome: :cancelled, cancelled } }
   is_old = model_is_old(earlier, doubt)
-  Sweep { outcome: :ignored(if is_old { :old_number } else { :nothing_to_cancel }), cancelled }
+  DoubtToAllEffect {
+    outcome: :ignored(if is_old { :old_number } else { :nothing_to_cancel }),
+    cancelled,
+  }
 }
 
 // With so few routes and numbers, generated steps often repeat and answer each other.
@@ -205,7 +208,8 @@ fn check_against_model(events: [Event]) {
   for event in events {
     match event {
       :signal(each) => _ = station.hear(each)
-      :doubt_to_all(doubt) => expect station.hear_doubt_to_all(doubt) == model_sweep(history, doubt)
+      :doubt_to_all(doubt) =>
+        expect station.hear_doubt_to_all(doubt) == model_effect(history, doubt)
       :close(close) => _ = station.close(close)
       :second_passes => {
         elapsed += 1s

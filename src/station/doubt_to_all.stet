@@ -4,7 +4,7 @@ part of station
 // An overtake that a doubt to all ended. `other` is the vessel that didn't send the doubt.
 pub data Cancelled { other: CallSign, before: Status }
 
-pub data Sweep { outcome: Outcome, cancelled: List<Cancelled> }
+pub data DoubtToAllEffect { outcome: Outcome, cancelled: List<Cancelled> }
 
 // Whether a doubt to all is old, as old_numbers.stet explains.
 spec fn Station.is_old_to_all(self, doubt: DoubtToAll) -> Bool {
@@ -20,7 +20,7 @@ pub fn Station.highest_old_to_all(self, from: CallSign) -> Int {
 }
 
 // Cancels the sender's overtakes, in the order of their pairs.
-pub fn Station.hear_doubt_to_all(edit self, doubt: DoubtToAll) -> Sweep {
+pub fn Station.hear_doubt_to_all(edit self, doubt: DoubtToAll) -> DoubtToAllEffect {
   // It never changes a pair that its sender isn't part of.
   claim every a: CallSign, b: CallSign {
     is_part_of(doubt.from, (a, b))
@@ -57,10 +57,10 @@ pub fn Station.hear_doubt_to_all(edit self, doubt: DoubtToAll) -> Sweep {
   claim @roster.doubts == old @roster.doubts + [doubt]
   claim @heard == old @heard and @now == old @now and @pairs.keys() == (old @pairs).keys()
 
-  var sweep = Sweep { outcome: :ignored(:old_number), cancelled: [] }
+  var effect = DoubtToAllEffect { outcome: :ignored(:old_number), cancelled: [] }
   if doubt.number > @highest_old_to_all(doubt.from) {
-    sweep.cancelled = @cancel_overtakes(doubt.from)
-    sweep.outcome = if sweep.cancelled.is_empty() {
+    effect.cancelled = @cancel_overtakes(doubt.from)
+    effect.outcome = if effect.cancelled.is_empty() {
       :ignored(:nothing_to_cancel)
     } else {
       :cancelled
@@ -69,7 +69,7 @@ pub fn Station.hear_doubt_to_all(edit self, doubt: DoubtToAll) -> Sweep {
 
   // It's remembered even if it cancelled nothing, since an earlier request may still be on its way.
   @roster.record(doubt)
-  sweep
+  effect
 }
 
 spec fn Station.are_in_order(self, from: CallSign, cancelled: [Cancelled]) -> Bool {

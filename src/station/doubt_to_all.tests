@@ -1,8 +1,8 @@
-fn Station.doubt_all(edit self, from: CallSign, number: pair.Number) -> Sweep {
+fn Station.doubt_all(edit self, from: CallSign, number: pair.Number) -> DoubtToAllEffect {
   @hear_doubt_to_all(DoubtToAll { from, number })
 }
 
-fn Sweep.others(self) -> List<Text> { @cancelled.map(each => each.other) }
+fn DoubtToAllEffect.others(self) -> List<Text> { @cancelled.map(each => each.other) }
 
 test "a doubt to all cancels just its sender's overtakes, in the order of their pairs" {
   var station = Station(10, 120)
@@ -13,8 +13,8 @@ test "a doubt to all cancels just its sender's overtakes, in the order of their 
   station.agree("M", "B")
   _ = station.hear(message("Z", "M", 2, :request(:starboard)))
 
-  sweep = station.doubt_all("M", 2)
-  expect sweep.outcome == :cancelled and sweep.others() == ["Z", "A", "B"]
+  effect = station.doubt_all("M", 2)
+  expect effect.outcome == :cancelled and effect.others() == ["Z", "A", "B"]
   expect station.page(:active, 0, 12).overtakers() == ["Z"]
   expect station.status("Z", "A") is :agreed(_) and station.run_until(120s) == []
 }
@@ -41,7 +41,7 @@ test "a copy of a doubt to all cancels nothing, in an old pair or a new one" {
   }
 
   expect station.doubt_all("M", each(7, 8))
-    == Sweep { outcome: :ignored(:old_number), cancelled: [] }
+    == DoubtToAllEffect { outcome: :ignored(:old_number), cancelled: [] }
   expect station.doubt_all("M", 9).others() == ["A", "B"]
 }
 

@@ -17,17 +17,20 @@ import ./server
 import ./station { PairLimit, RequestSeconds }
 
 // The claims on these functions cover every signal and reply, since there's no way around them.
-claim never uses station.Station.hear except [owner.answer]
-claim never uses station.Station.hear_doubt_to_all except [owner.answer]
-claim never uses station.Station.close except [owner.answer]
-claim never uses event_log.log_signal except [owner.answer]
-claim never uses owner.log_doubt_to_all except [owner.answer]
+claim never uses station.Station.hear except [owner.answer_signal]
+claim never uses event_log.log_signal except [owner.answer_signal]
+claim never uses station.Station.hear_doubt_to_all except [owner.answer_doubt_to_all]
+claim never uses owner.log_doubt_to_all except [owner.answer_doubt_to_all]
 claim never uses event_log.log_cancelled except [owner.log_doubt_to_all]
 claim never uses event_log.log_ignored_doubt except [owner.log_doubt_to_all]
-claim never uses event_log.log_close except [owner.answer]
+claim never uses station.Station.close except [owner.answer_close]
+claim never uses event_log.log_close except [owner.answer_close]
 claim never uses station.Station.advance except [owner.catch_up]
 claim never uses event_log.log_lapse except [owner.catch_up]
 claim never uses owner.catch_up except [owner.run]
+claim never uses owner.answer_signal except [owner.answer]
+claim never uses owner.answer_doubt_to_all except [owner.answer]
+claim never uses owner.answer_close except [owner.answer]
 claim never uses owner.answer except [owner.answer_now]
 claim never uses owner.answer_now except [owner.run]
 claim never uses owner.Owner except [server.answer, owner.run]

@@ -40,10 +40,13 @@ pub fn count_line(count: Size) -> Text {
   "ended {count}\n"
 }
 
-pub fn above_line(number: Int) -> Text {
-  claim result == spelled_above(:ignored(:old_number), number)
-
-  "above {number}\n"
+// Returns nothing unless the signal was old. Only then is its number worth looking up.
+pub fn above_line(outcome: Outcome, highest_old: fn() -> Int?) -> Text {
+  if outcome == :ignored(:old_number) and highest_old() is some(number) {
+    "above {number}\n"
+  } else {
+    ""
+  }
 }
 
 pub fn status_text(status: Status) -> Text {

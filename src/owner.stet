@@ -7,7 +7,7 @@ import ./commands { Request }
 import ./event_log { log_cancelled, log_close, log_ignored_doubt, log_lapse, log_signal }
 import ./pair { Close, DoubtToAll, Message }
 import ./replies { spelled_above, spelled_count, spelled_outcome, spelled_page, spelled_status }
-import ./station { PairLimit, RequestSeconds, Station, DoubtToAllEffect }
+import ./station { DoubtToAllEffect, PairLimit, RequestSeconds, Station }
 
 pub shared port Owner = mailbox.Mailbox<Request, Text>
 

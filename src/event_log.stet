@@ -8,7 +8,7 @@ pub fn log_signal(message: Message, outcome: Outcome, before: Status, after: Sta
   claim logging.log.calls.size == 1
   claim never uses Log except [logging.log]
 
-  var fields: List<(LogLine, LogLine)> = [("from", "{message.from}"), ("to", "{message.to}")]
+  var fields = fields_of([("from", "{message.from}"), ("to", "{message.to}")])
   var numbers: List<(LogLine, Int)> = [("number", message.number)]
   match message.intent {
     :request(side) => fields.append([("signal", "request"), ("side", "{side.name}")])
@@ -33,7 +33,11 @@ pub fn log_cancelled(doubt: DoubtToAll, cancelled: Cancelled) {
   write_line(
     :outcome(:cancelled),
     Change { before: cancelled.before, after: :clear },
-    fields: [("from", "{doubt.from}"), ("to", "{cancelled.other}"), ("signal", "doubt_to_all")],
+    fields: fields_of([
+      ("from", "{doubt.from}"),
+      ("to", "{cancelled.other}"),
+      ("signal", "doubt_to_all"),
+    ]),
     numbers: [("number", doubt.number)],
   )
 }
@@ -46,7 +50,7 @@ pub fn log_ignored_doubt(doubt: DoubtToAll, reason: Reason) {
   write_line(
     :outcome(:ignored(reason)),
     change: none,
-    fields: [("from", "{doubt.from}"), ("to", "*"), ("signal", "doubt_to_all")],
+    fields: fields_of([("from", "{doubt.from}"), ("to", "*"), ("signal", "doubt_to_all")]),
     numbers: [("number", doubt.number)],
   )
 }
@@ -58,7 +62,7 @@ pub fn log_close(close: Close, outcome: Outcome, before: Status, after: Status) 
   write_line(
     :outcome(outcome),
     Change { before, after },
-    fields: [("overtaker", "{close.overtaker}"), ("overtaken", "{close.overtaken}")],
+    fields: fields_of([("overtaker", "{close.overtaker}"), ("overtaken", "{close.overtaken}")]),
     numbers: [("request", close.request)],
   )
 }
@@ -70,9 +74,24 @@ pub fn log_lapse(overtake: Overtake) {
   write_line(
     :lapse,
     Change { before: :requested(overtake), after: :clear },
-    fields: [("overtaker", "{overtake.overtaker}"), ("overtaken", "{overtake.overtaken}")],
+    fields: fields_of([
+      ("overtaker", "{overtake.overtaker}"),
+      ("overtaken", "{overtake.overtaken}"),
+    ]),
     numbers: [("request", overtake.request)],
   )
+}
+
+type Field = (LogLine, LogLine)
+
+const max_fields = 7
+
+// Leaves room for the rest of the line, since growing the list makes a lapse measurably slower.
+fn fields_of<n>(take first: [Field; n]) -> List<Field> {
+  var fields = List<Field>()
+  fields.reserve(max_fields)
+  for field in take first { fields.push(field) }
+  fields
 }
 
 type Event = outcome(Outcome) | lapse
@@ -81,12 +100,7 @@ type Event = outcome(Outcome) | lapse
 data Change { before: read Status, after: read Status }
 
 // `fields` and `numbers` say what the line is about, and this adds what came of it.
-fn write_line(
-  event: Event,
-  change: Change?,
-  take fields: List<(LogLine, LogLine)>,
-  numbers: [(LogLine, Int)],
-) {
+fn write_line(event: Event, change: Change?, take fields: List<Field>, numbers: [(LogLine, Int)]) {
   if event is :outcome(:ignored(reason)) { fields.push(("reason", "{reason.name}")) }
   if change is some(Change { before, after }) {
     fields.push(("before", "{status_text(before)}"))
